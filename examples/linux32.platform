@@ -1,0 +1,19 @@
+# GCC on 32-bit x86 Linux.
+platform linux32
+byte_order little
+pointer size 4 align 4
+
+type bool         unsigned  size 1   align 1
+type char         signed    size 1   align 1
+type wchar_t      signed    size 4   align 4
+type short        signed    size 2   align 2
+type int          signed    size 4   align 4
+type long         signed    size 4   align 4
+type size_t       unsigned  size 4   align 4
+type u8           unsigned  size 1   align 1
+type u16          unsigned  size 2   align 2
+type u32          unsigned  size 4   align 4
+type u64          unsigned  size 8   align 4
+type float        float     size 4   align 4
+type double       float     size 8   align 4
+type long_double  float     size 12  align 4  format x87
