@@ -1,0 +1,145 @@
+// Finds the records that some roots hold, and links each to those inside it. A record that the
+// roots don't hold is left out before anything checks it, so no later step can fail because of it.
+
+import graph
+import ./input { BadInput }
+import ./layout { Shape }
+import ./notation { Declaration, WrittenType }
+
+pub type RecordId = index of Schema.records
+
+// What a field holds, or each item if it's an array. A scalar is a type that a platform supplies.
+pub type Element = pointer | scalar(Text) | record(RecordId)
+
+pub type Count = Int where it >= 1
+
+// `count` is the number of elements, over all of an array's dimensions.
+pub data Field { name: Text, line: Int, written: WrittenType, element: Element, count: Count }
+
+pub data Record { name: Text, line: Int, shape: Shape, is_saved: Bool, fields: List<Field> }
+
+// Each record comes after all those that it holds.
+pub data Schema { records: List<Record> }
+
+// The name of what a field holds. A pointer holds only an address, and not what it points to.
+fn held_name(field: notation.Field) -> Str? {
+  if field.written.stars == 0 { field.written.name[..] } else { none }
+}
+
+// Returns the declarations that the roots hold at any depth, and the roots, in the file's order.
+fn reached_from(roots: [Text], declarations: [Declaration]) -> List<Declaration> {
+  var held = Map<Text, List<Text>>()
+  for declaration in declarations {
+    edit names = held.get_or_insert(declaration.name, [])
+    for field in declaration.fields {
+      if held_name(field) is some(name) { names.push(name) }
+    }
+  }
+
+  reached = graph.reachable(roots, name => held.get(name) else [])
+  declarations.filter(declaration => reached.has(declaration.name))
+}
+
+fn positions_by_name(declarations: [Declaration]) -> Map<Text, Int> {
+  var positions = Map<Text, Int>()
+  for position, declaration in declarations {
+    if positions.get(declaration.name) is some(first) {
+      message = "`{declaration.name}` is already declared on line {declarations[first].line}"
+      fail BadInput { line: declaration.line, message }
+    }
+
+    positions[declaration.name] = position
+  }
+
+  positions
+}
+
+// Returns the declarations' positions, each after those of the records that it holds.
+fn inner_first(declarations: [Declaration]) -> List<u32> {
+  positions = positions_by_name(declarations)
+  held = declarations.map(declaration => {
+    declaration.fields.filter_map(field => positions.get(try held_name(field)))
+  })
+
+  graph.Graph.of_lists(held).reverse_toposort() catch cycle {
+    first = declarations[cycle.nodes[0]]
+    path = cycle.nodes.map(node => declarations[node].name).join(" -> ")
+    message = "`{first.name}` holds itself: {path} -> {first.name}"
+    fail BadInput { line: first.line, message }
+  }
+}
+
+fn element_count(field: notation.Field) -> Count {
+  too_long = BadInput { line: field.line, message: "the array `{field.name}` is too long" }
+  var count = 1
+  for digits in field.written.lengths {
+    length = digits.parse_digits(10) else fail too_long
+    count = count.checked_mul(length) else fail too_long
+  }
+
+  Count.of(count)
+    else fail BadInput { line: field.line, message: "the array `{field.name}` has no items" }
+}
+
+fn link_field(field: notation.Field, ids: Map<Text, RecordId>) -> Field {
+  element: Element = match held_name(field) {
+    none => :pointer
+    some(name) => if ids.get(name) is some(id) { :record(id) } else { :scalar(name) }
+  }
+
+  Field {
+    name: field.name,
+    line: field.line,
+    written: field.written,
+    element,
+    count: element_count(field),
+  }
+}
+
+fn link_record(declaration: Declaration, ids: Map<Text, RecordId>) -> Record {
+  // C and C++ give an empty record different sizes, and a platform doesn't say which applies.
+  if declaration.fields.is_empty() {
+    fail BadInput { line: declaration.line, message: "`{declaration.name}` has no fields" }
+  }
+
+  var names = Set<Text>()
+  for field in declaration.fields {
+    if names.has(field.name) {
+      message = "`{declaration.name}` already has a field `{field.name}`"
+      fail BadInput { line: field.line, message }
+    }
+
+    names.add(field.name)
+  }
+
+  Record {
+    name: declaration.name,
+    line: declaration.line,
+    shape: declaration.shape,
+    is_saved: declaration.is_saved,
+    fields: declaration.fields.map(field => link_field(field, ids)),
+  }
+}
+
+pub fn of_roots(declarations: [Declaration], roots: [Text]) -> Schema {
+  reached = reached_from(roots, declarations)
+  var schema = Schema { records: [] }, ids = Map<Text, RecordId>()
+  for position in inner_first(reached) {
+    declaration = reached[position]
+    schema.records.push(link_record(declaration, ids))
+    ids[declaration.name] = RecordId.at(schema.records, schema.records.size - 1)
+  }
+
+  for root in roots {
+    if not ids.has(root) {
+      fail BadInput { line: none, message: "no record is named `{root}`" }
+    }
+  }
+
+  schema
+}
+
+pub fn of_saved(declarations: [Declaration]) -> Schema {
+  saved = declarations.filter(declaration => declaration.is_saved)
+  of_roots(declarations, saved.map(declaration => declaration.name))
+}
