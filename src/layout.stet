@@ -32,6 +32,15 @@ pub fn gap_after(end: ByteCount, align: Align) -> ByteCount {
 
 fn add(a: ByteCount, b: ByteCount) -> ByteCount { a.checked_add(b) else fail TooLarge {} }
 
+pub fn array_of(item: Footprint, count: Int) -> Footprint {
+  require count >= 0
+  claim if succeeds {
+    result.size == item.size * count and result.align == item.align
+  }
+
+  Footprint { size: item.size.checked_mul(count) else fail TooLarge {}, align: item.align }
+}
+
 // Pads from `end` to the next multiple of `align`, and returns that multiple.
 fn pad(edit padding: List<Span>, end: ByteCount, align: Align) -> ByteCount {
   claim if succeeds { end <= result < end + align and result % align == 0 }

@@ -1,0 +1,11 @@
+// The example platforms, for every module's tests.
+
+import ./platform { Platform }
+
+const linux32_file: [u8] = embed "../examples/linux32.platform"
+const linux64_file: [u8] = embed "../examples/linux64.platform"
+const console_file: [u8] = embed "../examples/console.platform"
+
+pub fn linux32() -> Platform { platform.parse(linux32_file.utf8_lossy()) }
+pub fn linux64() -> Platform { platform.parse(linux64_file.utf8_lossy()) }
+pub fn console() -> Platform { platform.parse(console_file.utf8_lossy()) }

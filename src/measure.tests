@@ -1,0 +1,49 @@
+import ./fixtures { linux32, linux64 }
+import ./notation
+
+// The layout of the outermost record.
+fn layout_of(text: Str, rules: Platform) -> Layout {
+  records = measure(schema.of_saved(notation.parse(text)), rules).records
+  records[records.size - 1].layout
+}
+
+test "sizes and alignments pass up through records, arrays and unions" {
+  text = `
+    record Hit { time: double, part: u8 }
+    union Event { hits: Hit[2][3], next: *Event }
+    saved record Log { kind: u8, event: Event, last: *Hit }
+    `
+
+  narrow = layout_of(text, linux32())
+  expect narrow.size == 80 and narrow.fields.map(field => field.offset) == [0, 4, 76]
+
+  wide = layout_of(text, linux64())
+  expect wide.size == 112 and wide.fields.map(field => field.offset) == [0, 8, 104]
+}
+
+test "record_align pads each item of an array of small records" {
+  text = `record Color { rgb: u8[3] } saved record Palette { colors: Color[16] }`
+  expect layout_of(text, linux32()).size == 48
+  expect layout_of(text, Platform { ..linux32(), record_align: 4 }).size == 64
+}
+
+test "a type must be either a record or the platform's" {
+  expect layout_of(`saved record A { window: HWND }`, linux64()) fails BadInput {
+    message: "`HWND` is neither a declared record nor a type of linux64",
+    ..,
+  }
+
+  expect layout_of(`record int { n: u8 } saved record A { n: int }`, linux64()) fails BadInput {
+    message: "`int` is both a declared record and a type of linux64",
+    ..,
+  }
+}
+
+test "a record that's too large for one platform is refused there" {
+  text = `saved record A { n: long[1152921504606846976] }`
+  expect layout_of(text, linux32()).size == 1 << 62
+  expect layout_of(text, linux64()) fails BadInput {
+    message: "`A` takes 2^63 bytes or more on linux64",
+    ..,
+  }
+}
