@@ -2,9 +2,9 @@
 
 import ./platform { Platform }
 
-const linux32_file: [u8] = embed "../examples/linux32.platform"
-const linux64_file: [u8] = embed "../examples/linux64.platform"
-const console_file: [u8] = embed "../examples/console.platform"
+pub const linux32_file: [u8] = embed "../examples/linux32.platform"
+pub const linux64_file: [u8] = embed "../examples/linux64.platform"
+pub const console_file: [u8] = embed "../examples/console.platform"
 
 pub fn linux32() -> Platform { platform.parse(linux32_file.utf8_lossy()) }
 pub fn linux64() -> Platform { platform.parse(linux64_file.utf8_lossy()) }
