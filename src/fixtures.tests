@@ -1,6 +1,9 @@
-// The example platforms, for every module's tests.
+// The example platforms, and helpers for every module's tests.
 
+import ./measure { Comparison }
+import ./notation
 import ./platform { Platform }
+import ./schema
 
 pub const linux32_file: [u8] = embed "../examples/linux32.platform"
 pub const linux64_file: [u8] = embed "../examples/linux64.platform"
@@ -9,3 +12,7 @@ pub const console_file: [u8] = embed "../examples/console.platform"
 pub fn linux32() -> Platform { platform.parse(linux32_file.utf8_lossy()) }
 pub fn linux64() -> Platform { platform.parse(linux64_file.utf8_lossy()) }
 pub fn console() -> Platform { platform.parse(console_file.utf8_lossy()) }
+
+pub fn compared(text: Str, take a: Platform, take b: Platform) -> Comparison {
+  measure.compare(schema.of_saved(notation.parse(text)), a, b)
+}

@@ -64,3 +64,10 @@ pub fn measure(schema: Schema, take platform: Platform) -> Measured {
 
   measured
 }
+
+// One schema, laid out on two platforms.
+pub data Comparison { schema: Schema, a: Measured, b: Measured }
+
+pub fn compare(take schema: Schema, take a: Platform, take b: Platform) -> Comparison {
+  Comparison { schema, a: measure(schema, a), b: measure(schema, b) }
+}

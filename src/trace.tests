@@ -1,0 +1,54 @@
+import ./fixtures { compared, linux32, linux64 }
+import ./platform { Platform }
+
+// Each cascade, as its record and its origins.
+fn traces(text: Str, take other: Platform = linux64()) -> List<Text> {
+  comparison = compared(text, linux32(), other)
+  trace(comparison).map(traced => {
+    origins = traced.origins.map(origin => {
+      record = comparison.schema.records[origin.record]
+      if origin.field is some(at) { "{record.name}.{record.fields[at].name}" } else { record.name }
+    })
+
+    "{comparison.schema.records[traced.record].name}: {origins.join(" ")}"
+  })
+}
+
+test "a size is traced through arrays, unions and records" {
+  text = `
+    record Item { id: long }
+    union Slot { item: Item, code: int }
+    saved record Save { slots: Slot[4], check: int }
+    `
+  expect traces(text) == ["Item: Item.id", "Slot: Item.id", "Save: Item.id"]
+}
+
+test "an alignment is traced to a record whose own layout is the same" {
+  text = `
+    record Time { label: char[8], seconds: double }
+    record Lap { time: Time }
+    saved record Save { number: int, lap: Lap }
+    `
+  expect traces(text) == ["Save: Time.seconds"]
+}
+
+test "a cascade has each declaration that adds to it, once, and the starter first" {
+  text = `
+    record Item { id: long }
+    saved record Save { gold: long, a: Item, b: Item, level: int }
+    `
+  expect traces(text) == ["Item: Item.id", "Save: Save.gold Item.id"]
+}
+
+test "a nested record's size is traced to the cascade that reaches its end" {
+  text = `
+    union Slot { small: long, large: size_t[8] }
+    saved record Save { slot: Slot }
+    `
+  expect traces(text) == ["Slot: Slot.small", "Slot: Slot.large", "Save: Slot.large"]
+}
+
+test "record_align is traced to the record that it pads" {
+  text = `record Color { rgb: u8[3] } saved record Save { colors: Color[2], level: u8 }`
+  expect traces(text, Platform { ..linux32(), record_align: 4 }) == ["Color: Color", "Save: Color"]
+}
