@@ -2,7 +2,7 @@
 
 import ./input { BadInput }
 import ./layout { Footprint, Layout }
-import ./platform { Platform }
+import ./platform { Platform, Scalar }
 import ./schema { Field, Record, RecordId, Schema }
 
 // `members` has the room that each field needs.
@@ -70,4 +70,17 @@ pub data Comparison { schema: Schema, a: Measured, b: Measured }
 
 pub fn compare(take schema: Schema, take a: Platform, take b: Platform) -> Comparison {
   Comparison { schema, a: measure(schema, a), b: measure(schema, b) }
+}
+
+// Returns what a field's elements are on each platform, or none if they're records.
+pub fn Comparison.scalars(self, field: Field) -> (Scalar, Scalar)? {
+  match field.element {
+    :pointer => (@a.platform.pointer, @b.platform.pointer)
+    :scalar(name) => (@a.known_type(name), @b.known_type(name))
+    :record(_) => none
+  }
+}
+
+fn Measured.known_type(self, name: Str) -> Scalar {
+  @platform.types.get(name) else panic("measure refuses a type that the platform lacks")
 }

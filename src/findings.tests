@@ -1,0 +1,67 @@
+import ./fixtures { compared, linux32, linux64 }
+import ./platform { Meaning, Platform }
+
+// Each faulty type, with its faulty fields and the records that it affects.
+fn faults(text: Str, take other: Platform = linux64()) -> List<Text> {
+  comparison = compared(text, linux32(), other)
+  examine(comparison).faulty.map(faulty => {
+    record = comparison.schema.records[faulty.record]
+    fields = faulty.fields.map(at => record.fields[at].name).join(" ")
+    affects = faulty.affects.map(id => comparison.schema.records[id].name).join(" ")
+    "{record.name}({fields}) -> {affects}"
+  })
+}
+
+fn linux32_with(name: Str, take meaning: Meaning) -> Platform {
+  var changed = linux32()
+  edit scalar = changed.types.get(name) else panic("linux32 has this type")
+  scalar.meaning = meaning
+  changed
+}
+
+test "a faulty type is found once, however many records hold it" {
+  text = `
+    record Item { id: long, count: int, weight: size_t }
+    record Bag { items: Item[8], spare: Item }
+    record Options { volume: int }
+    saved record Save { bag: Bag, hand: Item, options: Options }
+    saved record Ghost { bag: Bag }
+    `
+  expect faults(text) == ["Item(id weight) -> Bag Save Ghost"]
+}
+
+test "a stored pointer is a fault even between identical platforms" {
+  text = `record Node { next: *Node } saved record Save { first: Node }`
+  expect faults(text, linux32()) == ["Node(next) -> Save"]
+}
+
+test "a meaning can differ where the layout doesn't" {
+  meaning = each(
+    Meaning { kind: :unsigned },
+    Meaning { kind: :pointer },
+    Meaning { kind: :signed, format: "ebcdic" },
+  )
+  expect faults(`saved record Save { name: char[4], level: int }`, linux32_with("char", meaning))
+    == ["Save(name) -> "]
+}
+
+test "an alignment is a fault only in the records where it moves something" {
+  safe = `record Time { seconds: double } saved record Best { time: Time }`
+  expect faults(safe).is_empty()
+  expect faults(safe + `record Lap { number: int, time: Time } saved record Race { laps: Lap[3] }`)
+    == ["Time(seconds) -> Lap Race"]
+}
+
+test "a smaller alternative is a fault though its union keeps its size" {
+  expect faults(`saved union Value { raw: u8[8], number: long }`) == ["Value(number) -> "]
+}
+
+test "record_align is a fault of the record that it pads" {
+  text = `record Color { rgb: u8[3] } saved record Save { colors: Color[4] }`
+  expect faults(text, Platform { ..linux32(), record_align: 4 }) == ["Color() -> Save"]
+}
+
+test "a type that never reaches saved data isn't examined" {
+  text = `saved record Save { level: int } record Live { save: Save, id: long, window: HWND }`
+  expect examine(compared(text, linux32(), linux64())).passes()
+}
