@@ -1,6 +1,8 @@
 import cli
 import io
 import system
+import ./check_report
+import ./findings
 import ./input { BadInput }
 import ./layout_report
 import ./measure
@@ -10,6 +12,8 @@ import ./schema
 
 // Finds the fields of a game's saved data that would differ between two platforms.
 type Command =
+  // compare the saved records on two platforms, and exit with 1 if they'd be misread
+  | check(records: cli.File, platform_a: cli.File, platform_b: cli.File)
   // print the layouts of the saved records, or of the named ones, and of all they hold
   | layout(records: cli.File, platform: cli.File, names: List<Text>)
 
@@ -21,6 +25,7 @@ data Outcome { output: Text, exit_code: u8 }
 // An input file that can't be read or has a mistake. The message says where.
 data Refusal { message: Text }
 
+const exit_check_failed: u8 = 1
 const exit_refused: u8 = 2
 const exit_output_lost: u8 = 3
 
@@ -38,6 +43,22 @@ fn read_source(file: cli.File) -> Text {
 
 fn read_platform(file: cli.File) -> Platform {
   platform.parse(read_source(file)) catch BadInput(e) { fail refusal(file, e) }
+}
+
+fn run_check(records: cli.File, take a: Platform, take b: Platform) -> Outcome {
+  comparison = measure.compare(
+    schema.of_saved(notation.parse(read_source(records))),
+    a,
+    b,
+  ) catch BadInput(e) {
+    fail refusal(records, e)
+  }
+
+  found = findings.examine(comparison)
+  Outcome {
+    output: check_report.render(comparison, found),
+    exit_code: if found.passes() { 0 } else { exit_check_failed },
+  }
 }
 
 fn run_layout(records: cli.File, take rules: Platform, names: [Text]) -> Outcome {
@@ -59,6 +80,7 @@ fn run_layout(records: cli.File, take rules: Platform, names: [Text]) -> Outcome
 
 fn run(command: Command) -> Outcome {
   match command {
+    :check(records, a, b) => run_check(records, read_platform(a), read_platform(b))
     :layout(records, rules, names) => run_layout(records, read_platform(rules), names)
   }
 }

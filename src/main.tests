@@ -70,3 +70,63 @@ test "a comment needn't be UTF-8" with scenarios {
     expect run_command("layout old linux32") == run_command("layout game linux32")
   })
 }
+
+test "check reports a faulty type once, and the cascades that it starts" with scenarios {
+  expected = `
+    Comparing linux32 -> linux64. Sizes are in bytes, and offsets count from a record's start.
+
+    Faulty types
+
+      union Item
+        line 2  id: long  size 4 -> 8, alignment 4 -> 8
+        affects Save (saved)
+
+    Shifted and resized fields
+
+      In Item, started by Item.id (line 2)
+        field  offset  size
+        id     0       4 -> 8
+
+      In Item, started by Item.id (line 2)
+        field          offset  size
+        (whole union)          12 -> 16
+
+      In Save, started by Item.id (line 2)
+        field           offset  size
+        item            4 -> 8  12 -> 16
+        (whole record)          16 -> 24
+
+    FAIL: 1 faulty type.
+
+    `
+
+  with_tool(() => {
+    expect run_command("check game linux32 linux64")
+      == CommandResult { exit_code: 1, stdout: expected }
+  })
+}
+
+test "check passes when only unsaved types differ" with scenarios {
+  with_tool(() => {
+    write_file("safe", `saved record Save { level: int } record Live { id: long, window: HWND }`)
+    result = run_command("check safe linux32 linux64")
+    expect result.exit_code == 0
+    expect result.stdout.ends_with("PASS: 1 saved record would read the same on both platforms.\n")
+  })
+}
+
+test "check says so when nothing is saved" with scenarios {
+  with_tool(() => {
+    write_file("unsaved", `record Live { id: long }`)
+    result = run_command("check unsaved linux32 linux64")
+    expect result.exit_code == 0 and result.stdout.ends_with("so nothing was checked.\n")
+  })
+}
+
+test "check refuses a saved type that only one platform has" with scenarios {
+  with_tool(() => {
+    write_file("bare", "platform bare\nbyte_order little\npointer size 4 align 4")
+    expect run_command("check game linux32 bare")
+      == refused("game:2: `long` is neither a declared record nor a type of bare")
+  })
+}

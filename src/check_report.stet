@@ -1,0 +1,121 @@
+// Writes the output of `savecheck check`.
+
+import ./findings { FaultyType, Findings }
+import ./measure { Comparison }
+import ./prose
+import ./schema { RecordId }
+import ./trace { Origin, Traced }
+
+// A value on both platforms, which is written once if it's the same.
+fn change<T: Equal + Shown>(a: T, b: T) -> Text {
+  if a == b { "{a}" } else { "{a} -> {b}" }
+}
+
+// Leaves out a section that has no entries.
+fn section(title: Str, entries: [Text]) -> Text {
+  if entries.is_empty() { return "" }
+  "{title}\n\n" + entries.map(entry => prose.indented(entry) + "\n").join("")
+}
+
+fn record_names(comparison: Comparison, ids: [RecordId]) -> Text {
+  names = ids.map(id => {
+    record = comparison.schema.records[id]
+    if record.is_saved { "{record.name} (saved)" } else { record.name }
+  })
+
+  names.join(", ")
+}
+
+fn field_faults(comparison: Comparison, id: RecordId, at: Size) -> Text {
+  (a, b) = comparison.scalars(comparison.schema.records[id].fields[at])
+    else panic("a faulty field holds a scalar or a pointer")
+  room_a = comparison.a.of(id).members[at]
+  room_b = comparison.b.of(id).members[at]
+
+  var faults = List<Text>()
+  if findings.is_pointer(a, b) { faults.push("stored pointer") }
+  if a.meaning != b.meaning {
+    faults.push(change(a.meaning.describe(), b.meaning.describe()))
+  }
+
+  if room_a.size != room_b.size { faults.push("size {change(room_a.size, room_b.size)}") }
+  if room_a.align != room_b.align {
+    faults.push("alignment {change(room_a.align, room_b.align)}")
+  }
+
+  faults.join(", ")
+}
+
+fn faulty_entry(comparison: Comparison, faulty: FaultyType) -> Text {
+  record = comparison.schema.records[faulty.record]
+  var rows = List<List<Text>>()
+  if faulty.has_raised_align {
+    rule = change(comparison.a.platform.record_align, comparison.b.platform.record_align)
+    rows.push(["line {record.line}", "(whole {record.shape.name})", "record_align {rule}"])
+  }
+
+  for at in faulty.fields {
+    field = record.fields[at]
+    faults = field_faults(comparison, faulty.record, at)
+    rows.push(["line {field.line}", "{field.name}: {field.written}", faults])
+  }
+
+  var entry = "{record.shape.name} {record_names(comparison, [faulty.record])}\n"
+  entry += prose.columns(rows)
+  if not faulty.affects.is_empty() {
+    entry += "  affects {record_names(comparison, faulty.affects)}\n"
+  }
+
+  entry
+}
+
+fn origin_name(comparison: Comparison, origin: Origin) -> Text {
+  record = comparison.schema.records[origin.record]
+  at = origin.field else return "the alignment of {record.name} (line {record.line})"
+  "{record.name}.{record.fields[at].name} (line {record.fields[at].line})"
+}
+
+fn cascade_entry(comparison: Comparison, traced: Traced) -> Text {
+  record = comparison.schema.records[traced.record]
+  a = comparison.a.of(traced.record).layout
+  b = comparison.b.of(traced.record).layout
+
+  var rows: List<List<Text>> = [["field", "offset", "size"]]
+  for at in traced.cascade.fields {
+    offset = change(a.fields[at].offset, b.fields[at].offset)
+    rows.push([record.fields[at].name, offset, change(a.fields[at].size, b.fields[at].size)])
+  }
+
+  if traced.cascade.resizes_record {
+    rows.push(["(whole {record.shape.name})", "", change(a.size, b.size)])
+  }
+
+  origins = traced.origins.map(origin => origin_name(comparison, origin))
+  var entry = "In {record.name}, started by {origins[0]}\n"
+  if origins.size > 1 { entry += "and added to by {origins[1..].join(", ")}\n" }
+  entry + prose.columns(rows)
+}
+
+fn verdict(comparison: Comparison, found: Findings) -> Text {
+  saved_count = comparison.schema.records.count(record => record.is_saved)
+  if saved_count == 0 {
+    return "PASS: no record is marked `saved`, so nothing was checked."
+  }
+
+  if found.passes() {
+    return "PASS: {saved_count.with_noun("saved record")} would read the same on both platforms."
+  }
+
+  "FAIL: {found.faulty.size.with_noun("faulty type")}."
+}
+
+pub fn render(comparison: Comparison, found: Findings) -> Text {
+  platforms = "{comparison.a.platform.name} -> {comparison.b.platform.name}"
+  "Comparing {platforms}. Sizes are in bytes, and offsets count from a record's start.\n\n"
+    + section("Faulty types", found.faulty.map(faulty => faulty_entry(comparison, faulty)))
+    + section(
+      "Shifted and resized fields",
+      found.cascades.map(each => cascade_entry(comparison, each)),
+    )
+    + "{verdict(comparison, found)}\n"
+}

@@ -1,0 +1,24 @@
+import ./fixtures { compared, console, linux32 }
+import ./platform { Platform }
+
+fn report(text: Str, take other: Platform) -> Text {
+  comparison = compared(text, linux32(), other)
+  render(comparison, findings.examine(comparison))
+}
+
+test "a pointer and a change of meaning are named" {
+  text = report(`saved record Save { next: *Save, grade: char }`, console())
+  expect text.contains("line 1  next: *Save  stored pointer\n")
+  expect text.contains("line 1  grade: char  signed -> unsigned\n")
+}
+
+test "a cascade names each declaration that adds to it" {
+  text = report("saved record Save \{\n a: wchar_t\n b: wchar_t\n}", console())
+  expect text.contains("In Save, started by Save.a (line 2)\n  and added to by Save.b (line 3)\n")
+}
+
+test "record_align is named as a cause" {
+  text = report(`saved record Color { rgb: u8[3] }`, Platform { ..linux32(), record_align: 4 })
+  expect text.contains("line 1  (whole record)  record_align 1 -> 4\n")
+  expect text.contains("In Color, started by the alignment of Color (line 1)\n")
+}
