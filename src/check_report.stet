@@ -96,6 +96,26 @@ fn cascade_entry(comparison: Comparison, traced: Traced) -> Text {
   entry + prose.columns(rows)
 }
 
+fn byte_order_entries(comparison: Comparison, found: Findings) -> List<Text> {
+  if found.swapped.is_empty() { return [] }
+
+  rows: List<List<Text>> = found.swapped.map(swapped => {
+    record = comparison.schema.records[swapped.record]
+    [record.name, swapped.fields.map(at => record.fields[at].name).join(", ")]
+  })
+
+  order = change(comparison.a.platform.byte_order.name, comparison.b.platform.byte_order.name)
+  var entry = "byte_order {order} reverses the numbers in these fields\n"
+  entry += prose.columns(rows)
+  entry += "  affects {record_names(comparison, found.swap_affects)}\n"
+
+  unions = found.swap_affects.filter(id => comparison.schema.records[id].shape is :union)
+  if unions.is_empty() { return [entry] }
+
+  names = record_names(comparison, unions)
+  [entry, "To swap these unions, a loader has to know which alternative is in use: {names}"]
+}
+
 fn verdict(comparison: Comparison, found: Findings) -> Text {
   saved_count = comparison.schema.records.count(record => record.is_saved)
   if saved_count == 0 {
@@ -106,7 +126,14 @@ fn verdict(comparison: Comparison, found: Findings) -> Text {
     return "PASS: {saved_count.with_noun("saved record")} would read the same on both platforms."
   }
 
-  "FAIL: {found.faulty.size.with_noun("faulty type")}."
+  var reasons = List<Text>()
+  if not found.faulty.is_empty() { reasons.push(found.faulty.size.with_noun("faulty type")) }
+  if not found.swapped.is_empty() {
+    swapped_count = found.swapped.sum(swapped => swapped.fields.size)
+    reasons.push("{swapped_count.with_noun("field")} in the opposite byte order")
+  }
+
+  "FAIL: {reasons.join(", and ")}."
 }
 
 pub fn render(comparison: Comparison, found: Findings) -> Text {
@@ -117,5 +144,6 @@ pub fn render(comparison: Comparison, found: Findings) -> Text {
       "Shifted and resized fields",
       found.cascades.map(each => cascade_entry(comparison, each)),
     )
+    + section("Byte order", byte_order_entries(comparison, found))
     + "{verdict(comparison, found)}\n"
 }

@@ -22,3 +22,26 @@ test "record_align is named as a cause" {
   expect text.contains("line 1  (whole record)  record_align 1 -> 4\n")
   expect text.contains("In Color, started by the alignment of Color (line 1)\n")
 }
+
+test "byte order is one finding, with every field that it reverses" {
+  text = `
+    record Point { x: float, y: float, flags: u8[4] }
+    union Place { point: Point, name: u8[12] }
+    record Label { text: u8[4] }
+    saved record Save { place: Place, label: Label, scores: u16[2] }
+    `
+  expected = `
+    Byte order
+
+      byte_order little -> big reverses the numbers in these fields
+        Point  x, y
+        Save   scores
+        affects Point, Place, Save (saved)
+
+      To swap these unions, a loader has to know which alternative is in use: Place
+
+    FAIL: 3 fields in the opposite byte order.
+
+    `
+  expect report(text, console()).ends_with(expected)
+}

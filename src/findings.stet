@@ -15,9 +15,18 @@ pub data FaultyType {
   affects: List<RecordId>,
 }
 
-pub data Findings { faulty: List<FaultyType>, cascades: List<Traced> }
+// A record's own fields whose bytes the two platforms keep in opposite orders.
+pub data Swapped { record: RecordId, fields: List<Size> }
 
-pub fn Findings.passes(self) -> Bool { @faulty.is_empty() }
+// Byte order is one cause however many fields it reverses, so it doesn't make each type faulty.
+pub data Findings {
+  faulty: List<FaultyType>,
+  cascades: List<Traced>,
+  swapped: List<Swapped>,
+  swap_affects: List<RecordId>,  // The swapped records, and all that hold them.
+}
+
+pub fn Findings.passes(self) -> Bool { @faulty.is_empty() and @swapped.is_empty() }
 
 pub fn is_pointer(a: Scalar, b: Scalar) -> Bool {
   a.meaning.kind is :pointer or b.meaning.kind is :pointer
@@ -27,6 +36,28 @@ pub fn is_pointer(a: Scalar, b: Scalar) -> Bool {
 // harm only where it starts a cascade.
 fn is_misread(a: Scalar, b: Scalar) -> Bool {
   a.footprint.size != b.footprint.size or a.meaning != b.meaning or is_pointer(a, b)
+}
+
+// Raw bytes have no order, and swapping a pointer wouldn't mend it.
+fn has_byte_order(scalar: Scalar) -> Bool {
+  scalar.footprint.size > 1 and scalar.meaning.kind is :signed | :unsigned | :float
+}
+
+fn swapped_fields(comparison: Comparison) -> List<Swapped> {
+  var swapped = List<Swapped>()
+  if comparison.a.platform.byte_order == comparison.b.platform.byte_order { return swapped }
+
+  for id: RecordId, record in comparison.schema.records {
+    var fields = List<Size>()
+    for at, field in record.fields {
+      (a, b) = comparison.scalars(field) else continue
+      if has_byte_order(a) or has_byte_order(b) { fields.push(at) }
+    }
+
+    if not fields.is_empty() { swapped.push(Swapped { record: id, fields }) }
+  }
+
+  swapped
 }
 
 // For each record, those that hold it directly.
@@ -48,10 +79,7 @@ fn Holders.spread(self, records: [RecordId]) -> List<RecordId> {
   graph.reachable(records, record => @of[record].keys()).keys().sorted()
 }
 
-pub fn examine(comparison: Comparison) -> Findings {
-  cascades = trace.trace(comparison)
-  holders = Holders.new(comparison.schema)
-
+fn faulty_types(comparison: Comparison, cascades: [Traced], holders: Holders) -> List<FaultyType> {
   // For each declaration at fault, the records in which its harm first shows.
   var harmed = Map<Origin, List<RecordId>>()
   for traced in cascades {
@@ -79,5 +107,17 @@ pub fn examine(comparison: Comparison) -> Findings {
     faulty.push(FaultyType { record: id, fields, has_raised_align, affects })
   }
 
-  Findings { faulty, cascades }
+  faulty
+}
+
+pub fn examine(comparison: Comparison) -> Findings {
+  holders = Holders.new(comparison.schema)
+  cascades = trace.trace(comparison)
+  swapped = swapped_fields(comparison)
+  Findings {
+    faulty: faulty_types(comparison, cascades, holders),
+    cascades,
+    swapped,
+    swap_affects: holders.spread(swapped.map(each => each.record)),
+  }
 }

@@ -65,3 +65,10 @@ test "a type that never reaches saved data isn't examined" {
   text = `saved record Save { level: int } record Live { save: Save, id: long, window: HWND }`
   expect examine(compared(text, linux32(), linux64())).passes()
 }
+
+test "byte order fails the check only for numbers wider than a byte" {
+  little = linux32_with("u32", Meaning { kind: :bytes })
+  big = Platform { ..little, byte_order: :big }
+  expect examine(compared(`saved record Save { name: char[8], tag: u32 }`, little, big)).passes()
+  expect not examine(compared(`saved record Save { level: u16 }`, little, big)).passes()
+}
