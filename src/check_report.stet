@@ -1,9 +1,10 @@
 // Writes the output of `savecheck check`.
 
 import ./findings { FaultyType, Findings }
+import ./layout { Layout, Span }
 import ./measure { Comparison }
 import ./prose
-import ./schema { RecordId }
+import ./schema { Record, RecordId }
 import ./trace { Origin, Traced }
 
 // A value on both platforms, which is written once if it's the same.
@@ -116,6 +117,49 @@ fn byte_order_entries(comparison: Comparison, found: Findings) -> List<Text> {
   [entry, "To swap these unions, a loader has to know which alternative is in use: {names}"]
 }
 
+// Returns the run of padding that starts at this offset, if there is one.
+fn padding_at(layout: Layout, offset: Int) -> Span? {
+  span = try layout.padding.get(layout.padding.partition_point(span => span.offset < offset))
+  if span.offset == offset { span } else { none }
+}
+
+fn padding_cell(padding: Span?) -> Text {
+  span = padding else return "none"
+  "{prose.byte_count(span.size)} at {span.offset}"
+}
+
+// A row for each place where either platform pads the record.
+fn padding_rows(record: Record, a: Layout, b: Layout) -> List<List<Text>> {
+  var rows = List<List<Text>>()
+  if record.shape is :union {
+    if a.padding.is_empty() and b.padding.is_empty() { return rows }
+    place = "the largest alternative of {record.name}"
+    return [[place, padding_cell(a.padding.first()), padding_cell(b.padding.first())]]
+  }
+
+  for at, field in record.fields {
+    on_a = padding_at(a, a.fields[at].end())
+    on_b = padding_at(b, b.fields[at].end())
+    if on_a is none and on_b is none { continue }
+    rows.push(["{record.name}.{field.name}", padding_cell(on_a), padding_cell(on_b)])
+  }
+
+  rows
+}
+
+fn padding_entries(comparison: Comparison) -> List<Text> {
+  var rows: List<List<Text>> = [["after", comparison.a.platform.name, comparison.b.platform.name]]
+  for id: RecordId, record in comparison.schema.records {
+    rows.append(padding_rows(record, comparison.a.of(id).layout, comparison.b.of(id).layout))
+  }
+
+  if rows.size == 1 { return [] }
+  [
+    "These bytes are saved with whatever was in memory. That doesn't fail the check.\n"
+      + prose.columns(rows),
+  ]
+}
+
 fn verdict(comparison: Comparison, found: Findings) -> Text {
   saved_count = comparison.schema.records.count(record => record.is_saved)
   if saved_count == 0 {
@@ -145,5 +189,6 @@ pub fn render(comparison: Comparison, found: Findings) -> Text {
       found.cascades.map(each => cascade_entry(comparison, each)),
     )
     + section("Byte order", byte_order_entries(comparison, found))
+    + section("Unused padding", padding_entries(comparison))
     + "{verdict(comparison, found)}\n"
 }

@@ -45,3 +45,21 @@ test "byte order is one finding, with every field that it reverses" {
     `
   expect report(text, console()).ends_with(expected)
 }
+
+test "padding is reported, and passes if it moves nothing" {
+  expected = `
+        after      linux32       linux32
+        Save.kind  1 byte at 1   1 byte at 1
+        Save.last  3 bytes at 9  3 bytes at 9
+
+    PASS: 1 saved record would read the same on both platforms.
+
+    `
+  expect report(`saved record Save { kind: u8, count: u16, gold: u32, last: u8 }`, linux32())
+    .ends_with(expected)
+}
+
+test "padding that only one platform has is reported" {
+  expect report(`saved record Save { level: int, time: double }`, console())
+    .contains("Save.level  none     4 bytes at 4\n")
+}

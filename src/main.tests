@@ -96,6 +96,13 @@ test "check reports a faulty type once, and the cascades that it starts" with sc
         item            4 -> 8  12 -> 16
         (whole record)          16 -> 24
 
+    Unused padding
+
+      These bytes are saved with whatever was in memory. That doesn't fail the check.
+        after                            linux32       linux64
+        the largest alternative of Item  3 bytes at 9  7 bytes at 9
+        Save.version                     3 bytes at 1  7 bytes at 1
+
     FAIL: 1 faulty type.
 
     `
