@@ -1,0 +1,51 @@
+#!/bin/sh
+# Runs the built program on very deep, very wide and very many records.
+set -eu
+examples=$(dirname "$0")/../examples
+
+# Checks and lays out the records in a file, and expects the check to fail with this verdict.
+expect_verdict() {
+  code=0
+  "$PROGRAM" check "$1" "$examples/linux32.platform" "$examples/linux64.platform" > out || code=$?
+  verdict=$(tail -n 1 out)
+  if [ "$code" != 1 ] || [ "$verdict" != "$2" ]; then
+    echo "$1: expected exit code 1 and '$2', but got $code and '$verdict'"
+    exit 1
+  fi
+  "$PROGRAM" layout "$1" "$examples/linux64.platform" > layout
+}
+
+# One fault at the bottom of 100,000 levels.
+awk 'BEGIN {
+  print "saved record Save { inner: R100000 }"
+  for (n = 100000; n > 0; n--) print "record R" n " { tag: u8, inner: R" n - 1 " }"
+  print "record R0 { id: long }"
+}' > deep
+expect_verdict deep 'FAIL: 1 faulty type.'
+grep -q 'In Save, started by R0.id (line 100002)' out
+
+# 100,000 faulty fields in a record, and as many in a union.
+awk 'BEGIN {
+  for (shape = 0; shape < 2; shape++) {
+    print shape ? "saved union U {" : "saved record R {"
+    for (n = 1; n <= 100000; n++) print "tag" n ": u8, id" n ": long[" n "]"
+    print "}"
+  }
+}' > wide
+expect_verdict wide 'FAIL: 2 faulty types.'
+
+# 50,000 faulty types in one save.
+awk 'BEGIN {
+  for (n = 0; n < 50000; n++) print "record R" n " { id: long }"
+  print "saved record Save {"
+  for (n = 0; n < 50000; n++) print "f" n ": R" n
+  print "}"
+}' > many
+expect_verdict many 'FAIL: 50,000 faulty types.'
+
+# 2^50 paths lead to the faulty type, and it's still reported once.
+awk 'BEGIN {
+  print "record R0 { id: long }"
+  for (n = 1; n <= 50; n++) print "saved record R" n " { a: R" n - 1 ", b: R" n - 1 " }"
+}' > doubling
+expect_verdict doubling 'FAIL: 1 faulty type.'
