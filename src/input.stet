@@ -10,5 +10,8 @@ pub fn is_name(word: Str) -> Bool {
   not first.is_digit() and word.bytes.all(byte => name_bytes.has(byte))
 }
 
-// Editors on Windows often begin a file with this mark.
-pub fn without_byte_order_mark(text: Str) -> Str { text.trim_prefix("\u{feff}") }
+// Drops a byte-order mark, and ends every line with LF. A comment ends at LF, so in a file from a
+// classic Mac it would otherwise hide all the declarations after it.
+pub fn normalized(text: Str) -> Text {
+  text.trim_prefix("\u{feff}").replace("\r\n", "\n").replace("\r", "\n")
+}

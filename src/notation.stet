@@ -98,7 +98,7 @@ fn Parser.declaration(edit self) -> Declaration {
 }
 
 pub fn parse(text: Str) -> List<Declaration> {
-  source = input.without_byte_order_mark(text)
+  source = input.normalized(text)
   var parser = Parser {
     scanner: scan.new(source, scan.Comments { line: "#" }),
     lines: scan.LineIndex.new(source),

@@ -27,6 +27,10 @@ test "an empty file and a file from Windows are read" {
   expect parse("\u{feff}record A \{\r\n a: int\r\n}\r\n")[0].fields[0].line == 2
 }
 
+test "a comment ends at a lone carriage return" {
+  expect parse("# Old.\rsaved record A \{ a: int }\r").map(found => found.line) == [2]
+}
+
 test "a syntax error gives its line and what was expected" {
   expect mistake_in(`struct A {}`) == "1: expected `record` or `union`"
   expect mistake_in(`saved union {}`) == "1: expected the union's name"

@@ -118,7 +118,7 @@ fn missing(keyword: Str) -> BadInput {
 
 pub fn parse(text: Str) -> Platform {
   var draft = Draft {}
-  for index, line in input.without_byte_order_mark(text).lines() {
+  for index, line in input.normalized(text).lines() {
     (rule, _) = line.cut('#')
     draft.add_rule(rule.words().list()) catch e {
       fail BadInput { line: index + 1, message: e.message }
