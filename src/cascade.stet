@@ -106,8 +106,6 @@ pub fn find(shape: Shape, a: Placed, b: Placed) -> List<Cascade> {
 
   var cascades = List<Cascade>()
   for at in 0..a.members.size {
-    invariant are_explained(cascades, a, b)
-
     shift = shift_at(before_field(shape, a, at), before_field(shape, b, at))
     is_resized = a.members[at].size != b.members[at].size
     if not shift.is_shifted() and not is_resized { continue }

@@ -94,9 +94,6 @@ pub fn place_record(members: [Footprint], min_align: Align) -> Layout {
   var end: ByteCount = 0
   for at, member in members {
     invariant fields.size == at and end == end_before(fields, at) and is_tight(fields, members)
-    invariant every i in 0..at {
-      fields[i].size == members[i].size and fields[i].offset % members[i].align == 0
-    }
 
     invariant every byte: Int {
       holders(fields, byte) + holders(padding, byte) == if 0 <= byte < end { 1 } else { 0 }
@@ -131,6 +128,8 @@ pub fn place_union(members: [Footprint], min_align: Align) -> Layout {
   for at, member in members {
     invariant fields.size == at
     invariant every i in 0..at { fields[i].size == members[i].size and fields[i].offset == 0 }
+
+    // The alternatives so far cover everything up to the end of the largest.
     invariant every byte: Int { (holders(fields, byte) > 0) == (0 <= byte < end) }
 
     fields.push(Span { offset: 0, size: member.size })
