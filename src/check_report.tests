@@ -1,8 +1,8 @@
-import ./fixtures { compared, console, linux32 }
-import ./platform { Platform }
+import ./fixtures { compared, console, linux32, linux32_with }
+import ./platform { Meaning, Platform }
 
-fn report(text: Str, take other: Platform) -> Text {
-  comparison = compared(text, linux32(), other)
+fn report(text: Str, take other: Platform, take first: Platform = linux32()) -> Text {
+  comparison = compared(text, first, other)
   render(comparison, findings.examine(comparison))
 }
 
@@ -62,4 +62,36 @@ test "padding is reported, and passes if it moves nothing" {
 test "padding that only one platform has is reported" {
   expect report(`saved record Save { level: int, time: double }`, console())
     .contains("Save.level  none     4 bytes at 4\n")
+}
+
+test "padding that only the first platform has is reported" {
+  expect report(`saved record Save { level: int, time: double }`, linux32(), first: console())
+    .contains("Save.level  4 bytes at 4  none\n")
+}
+
+test "a union's padding is reported whichever platform has it" {
+  text = `saved union Value { name: u8[12], time: double }`
+  expect report(text, console()).contains("alternative of Value  none     4 bytes at 12\n")
+  expect report(text, linux32(), first: console())
+    .contains("alternative of Value  4 bytes at 12  none\n")
+}
+
+test "a type that's a pointer on either platform is named as one" {
+  text = `saved record Save { window: u32 }`
+  handles = linux32_with("u32", Meaning { kind: :pointer })
+  expect report(text, handles).contains("window: u32  stored pointer, unsigned -> pointer\n")
+  expect report(text, linux32(), first: handles)
+    .contains("window: u32  stored pointer, pointer -> unsigned\n")
+}
+
+test "a field that's a number on either platform is among those that byte order reverses" {
+  raw = Platform { ..linux32_with("u32", Meaning { kind: :bytes }), byte_order: :big }
+  (first, second) = each((linux32(), raw), (raw, linux32()))
+  expect report(`saved record Save { tag: u32 }`, second, first)
+    .ends_with("FAIL: 1 faulty type, and 1 field in the opposite byte order.\n")
+}
+
+test "a change of format is named" {
+  other = linux32_with("float", Meaning { kind: :float, format: "vax" })
+  expect report(`saved record Save { speed: float }`, other).contains(" -> float (vax)\n")
 }

@@ -1,4 +1,4 @@
-import ./fixtures { compared, linux32, linux64 }
+import ./fixtures { compared, linux32, linux32_with, linux64 }
 import ./platform { Meaning, Platform }
 
 // Each faulty type, with its faulty fields and the records that it affects.
@@ -10,13 +10,6 @@ fn faults(text: Str, take other: Platform = linux64()) -> List<Text> {
     affects = faulty.affects.map(id => comparison.schema.records[id].name).join(" ")
     "{record.name}({fields}) -> {affects}"
   })
-}
-
-fn linux32_with(name: Str, take meaning: Meaning) -> Platform {
-  var changed = linux32()
-  edit scalar = changed.types.get(name) else panic("linux32 has this type")
-  scalar.meaning = meaning
-  changed
 }
 
 test "a faulty type is found once, however many records hold it" {

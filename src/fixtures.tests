@@ -2,7 +2,7 @@
 
 import ./measure { Comparison }
 import ./notation
-import ./platform { Platform }
+import ./platform { Meaning, Platform }
 import ./schema
 
 pub const linux32_file: [u8] = embed "../examples/linux32.platform"
@@ -12,6 +12,13 @@ pub const console_file: [u8] = embed "../examples/console.platform"
 pub fn linux32() -> Platform { platform.parse(linux32_file.utf8_lossy()) }
 pub fn linux64() -> Platform { platform.parse(linux64_file.utf8_lossy()) }
 pub fn console() -> Platform { platform.parse(console_file.utf8_lossy()) }
+
+pub fn linux32_with(name: Str, take meaning: Meaning) -> Platform {
+  var changed = linux32()
+  edit scalar = changed.types.get(name) else panic("linux32 has this type")
+  scalar.meaning = meaning
+  changed
+}
 
 pub fn compared(text: Str, take a: Platform, take b: Platform) -> Comparison {
   measure.compare(schema.of_saved(notation.parse(text)), a, b)

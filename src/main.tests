@@ -52,6 +52,14 @@ test "layout prints a record that's named, saved or not" with scenarios {
   })
 }
 
+test "layout says so when nothing is saved" with scenarios {
+  with_tool(() => {
+    write_file("unsaved", `record Live { id: long }`)
+    expect run_command("layout unsaved linux32")
+      == CommandResult { stdout: "No record is marked `saved`. Name those to lay out.\n" }
+  })
+}
+
 test "a mistake is reported with its file and line" with scenarios {
   with_tool(() => {
     write_file("bad", "\nsaved record A \{ n: quad }")

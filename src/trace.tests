@@ -52,3 +52,20 @@ test "record_align is traced to the record that it pads" {
   text = `record Color { rgb: u8[3] } saved record Save { colors: Color[2], level: u8 }`
   expect traces(text, Platform { ..linux32(), record_align: 4 }) == ["Color: Color", "Save: Color"]
 }
+
+test "a holder names what started a nested record's cascade, and not what added to it" {
+  text = `
+    record Item { id: long, weight: size_t }
+    record Bag { items: Item[2], owner: long }
+    saved record Save { bag: Bag }
+    `
+  expect traces(text) == ["Item: Item.id Item.weight", "Bag: Item.id Bag.owner", "Save: Item.id"]
+}
+
+test "an alignment that several fields give a record is traced to the first" {
+  text = `
+    record Lap { flags: u8[8], seconds: double, ticks: u64 }
+    saved record Save { number: int, lap: Lap }
+    `
+  expect traces(text) == ["Save: Lap.seconds"]
+}
