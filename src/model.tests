@@ -9,27 +9,38 @@ import ./measure { Comparison, Measured }
 import ./platform
 import ./schema { RecordId }
 
-data Type { size: Int, align: Int, kind: Text }
+data Type { size: Int, align: Int, kind: Text, format: Text? = none }
 
 // The first type is the pointer.
 data Machine { is_big: Bool, record_align: Int, types: List<Type> }
 
-data Member { is_record: Bool, target: Int, count: Int }
+data Member { is_record: Bool, target: Int, lengths: List<Int> }
 data Struct { is_union: Bool, is_saved: Bool, members: List<Member> }
 data World { structs: List<Struct>, a: Machine, b: Machine }
 
 const type_count = 5
-const kinds: List<Text> = ["signed", "unsigned", "bytes"]
+const kinds: List<Text> = ["signed", "unsigned", "float", "bytes"]
+const formats: List<Text?> = [none, none, "ieee", "vax"]
+const array_shapes: List<List<Int>> = [[], [], [], [], [], [1], [3], [2, 3]]
 
-fn random_type(edit rng: random.Rng, kind: Str) -> Type {
+// A pointer always fails the check, so it's rare.
+fn random_kind(edit rng: random.Rng) -> Text {
+  if rng.below(16) == 0 { "pointer" } else { kinds[rng.below(kinds.size)] }
+}
+
+fn random_type(edit rng: random.Rng, kind: Str, take format: Text?) -> Type {
   align = 1 << rng.below(4)
-  Type { size: align * (1 + rng.below(2)), align, kind }
+  Type { size: align * (1 + rng.below(3)), align, kind, format }
 }
 
 // The second machine differs in only a few rules, so that many worlds pass or nearly do.
 fn random_machines(edit rng: random.Rng) -> (Machine, Machine) {
-  var types: List<Type> = [random_type(edit rng, "pointer")]
-  for _ in 1..type_count { types.push(random_type(edit rng, kinds[rng.below(3)])) }
+  var types: List<Type> = [random_type(edit rng, "pointer", none)]
+  for _ in 1..type_count {
+    kind = random_kind(edit rng)
+    format = formats[rng.below(formats.size)]
+    types.push(random_type(edit rng, kind, format))
+  }
 
   a = Machine {
     is_big: rng.below(2) == 0,
@@ -40,16 +51,17 @@ fn random_machines(edit rng: random.Rng) -> (Machine, Machine) {
   var b = a
   for _ in 0..1 + rng.below(3) {
     at = rng.below(type_count)
-    match rng.below(9) {
+    match rng.below(10) {
       0 => b.is_big = not b.is_big
       1 => b.record_align = 1 << rng.below(3)
-      2 if at > 0 => b.types[at].kind = kinds[rng.below(3)]
-      3..=5 => b.types[at] = random_type(edit rng, b.types[at].kind)
-      else => b.types[at].align = min(1 << rng.below(4), b.types[at].size)
+      2 if at > 0 => b.types[at].kind = random_kind(edit rng)
+      3 if at > 0 => b.types[at].format = formats[rng.below(formats.size)]
+      4..=6 => b.types[at] = random_type(edit rng, b.types[at].kind, b.types[at].format)
+      else => b.types[at].align = (1 << rng.below(4)).gcd(b.types[at].size)
     }
   }
 
-  (a, b)
+  if rng.below(2) == 0 { (a, b) } else { (b, a) }
 }
 
 fn random_world(edit rng: random.Rng) -> World {
@@ -66,7 +78,8 @@ fn random_world(edit rng: random.Rng) -> World {
         1 + rng.below(type_count - 1)
       }
 
-      members.push(Member { is_record, target, count: if rng.below(4) == 0 { 3 } else { 1 } })
+      lengths = array_shapes[rng.below(array_shapes.size)]
+      members.push(Member { is_record, target, lengths })
     }
 
     structs.push(Struct { is_union: rng.below(4) == 0, is_saved: rng.below(2) == 0, members })
@@ -81,10 +94,22 @@ fn Machine.source(self) -> Text {
   text += "record_align {@record_align}\n"
   for at, each in @types {
     start = if at == 0 { "pointer" } else { "type t{at} {each.kind}" }
-    text += "{start} size {each.size} align {each.align}\n"
+    text += "{start} size {each.size} align {each.align}"
+    text += if each.format is some(format) { " format {format}\n" } else { "\n" }
   }
 
   text
+}
+
+fn Member.written(self) -> Text {
+  prefix = if @is_record { "R" } else if @target == 0 { "*R" } else { "t" }
+  "{prefix}{@target}" + @lengths.map(length => "[{length}]").join("")
+}
+
+fn Member.count(self) -> Int {
+  var count = 1
+  for length in @lengths { count *= length }
+  count
 }
 
 // Holders come first, which isn't the order that the checker works in.
@@ -93,11 +118,7 @@ fn World.source(self) -> Text {
   for number, each in reverse @structs {
     if each.is_saved { text += "saved " }
     text += "{if each.is_union { "union" } else { "record" }} R{number} \{\n"
-    for at, member in each.members {
-      prefix = if member.is_record { "R" } else if member.target == 0 { "*R" } else { "t" }
-      text += "  f{at}: {prefix}{member.target}[{member.count}]\n"
-    }
-
+    for at, member in each.members { text += "  f{at}: {member.written()}\n" }
     text += "}\n"
   }
 
@@ -105,7 +126,7 @@ fn World.source(self) -> Text {
 }
 
 // A value in memory. A record is one too, and comes before those inside it.
-data Value { offset: Int, size: Int, kind: Text }
+data Value { offset: Int, size: Int, kind: Text, format: Text? = none }
 
 // `fields` has each member's offset and size.
 data Image { size: Int, align: Int, fields: List<(Int, Int)>, values: List<Value> }
@@ -118,14 +139,14 @@ fn World.image(self, machine: Machine, number: Int) -> Image {
       @image(machine, member.target)
     } else {
       scalar = machine.types[member.target]
-      value = Value { offset: 0, size: scalar.size, kind: scalar.kind }
+      value = Value { offset: 0, size: scalar.size, kind: scalar.kind, format: scalar.format }
       Image { size: scalar.size, align: scalar.align, fields: [], values: [value] }
     }
 
     var offset = if @structs[number].is_union { 0 } else { size }
     while offset % item.align != 0 { offset += 1 }
-    fields.push((offset, item.size * member.count))
-    for _ in 0..member.count {
+    fields.push((offset, item.size * member.count()))
+    for _ in 0..member.count() {
       for value in item.values {
         values.push(Value { ..value, offset: offset + value.offset })
       }
@@ -153,9 +174,13 @@ fn World.is_misread(self, number: Int) -> Bool {
   values != @image(@b, number).values or values.any(value => value.kind == "pointer")
 }
 
+fn is_wide_number(size: Int, kind: Str) -> Bool {
+  size > 1 and kind is "signed" | "unsigned" | "float"
+}
+
 fn World.is_reversed(self, number: Int) -> Bool {
   @a.is_big != @b.is_big
-    and @image(@a, number).values.any(value => value.size > 1 and value.kind.ends_with("signed"))
+    and @image(@a, number).values.any(value => is_wide_number(value.size, value.kind))
 }
 
 fn World.comparison(self, extra: Str = "") -> Comparison {
@@ -168,7 +193,32 @@ fn number_of(comparison: Comparison, id: RecordId) -> Int {
 
 fn for_each_world(check: fn(World)) {
   var rng = random.new(1)
-  for _ in 0..1500 { check(random_world(edit rng)) }
+  for _ in 0..3000 { check(random_world(edit rng)) }
+}
+
+test "the worlds save each kind of type, and change each part of its meaning" {
+  var seen = Set<Text>()
+  for_each_world(world => {
+    for member in world.structs.filter(each => each.is_saved).flat_map(each => each.members) {
+      if member.is_record or member.target == 0 { continue }
+      (a, b) = (world.a.types[member.target], world.b.types[member.target])
+      if a == b and world.a.is_big != world.b.is_big { seen.add("reversed {a.kind}") }
+      if a != b and a == Type { ..b, format: a.format } { seen.add("only the format") }
+      if a.kind == "pointer" and b.kind != "pointer" { seen.add("a pointer on the first") }
+      if a.kind != "pointer" and b.kind == "pointer" { seen.add("a pointer on the second") }
+    }
+  })
+
+  expect seen.keys().sorted() == [
+    "a pointer on the first",
+    "a pointer on the second",
+    "only the format",
+    "reversed bytes",
+    "reversed float",
+    "reversed pointer",
+    "reversed signed",
+    "reversed unsigned",
+  ]
 }
 
 fn expect_layout(measured: Measured, id: RecordId, image: Image) {
@@ -201,7 +251,7 @@ test "the check passes exactly when every saved value would read the same" {
     if is_safe { passes += 1 } else { failures += 1 }
   })
 
-  expect passes > 300 and failures > 300
+  expect passes > 600 and failures > 600
 }
 
 test "the cascades have each shifted or resized field once, and no other" {
@@ -269,7 +319,7 @@ test "a faulty type is reported once, with the records that it affects" {
         is_always_harmful = world.structs[inner].members.any(member => {
           if member.is_record { return false }
           (a, b) = (world.a.types[member.target], world.b.types[member.target])
-          a.size != b.size or a.kind != b.kind or a.kind == "pointer"
+          a.size != b.size or a.kind != b.kind or a.format != b.format or a.kind == "pointer"
         })
 
         if is_always_harmful and world.holds(number, inner) { expect each.affects.has(id) }
