@@ -131,20 +131,25 @@ data Value { offset: Int, size: Int, kind: Text, format: Text? = none }
 // `fields` has each member's offset and size.
 data Image { size: Int, align: Int, fields: List<(Int, Int)>, values: List<Value> }
 
+fn World.item(self, machine: Machine, member: Member) -> Image {
+  if member.is_record { return @image(machine, member.target) }
+  scalar = machine.types[member.target]
+  value = Value { offset: 0, size: scalar.size, kind: scalar.kind, format: scalar.format }
+  Image { size: scalar.size, align: scalar.align, fields: [], values: [value] }
+}
+
+fn aligned(offset: Int, align: Int) -> Int {
+  var next = offset
+  while next % align != 0 { next += 1 }
+  next
+}
+
 fn World.image(self, machine: Machine, number: Int) -> Image {
   var size = 0, align = machine.record_align
   var fields = List<(Int, Int)>(), values = List<Value>()
   for member in @structs[number].members {
-    item = if member.is_record {
-      @image(machine, member.target)
-    } else {
-      scalar = machine.types[member.target]
-      value = Value { offset: 0, size: scalar.size, kind: scalar.kind, format: scalar.format }
-      Image { size: scalar.size, align: scalar.align, fields: [], values: [value] }
-    }
-
-    var offset = if @structs[number].is_union { 0 } else { size }
-    while offset % item.align != 0 { offset += 1 }
+    item = @item(machine, member)
+    var offset = if @structs[number].is_union { 0 } else { aligned(size, item.align) }
     fields.push((offset, item.size * member.count()))
     for _ in 0..member.count() {
       for value in item.values {
@@ -158,7 +163,7 @@ fn World.image(self, machine: Machine, number: Int) -> Image {
     align = max(align, item.align)
   }
 
-  while size % align != 0 { size += 1 }
+  size = aligned(size, align)
   values.insert(0, Value { offset: 0, size, kind: "record" })
   Image { size, align, fields, values }
 }
@@ -183,12 +188,121 @@ fn World.is_reversed(self, number: Int) -> Bool {
     and @image(@a, number).values.any(value => is_wide_number(value.size, value.kind))
 }
 
+// A declaration to blame. It's the record's own alignment if `member` is none.
+data Cause { number: Int, member: Int? }
+
+// A cascade. Its first cause started it.
+data Run { members: List<Int> = [], resizes: Bool = false, causes: List<Cause> = [] }
+
+fn World.size_cause(self, number: Int, at: Int) -> Cause {
+  member = @structs[number].members[at]
+  if not member.is_record { return Cause { number, member: at } }
+  @runs(member.target).filter(run => run.resizes)[0].causes[0]
+}
+
+fn World.align_cause(self, number: Int, at: Int) -> Cause {
+  member = @structs[number].members[at]
+  if member.is_record { @own_align_cause(member.target) } else { Cause { number, member: at } }
+}
+
+fn World.own_align_cause(self, number: Int) -> Cause {
+  strictest = max(@image(@a, number).align, @image(@b, number).align)
+  for at, member in @structs[number].members {
+    if max(@item(@a, member).align, @item(@b, member).align) == strictest {
+      return @align_cause(number, at)
+    }
+  }
+
+  Cause { number, member: none }
+}
+
+// Says whether the ends would move what comes next under one of the alignments, and whether the
+// alignments would from one of the ends. Neither counts if it doesn't move.
+fn reasons(ends: [Int], aligns: [Int]) -> (Bool, Bool) {
+  if aligned(ends[0], aligns[0]) == aligned(ends[1], aligns[1]) { return (false, false) }
+  by_ends = aligns.any(align => aligned(ends[0], align) != aligned(ends[1], align))
+  by_aligns = ends.any(end => aligned(end, aligns[0]) != aligned(end, aligns[1]))
+  (by_ends, by_aligns)
+}
+
+fn Image.ends(self) -> List<Int> { @fields.map(((offset, size)) => offset + size) }
+
+fn World.runs(self, number: Int) -> List<Run> {
+  (a, b) = (@image(@a, number), @image(@b, number))
+  var runs = List<Run>()
+  for at, member in @structs[number].members {
+    if a.fields[at] == b.fields[at] { continue }
+    is_first = at == 0 or @structs[number].is_union
+    ends = if is_first { [0, 0] } else { [a.ends()[at - 1], b.ends()[at - 1]] }
+    (by_ends, by_aligns) = reasons(ends, [@item(@a, member).align, @item(@b, member).align])
+    if not by_ends { runs.push(Run {}) }
+    edit run = runs[runs.size - 1]
+    run.members.push(at)
+    if by_aligns { run.causes.push_unique(@align_cause(number, at)) }
+    if a.fields[at].1 != b.fields[at].1 { run.causes.push_unique(@size_cause(number, at)) }
+  }
+
+  if a.size == b.size { return runs }
+
+  ends = [a.ends().max() else 0, b.ends().max() else 0]
+  (by_ends, by_aligns) = reasons(ends, [a.align, b.align])
+  longer = if ends[0] > ends[1] { a } else { b }
+  furthest = longer.ends().find(max(ends[0], ends[1])) else panic("a member ends there")
+  if not by_ends { runs.push(Run {}) }
+  edit run = runs.last_where(each => not by_ends or each.members.has(furthest))
+    else panic("the furthest member differs")
+  run.resizes = true
+  if by_aligns { run.causes.push_unique(@own_align_cause(number)) }
+  runs
+}
+
+// The records that reach saved data.
+fn World.checked(self) -> List<Int> {
+  numbers = List.filled_by(@structs.size, number => number)
+  numbers.filter(inner => numbers.any(outer => @structs[outer].is_saved and @holds(outer, inner)))
+}
+
+// Whether this declaration starts or adds to a cascade in that record, or is misread there.
+fn World.harms(self, cause: Cause, number: Int) -> Bool {
+  if @runs(number).any(run => run.causes.has(cause)) { return true }
+  member = @structs[cause.number].members[cause.member else return false]
+  if number != cause.number or member.is_record { return false }
+  (a, b) = (@a.types[member.target], @b.types[member.target])
+  a.size != b.size or a.kind != b.kind or a.format != b.format or a.kind == "pointer"
+}
+
+// `members` are those at fault. `affects` is in the order of the records' numbers.
+data Fault { members: List<Int>, has_raised_align: Bool, affects: List<Int> }
+
+fn World.fault(self, number: Int) -> Fault? {
+  var causes: List<Cause> = [Cause { number, member: none }]
+  for at in 0..@structs[number].members.size { causes.push(Cause { number, member: at }) }
+
+  checked = @checked()
+  harmful = causes.filter(cause => checked.any(site => @harms(cause, site)))
+  if harmful.is_empty() { return none }
+
+  sites = checked.filter(site => harmful.any(cause => @harms(cause, site)))
+  Fault {
+    members: harmful.filter_map(cause => cause.member),
+    has_raised_align: harmful[0].member is none,
+    affects: checked.filter(outer => outer != number and sites.any(site => @holds(outer, site))),
+  }
+}
+
 fn World.comparison(self, extra: Str = "") -> Comparison {
   compared(@source() + extra, platform.parse(@a.source()), platform.parse(@b.source()))
 }
 
 fn number_of(comparison: Comparison, id: RecordId) -> Int {
   comparison.schema.records[id].name[1..].to_int() else panic("a record is named by its number")
+}
+
+// The checked records, in the order that the reports list them.
+fn numbers_in(comparison: Comparison) -> List<Int> {
+  var numbers = List<Int>()
+  for id: RecordId, _ in comparison.schema.records { numbers.push(number_of(comparison, id)) }
+  numbers
 }
 
 fn for_each_world(check: fn(World)) {
@@ -325,6 +439,49 @@ test "a faulty type is reported once, with the records that it affects" {
         if is_always_harmful and world.holds(number, inner) { expect each.affects.has(id) }
       }
     }
+  })
+}
+
+test "the records that are checked are those that reach saved data, each after those it holds" {
+  for_each_world(world => {
+    numbers = numbers_in(world.comparison())
+    expect numbers.sorted() == world.checked()
+    for at, number in numbers {
+      expect not numbers[at + 1..].any(later => world.holds(number, later))
+    }
+  })
+}
+
+test "the cascades and their origins are the model's, in its order" {
+  for_each_world(world => {
+    comparison = world.comparison()
+    runs = findings.examine(comparison).cascades.map(traced => Run {
+      members: traced.cascade.fields.map(at => Int(at)),
+      resizes: traced.cascade.resizes_record,
+      causes: traced.origins.map(origin => Cause {
+        number: number_of(comparison, origin.record),
+        member: origin.field.map(at => Int(at)),
+      }),
+    })
+
+    expect runs == numbers_in(comparison).flat_map(number => world.runs(number))
+  })
+}
+
+test "the faulty types, their fields and the records that they affect are the model's" {
+  for_each_world(world => {
+    comparison = world.comparison()
+    faults = findings.examine(comparison).faulty.map(faulty => {
+      fault = Fault {
+        members: faulty.fields.map(at => Int(at)),
+        has_raised_align: faulty.has_raised_align,
+        affects: faulty.affects.map(id => number_of(comparison, id)).sorted(),
+      }
+
+      (number_of(comparison, faulty.record), fault)
+    })
+
+    expect faults == numbers_in(comparison).filter_map(number => (number, try world.fault(number)))
   })
 }
 
