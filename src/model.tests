@@ -5,6 +5,7 @@ import random
 import ./check_report
 import ./findings
 import ./fixtures { compared }
+import ./layout_report
 import ./measure { Comparison, Measured }
 import ./platform
 import ./schema { RecordId }
@@ -89,8 +90,16 @@ fn random_world(edit rng: random.Rng) -> World {
   World { structs, a, b }
 }
 
-fn Machine.source(self) -> Text {
-  var text = "platform p\nbyte_order {if @is_big { "big" } else { "little" }}\n"
+fn Machine.byte_order(self) -> Str {
+  if @is_big { "big" } else { "little" }
+}
+
+fn Struct.shape(self) -> Str {
+  if @is_union { "union" } else { "record" }
+}
+
+fn Machine.source(self, name: Str) -> Text {
+  var text = "platform {name}\nbyte_order {@byte_order()}\n"
   text += "record_align {@record_align}\n"
   for at, each in @types {
     start = if at == 0 { "pointer" } else { "type t{at} {each.kind}" }
@@ -117,7 +126,7 @@ fn World.source(self) -> Text {
   var text = ""
   for number, each in reverse @structs {
     if each.is_saved { text += "saved " }
-    text += "{if each.is_union { "union" } else { "record" }} R{number} \{\n"
+    text += "{each.shape()} R{number} \{\n"
     for at, member in each.members { text += "  f{at}: {member.written()}\n" }
     text += "}\n"
   }
@@ -291,7 +300,7 @@ fn World.fault(self, number: Int) -> Fault? {
 }
 
 fn World.comparison(self, extra: Str = "") -> Comparison {
-  compared(@source() + extra, platform.parse(@a.source()), platform.parse(@b.source()))
+  compared(@source() + extra, platform.parse(@a.source("a")), platform.parse(@b.source("b")))
 }
 
 fn number_of(comparison: Comparison, id: RecordId) -> Int {
@@ -493,5 +502,209 @@ test "types that never reach saved data change nothing in the report" {
   unsaved = `record Live { first: R0, own: Live, own: HWND[0], next: *Live } union Live {}`
   for_each_world(world => {
     expect report(world.comparison(unsaved)) == report(world.comparison())
+  })
+}
+
+// The model's reports don't line up their columns, so they're compared word by word on each line.
+fn squeezed(text: Str) -> List<Text> {
+  text.lines().filter(line => not line.is_blank()).map(line => line.words().list().join(" "))
+}
+
+fn both(a: Str, b: Str) -> Text {
+  if a == b { a } else { "{a} -> {b}" }
+}
+
+fn bytes(count: Int) -> Text {
+  "{count} byte" + if count == 1 { "" } else { "s" }
+}
+
+fn titled(title: Str, lines: Str) -> Text {
+  if lines.is_empty() { "" } else { "{title}\n{lines}" }
+}
+
+fn Type.meaning(self) -> Text {
+  @kind + if @format is some(format) { " ({format})" } else { "" }
+}
+
+// Looks at each byte, and returns the offset and size of each run that no member covers.
+fn Image.padding(self) -> List<(Int, Int)> {
+  var runs = List<(Int, Int)>()
+  for byte in 0..@size {
+    if @fields.any(((offset, size)) => offset <= byte < offset + size) { continue }
+    if runs.last() is some((offset, size)) and offset + size == byte {
+      runs[runs.size - 1] = (offset, size + 1)
+    } else {
+      runs.push((byte, 1))
+    }
+  }
+
+  runs
+}
+
+fn World.names(self, numbers: [Int]) -> Text {
+  numbers.map(n => if @structs[n].is_saved { "R{n} (saved)" } else { "R{n}" }).join(", ")
+}
+
+fn World.line(self, number: Int, member: Int?) -> Text {
+  first = 1 + @structs[number + 1..].sum(each => each.members.size + 2)
+  "line {if member is some(at) { first + 1 + at } else { first }}"
+}
+
+fn World.cause_name(self, cause: Cause) -> Text {
+  line = @line(cause.number, cause.member)
+  at = cause.member else return "the alignment of R{cause.number} ({line})"
+  "R{cause.number}.f{at} ({line})"
+}
+
+fn World.faulty_lines(self, number: Int, order: [Int]) -> Text {
+  fault = @fault(number) else return ""
+  shape = @structs[number].shape()
+  var text = "{shape} {@names([number])}\n"
+  if fault.has_raised_align {
+    text += "{@line(number, none)} (whole {shape}) "
+    text += "record_align {@a.record_align} -> {@b.record_align}\n"
+  }
+
+  for at in fault.members {
+    member = @structs[number].members[at]
+    (a, b, count) = (@a.types[member.target], @b.types[member.target], member.count())
+    var faults = List<Text>()
+    if a.kind == "pointer" or b.kind == "pointer" { faults.push("stored pointer") }
+    if a.meaning() != b.meaning() { faults.push("{a.meaning()} -> {b.meaning()}") }
+    if a.size != b.size { faults.push("size {a.size * count} -> {b.size * count}") }
+    if a.align != b.align { faults.push("alignment {a.align} -> {b.align}") }
+    text += "{@line(number, at)} f{at}: {member.written()} {faults.join(", ")}\n"
+  }
+
+  if fault.affects.is_empty() { return text }
+  text + "affects {@names(order.filter(other => fault.affects.has(other)))}\n"
+}
+
+fn World.cascade_lines(self, number: Int) -> Text {
+  (a, b) = (@image(@a, number), @image(@b, number))
+  var text = ""
+  for run in @runs(number) {
+    causes = run.causes.map(cause => @cause_name(cause))
+    text += "In R{number}, started by {causes[0]}\n"
+    if causes.size > 1 { text += "and added to by {causes[1..].join(", ")}\n" }
+    text += "field offset size\n"
+    for at in run.members {
+      text += "f{at} {both("{a.fields[at].0}", "{b.fields[at].0}")} "
+      text += "{both("{a.fields[at].1}", "{b.fields[at].1}")}\n"
+    }
+
+    if run.resizes {
+      text += "(whole {@structs[number].shape()}) {a.size} -> {b.size}\n"
+    }
+  }
+
+  text
+}
+
+fn World.reversed_members(self, number: Int) -> List<Text> {
+  var names = List<Text>()
+  for at, member in @structs[number].members {
+    if member.is_record or @a.is_big == @b.is_big { continue }
+    types = [@a.types[member.target], @b.types[member.target]]
+    if types.any(each => is_wide_number(each.size, each.kind)) { names.push("f{at}") }
+  }
+
+  names
+}
+
+fn World.byte_order_lines(self, order: [Int]) -> Text {
+  reversed = order.filter(number => not @reversed_members(number).is_empty())
+  if reversed.is_empty() { return "" }
+
+  var text = "byte_order {@a.byte_order()} -> {@b.byte_order()} "
+  text += "reverses the numbers in these fields\n"
+  for number in reversed { text += "R{number} {@reversed_members(number).join(", ")}\n" }
+
+  affected = order.filter(outer => reversed.any(inner => @holds(outer, inner)))
+  text += "affects {@names(affected)}\n"
+  unions = affected.filter(number => @structs[number].is_union)
+  if unions.is_empty() { return text }
+  text
+    + "To swap these unions, a loader has to know which alternative is in use: {@names(unions)}\n"
+}
+
+fn World.padding_lines(self, number: Int) -> Text {
+  is_union = @structs[number].is_union
+  var text = ""
+  for at in 0..if is_union { 1 } else { @structs[number].members.size } {
+    cells = [@image(@a, number), @image(@b, number)].map(image => {
+      runs = image.padding().filter(((offset, _)) => is_union or offset == image.ends()[at])
+      (offset, size) = runs.first() else return "none"
+      "{bytes(size)} at {offset}"
+    })
+
+    place = if is_union { "the largest alternative of R{number}" } else { "R{number}.f{at}" }
+    if cells.any(cell => cell != "none") { text += "{place} {cells.join(" ")}\n" }
+  }
+
+  text
+}
+
+fn World.verdict(self) -> Text {
+  saved = @structs.count(each => each.is_saved)
+  faulty = @checked().count(number => @fault(number) is not none)
+  reversed = @checked().sum(number => @reversed_members(number).size)
+  in_order = "{reversed.with_noun("field")} in the opposite byte order"
+  match (saved, faulty, reversed) {
+    (0, _, _) => "PASS: no record is marked `saved`, so nothing was checked."
+    (_, 0, 0) => "PASS: {saved.with_noun("saved record")} would read the same on both platforms."
+    (_, _, 0) => "FAIL: {faulty.with_noun("faulty type")}."
+    (_, 0, _) => "FAIL: {in_order}."
+    else => "FAIL: {faulty.with_noun("faulty type")}, and {in_order}."
+  }
+}
+
+test "check prints the model's report" {
+  padding_title = `
+    Unused padding
+    These bytes are saved with whatever was in memory. That doesn't fail the check.
+    after a b
+    `
+
+  for_each_world(world => {
+    comparison = world.comparison()
+    order = numbers_in(comparison)
+    expected = "Comparing a -> b. Sizes are in bytes, and offsets count from a record's start.\n"
+      + titled("Faulty types", order.map(n => world.faulty_lines(n, order)).join(""))
+      + titled("Shifted and resized fields", order.map(n => world.cascade_lines(n)).join(""))
+      + titled("Byte order", world.byte_order_lines(order))
+      + titled(padding_title, order.map(n => world.padding_lines(n)).join(""))
+      + world.verdict()
+    expect squeezed(report(comparison)) == squeezed(expected)
+  })
+}
+
+fn World.layout_lines(self, number: Int) -> Text {
+  image = @image(@a, number)
+  padding = image.padding()
+  var text = "{@structs[number].shape()} R{number}: {bytes(image.size)}, aligned to {image.align}\n"
+  text += "offset size field\n"
+  for byte in 0..image.size {
+    for at, (offset, size) in image.fields {
+      if offset == byte {
+        text += "{byte} {size} f{at}: {@structs[number].members[at].written()}\n"
+      }
+    }
+
+    for (offset, size) in padding {
+      if offset == byte { text += "{byte} {size} (padding)\n" }
+    }
+  }
+
+  text
+}
+
+test "layout prints the model's fields and padding" {
+  for_each_world(world => {
+    comparison = world.comparison()
+    if world.checked().is_empty() { return }
+    expected = "Layouts on a, {world.a.byte_order()}-endian\n"
+      + numbers_in(comparison).map(number => world.layout_lines(number)).join("")
+    expect squeezed(layout_report.render(comparison.schema, comparison.a)) == squeezed(expected)
   })
 }
