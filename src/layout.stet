@@ -79,21 +79,14 @@ proof fn smaller_divides_larger(smaller: Align, larger: Align) {
 }
 
 pub fn place_record(members: [Footprint], min_align: Align) -> Layout {
-  // Each byte is in exactly one field or one run of padding, and nothing lies outside the record.
-  claim if succeeds {
-    every byte: Int {
-      holders(result.fields, byte) + holders(result.padding, byte)
-        == if 0 <= byte < result.size { 1 } else { 0 }
-    }
-  }
-
-  claim if succeeds { is_aligned(result, members, min_align) }
-  claim if succeeds { is_tight(result.fields, members) }
+  claim if succeeds { covers_each_byte(result, :record) }
+  claim if succeeds { is_placed(result, :record, members, min_align) }
 
   var fields = List<Span>(), padding = List<Span>()
   var end: ByteCount = 0
   for at, member in members {
     invariant fields.size == at and end == end_before(fields, at) and is_tight(fields, members)
+    invariant end == furthest_end(fields)
 
     invariant every byte: Int {
       holders(fields, byte) + holders(padding, byte) == if 0 <= byte < end { 1 } else { 0 }
@@ -110,23 +103,13 @@ pub fn place_record(members: [Footprint], min_align: Align) -> Layout {
 }
 
 pub fn place_union(members: [Footprint], min_align: Align) -> Layout {
-  // Each byte is in some alternative, or else in one run of padding, and nothing lies outside.
-  claim if succeeds {
-    every byte: Int {
-      min(holders(result.fields, byte), 1) + holders(result.padding, byte)
-        == if 0 <= byte < result.size { 1 } else { 0 }
-    }
-  }
-
-  claim if succeeds { is_aligned(result, members, min_align) }
-  claim if succeeds {
-    every field in result.fields { field.offset == 0 }
-  }
+  claim if succeeds { covers_each_byte(result, :union) }
+  claim if succeeds { is_placed(result, :union, members, min_align) }
 
   var fields = List<Span>(), padding = List<Span>()
   var end: ByteCount = 0
   for at, member in members {
-    invariant fields.size == at
+    invariant fields.size == at and end == furthest_end(fields)
     invariant every i in 0..at { fields[i].size == members[i].size and fields[i].offset == 0 }
 
     // The alternatives so far cover everything up to the end of the largest.
@@ -141,9 +124,47 @@ pub fn place_union(members: [Footprint], min_align: Align) -> Layout {
   Layout { size, align, fields, padding }
 }
 
+// Each byte is in exactly one field or one run of padding, and nothing lies outside the record.
+// Only a union's alternatives may share a byte.
+pub spec fn covers_each_byte(layout: Layout, shape: Shape) -> Bool {
+  every byte: Int {
+    in_fields = holders(layout.fields, byte)
+    (if shape is :union { min(in_fields, 1) } else { in_fields }) + holders(layout.padding, byte)
+      == if 0 <= byte < layout.size { 1 } else { 0 }
+  }
+}
+
+// Everything is aligned, and no offset, size or alignment is larger than that takes.
+pub spec fn is_placed(
+  layout: Layout,
+  shape: Shape,
+  members: [Footprint],
+  min_align: Align,
+) -> Bool {
+  is_aligned(layout, members, min_align)
+    and (layout.align == min_align or any member in members { layout.align == member.align })
+    and 0 <= layout.size - furthest_end(layout.fields) < layout.align
+    and match shape {
+      :record => is_tight(layout.fields, members)
+      :union => every field in layout.fields { field.offset == 0 }
+    }
+}
+
+spec fn furthest_end(fields: [Span]) -> Int {
+  claim every field in fields { field.offset + field.size <= result }
+  claim if fields.is_empty() {
+    result == 0
+  } else {
+    any field in fields { field.offset + field.size == result }
+  }
+
+  last = fields.last() else return 0
+  max(furthest_end(fields[..fields.size - 1]), last.offset + last.size)
+}
+
 // Each member has a field of its size, at a multiple of its alignment. The record's own size and
 // alignment keep that so when it's put in another record or in an array.
-spec fn is_aligned(layout: Layout, members: [Footprint], min_align: Int) -> Bool {
+spec fn is_aligned(layout: Layout, members: [Footprint], min_align: Align) -> Bool {
   layout.fields.size == members.size
     and layout.size % layout.align == 0
     and layout.align % min_align == 0
