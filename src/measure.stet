@@ -3,7 +3,7 @@
 import ./input { BadInput }
 import ./layout { Footprint, Layout }
 import ./platform { Platform, Scalar }
-import ./schema { Field, Record, RecordId, Schema }
+import ./schema { Element, Field, Record, RecordId, Schema }
 
 // `members` has the room that each field needs.
 pub data Placed { members: List<Footprint>, layout: Layout }
@@ -12,6 +12,54 @@ pub data Placed { members: List<Footprint>, layout: Layout }
 pub data Measured { platform: Platform, records: List<Placed> }
 
 pub fn Measured.of(self, id: RecordId) -> read Placed { @records[Int(id)] }
+
+// What the platform supplied for an element, or none if it's a record or an unknown type.
+pub spec fn supplied(platform: Platform, element: Element) -> Scalar? {
+  match element {
+    :pointer => platform.pointer
+    :scalar(name) => platform.types.get(name)
+    :record(_) => none
+  }
+}
+
+// The member has the alignment of the field's element, and its size times their number. Those come
+// from the platform, or from the layout of the record that's held, which is one of `earlier`.
+pub spec fn is_room_for(
+  member: Footprint,
+  field: Field,
+  platform: Platform,
+  earlier: [Placed],
+) -> Bool {
+  if field.element is :record(inner) {
+    earlier.get(Int(inner)) is some(held)
+      and member.size == held.layout.size * field.count
+      and member.align == held.layout.align
+  } else {
+    supplied(platform, field.element) is some(scalar)
+      and member.size == scalar.footprint.size * field.count
+      and member.align == scalar.footprint.align
+  }
+}
+
+pub spec fn is_laid_out(
+  placed: Placed,
+  record: Record,
+  platform: Platform,
+  earlier: [Placed],
+) -> Bool {
+  layout.covers_each_byte(placed.layout, record.shape)
+    and layout.is_placed(placed.layout, record.shape, placed.members, platform.record_align)
+    and placed.members.size == record.fields.size
+    and every at, field in record.fields {
+      is_room_for(placed.members[at], field, platform, earlier)
+    }
+}
+
+pub spec fn is_measured(measured: Measured, schema: Schema) -> Bool {
+  measured.records.size == schema.records.size and every id, record in schema.records {
+    is_laid_out(measured.records[id], record, measured.platform, measured.records[..id])
+  }
+}
 
 fn Measured.name(self) -> Str { @platform.name }
 
@@ -38,11 +86,16 @@ fn Measured.element_footprint(self, schema: Schema, field: Field) -> Footprint {
   }
 }
 
-fn Measured.place(self, schema: Schema, record: Record) -> Placed {
-  members = record.fields.map(field => {
-    layout.array_of(@element_footprint(schema, field), field.count)
-  })
+fn Measured.room_for(self, schema: Schema, field: Field) -> Footprint {
+  claim if succeeds { is_room_for(result, field, @platform, @records) }
 
+  layout.array_of(@element_footprint(schema, field), field.count)
+}
+
+fn Measured.place(self, schema: Schema, record: Record) -> Placed {
+  claim if succeeds { is_laid_out(result, record, @platform, @records) }
+
+  members = record.fields.map(field => @room_for(schema, field))
   placed = match record.shape {
     :record => layout.place_record(members, @platform.record_align)
     :union => layout.place_union(members, @platform.record_align)
@@ -52,8 +105,21 @@ fn Measured.place(self, schema: Schema, record: Record) -> Placed {
 }
 
 pub fn measure(schema: Schema, take platform: Platform) -> Measured {
+  claim if succeeds {
+    identical(result.platform, old platform) and is_measured(result, schema)
+  }
+
   var measured = Measured { platform, records: [] }
-  for record in schema.records {
+  for done, record in schema.records {
+    invariant measured.records.size == done and every id in 0..done {
+      is_laid_out(
+        measured.records[id],
+        schema.records[id],
+        measured.platform,
+        measured.records[..id],
+      )
+    }
+
     placed = measured.place(schema, record) catch layout.TooLarge(_) {
       message = "`{record.name}` takes 2^63 bytes or more on {measured.name()}"
       fail BadInput { line: record.line, message }
@@ -66,9 +132,20 @@ pub fn measure(schema: Schema, take platform: Platform) -> Measured {
 }
 
 // One schema, laid out on two platforms.
-pub data Comparison { schema: Schema, a: Measured, b: Measured }
+pub type Comparison {
+  pub readonly schema: Schema,
+  pub readonly a: Measured,
+  pub readonly b: Measured,
+}
+  claim is_measured(@a, @schema) and is_measured(@b, @schema)
 
 pub fn compare(take schema: Schema, take a: Platform, take b: Platform) -> Comparison {
+  claim if succeeds {
+    identical(result.schema, old schema)
+      and identical(result.a.platform, old a)
+      and identical(result.b.platform, old b)
+  }
+
   Comparison { schema, a: measure(schema, a), b: measure(schema, b) }
 }
 

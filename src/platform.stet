@@ -11,7 +11,9 @@ pub type Kind = signed | unsigned | float | pointer | bytes
 // `format` tells apart two encodings of one kind, such as the x87 and IEEE long doubles.
 pub data Meaning { kind: Kind, format: Text? = none }
 
+// With any other size, the second item of an array would be misaligned.
 pub data Scalar { footprint: Footprint, meaning: Meaning }
+  where footprint.size > 0 and footprint.size % footprint.align == 0
 
 pub data Platform {
   name: Text,
@@ -59,7 +61,6 @@ fn parse_align(word: Str) -> Align {
 }
 
 fn parse_footprint(size_word: Str, align_word: Str) -> Footprint {
-  // Otherwise the second item of an array would be misaligned.
   claim if succeeds { result.size > 0 and result.size % result.align == 0 }
 
   align = parse_align(align_word)
