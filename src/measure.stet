@@ -1,5 +1,7 @@
 // Lays out every record of a schema under one platform's rules.
 
+part proofs/measure
+
 import ./input { BadInput }
 import ./layout { Footprint, Layout }
 import ./platform { Platform, Scalar }

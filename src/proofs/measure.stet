@@ -1,0 +1,89 @@
+// Proves that the alignment of each record's own fields adds up to alignment at every depth.
+
+part of measure
+
+// A record's is higher than that of each element in it.
+spec fn rank(element: Element) -> Int {
+  if element is :record(id) { Int(id) + 1 } else { 0 }
+}
+
+spec fn room_of(measured: Measured, element: Element) -> Footprint? {
+  :record(id) = element else return supplied(measured.platform, element)?.footprint
+  held = try measured.records.get(Int(id))
+  Footprint { size: held.layout.size, align: held.layout.align }
+}
+
+spec fn size_of(measured: Measured, element: Element) -> Int {
+  room_of(measured, element)?.size else 0
+}
+
+// If the element starts at `start`, each scalar and pointer in it lies at a multiple of the
+// alignment that the platform supplied, however deep in records and arrays it is.
+spec fn is_aligned_inside(
+  measured: Measured,
+  schema: Schema,
+  element: Element,
+  start: Int,
+) -> Bool {
+  decreases rank(element)
+
+  :record(id) = element
+    else return supplied(measured.platform, element) is some(scalar)
+      and start % scalar.footprint.align == 0
+
+  record = schema.records.get(Int(id)) else return false
+  placed = measured.records.get(Int(id)) else return false
+  every at, field in record.fields {
+    rank(field.element) < rank(element)
+      and placed.layout.fields.get(at) is some(span)
+      and every item in 0..field.count {
+        is_aligned_inside(
+          measured,
+          schema,
+          field.element,
+          start + span.offset + item * size_of(measured, field.element),
+        )
+      }
+  }
+}
+
+pub proof fn nothing_is_misaligned(
+  measured: Measured,
+  schema: Schema,
+  element: Element,
+  start: Int,
+) {
+  require is_measured(measured, schema)
+  require room_of(measured, element) is some(room) and start >= 0 and start % room.align == 0
+  claim is_aligned_inside(measured, schema, element, start)
+  decreases rank(element)
+
+  if element is :record(id) {
+    (record, placed) = (schema.records[id], measured.records[Int(id)])
+    prove is_laid_out(placed, record, measured.platform, measured.records[..Int(id)])
+    prove every at, field in record.fields {
+      every item in 0..field.count {
+        is_aligned_inside(
+          measured,
+          schema,
+          field.element,
+          start + placed.layout.fields[at].offset + item * size_of(measured, field.element),
+        )
+      }
+    } by {
+      (offset, size) = (placed.layout.fields[at].offset, size_of(measured, field.element))
+      prove is_room_for(placed.members[at], field, measured.platform, measured.records[..Int(id)])
+      item_is_aligned(start, placed.layout.align, offset, item, size, placed.members[at].align)
+      nothing_is_misaligned(measured, schema, field.element, start + offset + item * size)
+    }
+  }
+}
+
+proof fn item_is_aligned(start: Int, outer: Int, offset: Int, item: Int, size: Int, align: Int) {
+  require start >= 0, outer > 0, offset >= 0, item >= 0, size >= 0, align > 0
+  require start % outer == 0, outer % align == 0, offset % align == 0, size % align == 0
+  claim start + offset + item * size >= 0 and (start + offset + item * size) % align == 0
+
+  steps = start / outer * (outer / align) + offset / align + item * (size / align)
+  division_is_unique(start + offset + item * size, align, steps, 0)
+}
