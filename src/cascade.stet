@@ -1,6 +1,8 @@
 // Compares one record's two layouts, and groups their differences into cascades. A cascade runs
 // from where the layouts part until padding brings them together again.
 
+part proofs/cascade
+
 import ./layout { Align, ByteCount, Shape }
 import ./measure { Placed }
 
@@ -50,6 +52,25 @@ fn shift_at(a: Boundary, b: Boundary) -> Shift {
 
 fn Shift.is_shifted(self) -> Bool { @is_carried or @is_realigned }
 
+// The record is padded to the next multiple of its alignment, and no further.
+spec fn ends_at_its_alignment(placed: Placed) -> Bool {
+  placed.layout.size == rounded_up(layout.furthest_end(placed.layout.fields), placed.layout.align)
+}
+
+// Each field lies at the first multiple of its alignment that's free.
+pub spec fn is_packed(shape: Shape, placed: Placed) -> Bool {
+  fields = placed.layout.fields
+  fields.size == placed.members.size
+    and ends_at_its_alignment(placed)
+    and every at, member in placed.members {
+      fields[at].size == member.size
+        and fields[at].offset == rounded_up(
+          if shape is :record { layout.end_before(fields, at) } else { 0 },
+          member.align,
+        )
+    }
+}
+
 fn before_field(shape: Shape, placed: Placed, at: Size) -> Boundary {
   end = if shape is :record and at > 0 { placed.layout.fields[at - 1].end() } else { 0 }
   Boundary { end, align: placed.members[at].align }
@@ -61,10 +82,13 @@ fn furthest_field(placed: Placed) -> Size {
 }
 
 fn after_fields(placed: Placed) -> Boundary {
+  claim result.end == layout.furthest_end(placed.layout.fields)
+    and result.align == placed.layout.align
+
   Boundary { end: placed.layout.fields[furthest_field(placed)].end(), align: placed.layout.align }
 }
 
-spec fn is_real(trigger: Trigger, a: Placed, b: Placed) -> Bool {
+pub spec fn is_real(trigger: Trigger, a: Placed, b: Placed) -> Bool {
   count = min(a.members.size, b.members.size)
   match trigger {
     :field_size(at) => at < count and a.members[at].size != b.members[at].size
@@ -74,15 +98,54 @@ spec fn is_real(trigger: Trigger, a: Placed, b: Placed) -> Bool {
 }
 
 // Something started each cascade, and all that's blamed for it really differs.
-spec fn are_explained(cascades: [Cascade], a: Placed, b: Placed) -> Bool {
+pub spec fn are_explained(cascades: [Cascade], a: Placed, b: Placed) -> Bool {
   every cascade in cascades {
     cascade.triggers.size > 0 and every trigger in cascade.triggers { is_real(trigger, a, b) }
   }
 }
 
+// Its fields follow one another, and what started it is a difference in the first of them. One that
+// has no fields only pads the record's end.
+pub spec fn starts_at_its_cause(cascade: Cascade) -> Bool {
+  first = cascade.triggers.first() else return false
+  match first {
+    :field_size(at) | :field_align(at) => cascade.fields.size > 0
+      and every i, field in cascade.fields { field == at + i }
+    :own_align => cascade.fields.is_empty() and cascade.resizes_record
+  }
+}
+
+// Whether the record has this field, and its offset or size differs.
+pub spec fn differs(a: Placed, b: Placed, at: Int) -> Bool {
+  a.layout.fields.get(at) != b.layout.fields.get(at)
+}
+
+// Each field that differs is in one cascade, and no other field is in any. The same goes for the
+// record's own size.
+pub spec fn are_complete(cascades: [Cascade], a: Placed, b: Placed) -> Bool {
+  cascades.count(cascade => cascade.resizes_record)
+      == (if a.layout.size != b.layout.size { 1 } else { 0 })
+    and every at: Size {
+      listings(cascades, at) == if differs(a, b, at) { 1 } else { 0 }
+    }
+}
+
+spec fn listings(cascades: [Cascade], at: Size) -> Int {
+  cascades.count(cascade => cascade.fields.has(at))
+}
+
 // Adds a difference in the record's own size to the cascade that causes it.
 fn add_record_end(edit cascades: List<Cascade>, a: Placed, b: Placed) {
+  proved require ends_at_its_alignment(a), ends_at_its_alignment(b)
+  proved require every cascade in cascades {
+    starts_at_its_cause(cascade) and not cascade.resizes_record
+  }
+
   claim if are_explained(old cascades, a, b) { are_explained(cascades, a, b) }
+  claim every cascade in cascades { starts_at_its_cause(cascade) }
+  claim every at: Size { listings(cascades, at) == listings(old cascades, at) }
+  claim cascades.count(cascade => cascade.resizes_record)
+    == if a.layout.size != b.layout.size { 1 } else { 0 }
 
   shift = shift_at(after_fields(a), after_fields(b))
   if not shift.is_shifted() { return }
@@ -102,10 +165,26 @@ fn add_record_end(edit cascades: List<Cascade>, a: Placed, b: Placed) {
 
 pub fn find(shape: Shape, a: Placed, b: Placed) -> List<Cascade> {
   require a.members.size == b.members.size
+  proved require is_packed(shape, a), is_packed(shape, b)
   claim are_explained(result, a, b)
+  claim are_complete(result, a, b)
+  claim every cascade in result { starts_at_its_cause(cascade) }
 
   var cascades = List<Cascade>()
   for at in 0..a.members.size {
+    invariant are_explained(cascades, a, b)
+    invariant every cascade in cascades {
+      starts_at_its_cause(cascade) and not cascade.resizes_record
+    }
+
+    invariant every field: Size {
+      listings(cascades, field) == if field < at and differs(a, b, field) { 1 } else { 0 }
+    }
+
+    invariant if at > 0 and differs(a, b, at - 1) {
+      cascades.last() is some(latest) and latest.fields.last() == at - 1
+    }
+
     shift = shift_at(before_field(shape, a, at), before_field(shape, b, at))
     is_resized = a.members[at].size != b.members[at].size
     if not shift.is_shifted() and not is_resized { continue }

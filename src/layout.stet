@@ -150,7 +150,7 @@ pub spec fn is_placed(
     }
 }
 
-spec fn furthest_end(fields: [Span]) -> Int {
+pub spec fn furthest_end(fields: [Span]) -> Int {
   claim every field in fields { field.offset + field.size <= result }
   claim if fields.is_empty() {
     result == 0
@@ -175,7 +175,7 @@ spec fn is_aligned(layout: Layout, members: [Footprint], min_align: Align) -> Bo
     }
 }
 
-spec fn end_before(fields: [Span], at: Int) -> Int {
+pub spec fn end_before(fields: [Span], at: Int) -> Int {
   if 0 < at <= fields.size { fields[at - 1].offset + fields[at - 1].size } else { 0 }
 }
 

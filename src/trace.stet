@@ -51,13 +51,20 @@ fn Tracer.origin_of(self, comparison: Comparison, record: RecordId, trigger: Tri
   }
 }
 
+fn cascades_in(comparison: Comparison, id: RecordId) -> List<Cascade> {
+  shape = comparison.schema.records[id].shape
+  proof cascade.placed_is_packed(shape, comparison.a.of(id), comparison.a.platform.record_align)
+  proof cascade.placed_is_packed(shape, comparison.b.of(id), comparison.b.platform.record_align)
+  cascade.find(shape, comparison.a.of(id), comparison.b.of(id))
+}
+
 // Returns every cascade, in the order of the schema's records.
 pub fn trace(comparison: Comparison) -> List<Traced> {
   var tracer = Tracer {}, traced = List<Traced>()
-  for id: RecordId, record in comparison.schema.records {
+  for id: RecordId, _ in comparison.schema.records {
     if tracer.align_origin(comparison, id) is some(origin) { tracer.align_origins[id] = origin }
 
-    for found in cascade.find(record.shape, comparison.a.of(id), comparison.b.of(id)) {
+    for found in cascades_in(comparison, id) {
       causes = found.triggers.map(trigger => tracer.origin_of(comparison, id, trigger))
       if found.resizes_record { tracer.size_origins[id] = causes[0] }
       traced.push(Traced { record: id, cascade: found, origins: Set.of(causes).keys() })

@@ -1,0 +1,28 @@
+// Proves that a layout's offsets and size are the ones that `shift_at` works out again.
+
+part of cascade
+
+pub proof fn placed_is_packed(shape: Shape, placed: Placed, min_align: Align) {
+  require layout.is_placed(placed.layout, shape, placed.members, min_align)
+  claim is_packed(shape, placed)
+
+  fields = placed.layout.fields
+  only_multiple_in_reach(layout.furthest_end(fields), placed.layout.align, placed.layout.size)
+  prove every at, member in placed.members {
+    fields[at].offset
+      == rounded_up(if shape is :record { layout.end_before(fields, at) } else { 0 }, member.align)
+  } by {
+    only_multiple_in_reach(
+      if shape is :record { layout.end_before(fields, at) } else { 0 },
+      member.align,
+      fields[at].offset,
+    )
+  }
+}
+
+proof fn only_multiple_in_reach(end: Int, align: Align, offset: Int) {
+  require 0 <= end <= offset < end + align, offset % align == 0
+  claim offset == rounded_up(end, align)
+
+  division_is_unique(end + align - 1, align, offset / align, end + align - 1 - offset)
+}
