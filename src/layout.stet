@@ -58,7 +58,7 @@ fn pad(edit padding: List<Span>, end: ByteCount, align: Align) -> ByteCount {
 
 // A record is aligned as strictly as its strictest field, and at least to `min_align`.
 fn strictest_align(members: [Footprint], min_align: Align) -> Align {
-  claim result == min_align or any member in members { result == member.align }
+  claim is_strictest(result, members, min_align)
   claim result % min_align == 0
   claim every member in members { result % member.align == 0 }
 
@@ -142,12 +142,18 @@ pub spec fn is_placed(
   min_align: Align,
 ) -> Bool {
   is_aligned(layout, members, min_align)
-    and (layout.align == min_align or any member in members { layout.align == member.align })
+    and is_strictest(layout.align, members, min_align)
     and 0 <= layout.size - furthest_end(layout.fields) < layout.align
     and match shape {
       :record => is_tight(layout.fields, members)
       :union => every field in layout.fields { field.offset == 0 }
     }
+}
+
+spec fn is_strictest(align: Int, members: [Footprint], min_align: Int) -> Bool {
+  (align == min_align or any member in members { align == member.align })
+    and align >= min_align
+    and every member in members { align >= member.align }
 }
 
 pub spec fn furthest_end(fields: [Span]) -> Int {

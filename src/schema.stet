@@ -21,6 +21,16 @@ pub data Record { name: Text, line: Int, shape: Shape, is_saved: Bool, fields: L
 // Each record comes after all those that it holds.
 pub data Schema { records: List<Record> }
 
+// Whether `outer` is `inner`, or holds it at any depth.
+pub spec fn Schema.contains(self, outer: RecordId, inner: RecordId) -> Bool {
+  decreases Int(outer)
+
+  record = @records.get(Int(outer)) else return false
+  outer == inner or any field in record.fields {
+    field.element is :record(held) and held < outer and @contains(held, inner)
+  }
+}
+
 // The name of what a field holds. A pointer holds only an address, and not what it points to.
 fn held_name(field: notation.Field) -> Str? {
   if field.written.stars == 0 { field.written.name[..] } else { none }

@@ -2,7 +2,7 @@
 
 import ./cascade { Cascade, Trigger }
 import ./measure { Comparison }
-import ./schema { RecordId }
+import ./schema { RecordId, Schema }
 
 // A field that holds a scalar or a pointer. If `field` is none, it's the record itself, whose
 // alignment a platform's `record_align` has raised.
@@ -25,6 +25,15 @@ fn field_origin(
   at: Size,
   inner_origins: Map<RecordId, Origin>,
 ) -> Origin {
+  proved require Int(record) < comparison.schema.records.size,
+    are_suspects(inner_origins, comparison)
+  proved require comparison.a.of(record).members.get(at) != comparison.b.of(record).members.get(at)
+  claim is_suspect(comparison, result, record)
+    and is_in_field(comparison.schema, result, record, at)
+  claim if held_at(comparison.schema, record, at) is some(held) {
+    inner_origins.get(held) == result
+  }
+
   :record(inner) = comparison.schema.records[record].fields[at].element
     else return Origin { record, field: at }
   inner_origins.get(inner) else panic("a record is traced before those that hold it")
@@ -32,6 +41,10 @@ fn field_origin(
 
 // Whatever sets the stricter of the two alignments must be looser on the other platform.
 fn Tracer.align_origin(self, comparison: Comparison, record: RecordId) -> Origin? {
+  proved require Int(record) < comparison.schema.records.size,
+    are_suspects(@align_origins, comparison)
+  claim if result is some(origin) { is_suspect(comparison, origin, record) }
+
   a = comparison.a.of(record)
   b = comparison.b.of(record)
   if a.layout.align == b.layout.align { return none }
@@ -44,6 +57,18 @@ fn Tracer.align_origin(self, comparison: Comparison, record: RecordId) -> Origin
 }
 
 fn Tracer.origin_of(self, comparison: Comparison, record: RecordId, trigger: Trigger) -> Origin {
+  proved require Int(record) < comparison.schema.records.size
+  proved require are_suspects(@size_origins, comparison), are_suspects(@align_origins, comparison)
+  proved require cascade.is_real(trigger, comparison.a.of(record), comparison.b.of(record))
+  claim is_suspect(comparison, result, record)
+  claim if trigger is :field_size(at) | :field_align(at) {
+    is_in_field(comparison.schema, result, record, at)
+  }
+
+  claim if trigger is :field_size(at) and held_at(comparison.schema, record, at) is some(held) {
+    @size_origins.get(held) == result
+  }
+
   match trigger {
     :field_size(at) => field_origin(comparison, record, at, @size_origins)
     :field_align(at) => field_origin(comparison, record, at, @align_origins)
@@ -52,24 +77,153 @@ fn Tracer.origin_of(self, comparison: Comparison, record: RecordId, trigger: Tri
 }
 
 fn cascades_in(comparison: Comparison, id: RecordId) -> List<Cascade> {
+  proved require Int(id) < comparison.schema.records.size
+  claim cascade.are_explained(result, comparison.a.of(id), comparison.b.of(id))
+  claim cascade.are_complete(result, comparison.a.of(id), comparison.b.of(id))
+  claim every found in result { cascade.starts_at_its_cause(found) }
+
   shape = comparison.schema.records[id].shape
   proof cascade.placed_is_packed(shape, comparison.a.of(id), comparison.a.platform.record_align)
   proof cascade.placed_is_packed(shape, comparison.b.of(id), comparison.b.platform.record_align)
   cascade.find(shape, comparison.a.of(id), comparison.b.of(id))
 }
 
+fn Tracer.add(
+  edit self,
+  edit all: List<Traced>,
+  comparison: Comparison,
+  id: RecordId,
+  found: Cascade,
+) {
+  proved require Int(id) < comparison.schema.records.size, @is_sound(all, comparison)
+  proved require cascade.starts_at_its_cause(found)
+  proved require every trigger in found.triggers {
+    cascade.is_real(trigger, comparison.a.of(id), comparison.b.of(id))
+  }
+
+  claim @is_sound(all, comparison)
+  claim every other: Int {
+    cascades_of(all, other)
+      == cascades_of(old all, other) + if other == Int(id) { [found] } else { [] }
+  }
+
+  causes = found.triggers.map(trigger => @origin_of(comparison, id, trigger))
+  if found.resizes_record { @size_origins[id] = causes[0] }
+  all.push(Traced { record: id, cascade: found, origins: Set.of(causes).keys() })
+}
+
 // Returns every cascade, in the order of the schema's records.
 pub fn trace(comparison: Comparison) -> List<Traced> {
-  var tracer = Tracer {}, traced = List<Traced>()
+  claim is_traced(result, comparison)
+  claim every traced in result { names_its_starter(traced, result, comparison.schema) }
+
+  var tracer = Tracer {}, all = List<Traced>()
   for id: RecordId, _ in comparison.schema.records {
+    invariant tracer.is_sound(all, comparison)
+    invariant every other in 0..Int(id) {
+      cascade.are_complete(
+        cascades_of(all, other),
+        comparison.a.records[other],
+        comparison.b.records[other],
+      )
+    }
+
+    invariant every other in Int(id)..comparison.schema.records.size {
+      cascades_of(all, other).is_empty()
+    }
+
     if tracer.align_origin(comparison, id) is some(origin) { tracer.align_origins[id] = origin }
 
-    for found in cascades_in(comparison, id) {
-      causes = found.triggers.map(trigger => tracer.origin_of(comparison, id, trigger))
-      if found.resizes_record { tracer.size_origins[id] = causes[0] }
-      traced.push(Traced { record: id, cascade: found, origins: Set.of(causes).keys() })
+    spec earlier = all
+    cascades = cascades_in(comparison, id)
+    for at, found in cascades {
+      invariant tracer.is_sound(all, comparison)
+      invariant every other: Int {
+        cascades_of(all, other)
+          == if other == Int(id) { cascades[..at] } else { cascades_of(earlier, other) }
+      }
+
+      tracer.add(edit all, comparison, id, found)
     }
   }
 
-  traced
+  all
+}
+
+// The origin is a declaration in this record, at any depth, and the two platforms supply different
+// rules for it.
+pub spec fn is_suspect(comparison: Comparison, origin: Origin, id: RecordId) -> Bool {
+  (a, b) = (comparison.a.platform, comparison.b.platform)
+  record = comparison.schema.records.get(Int(origin.record)) else return false
+  comparison.schema.contains(id, origin.record) and match origin.field {
+    some(at) => record.fields.get(at) is some(field)
+      and measure.supplied(a, field.element) is some(on_a)
+      and measure.supplied(b, field.element) is some(on_b)
+      and on_a.footprint != on_b.footprint
+    none => a.record_align != b.record_align
+  }
+}
+
+spec fn held_at(schema: Schema, id: RecordId, at: Size) -> RecordId? {
+  field = try (try schema.records.get(Int(id))).fields.get(at)
+  if field.element is :record(inner) { inner } else { none }
+}
+
+// The origin is this field, or a declaration inside the record that it holds.
+spec fn is_in_field(schema: Schema, origin: Origin, id: RecordId, at: Size) -> Bool {
+  inner = held_at(schema, id, at) else return origin.record == id and origin.field == at
+  schema.contains(inner, origin.record)
+}
+
+spec fn starts_resizing(all: [Traced], origin: Origin, id: RecordId) -> Bool {
+  any traced in all {
+    traced.record == id and traced.cascade.resizes_record and traced.origins.first() == origin
+  }
+}
+
+// The first origin is in the cascade's first field. If that's a record whose size started the
+// cascade, it's the declaration that started resizing that record.
+spec fn names_its_starter(traced: Traced, all: [Traced], schema: Schema) -> Bool {
+  starter = traced.origins.first() else return false
+  match traced.cascade.triggers.first() {
+    some(:field_size(at)) => is_in_field(schema, starter, traced.record, at)
+      and if held_at(schema, traced.record, at) is some(inner) {
+        starts_resizing(all, starter, inner)
+      }
+    some(:field_align(at)) => is_in_field(schema, starter, traced.record, at)
+    some(:own_align) => true
+    none => false
+  }
+}
+
+pub spec fn is_blamed_fairly(traced: Traced, comparison: Comparison) -> Bool {
+  cascade.starts_at_its_cause(traced.cascade)
+    and traced.origins.size > 0
+    and every origin in traced.origins { is_suspect(comparison, origin, traced.record) }
+}
+
+pub spec fn cascades_of(all: [Traced], id: Int) -> [Cascade] {
+  all.filter(traced => Int(traced.record) == id).map(traced => traced.cascade)
+}
+
+// The cascades have every difference in every record's layout, and each is blamed fairly.
+pub spec fn is_traced(all: [Traced], comparison: Comparison) -> Bool {
+  (every traced in all { is_blamed_fairly(traced, comparison) })
+    and every id in 0..comparison.schema.records.size {
+      cascade.are_complete(cascades_of(all, id), comparison.a.records[id], comparison.b.records[id])
+    }
+}
+
+spec fn are_suspects(origins: Map<RecordId, Origin>, comparison: Comparison) -> Bool {
+  every id, origin in origins { is_suspect(comparison, origin, id) }
+}
+
+// All that has been traced so far is right.
+spec fn Tracer.is_sound(self, all: [Traced], comparison: Comparison) -> Bool {
+  are_suspects(@size_origins, comparison)
+    and are_suspects(@align_origins, comparison)
+    and (every id, origin in @size_origins { starts_resizing(all, origin, id) })
+    and every traced in all {
+      is_blamed_fairly(traced, comparison) and names_its_starter(traced, all, comparison.schema)
+    }
 }
