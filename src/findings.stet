@@ -1,9 +1,11 @@
 // Decides what's wrong with the saved data, and whether the check passes.
 
+part proofs/findings
+
 import graph
 import ./measure { Comparison }
 import ./platform { Scalar }
-import ./schema { RecordId, Schema }
+import ./schema { Field, RecordId, Schema }
 import ./trace { Origin, Traced }
 
 // A record with declarations of its own that need attention. One that only holds such a record
@@ -44,6 +46,8 @@ fn has_byte_order(scalar: Scalar) -> Bool {
 }
 
 fn swapped_fields(comparison: Comparison) -> List<Swapped> {
+  claim every each in result { Int(each.record) < comparison.schema.records.size }
+
   var swapped = List<Swapped>()
   if comparison.a.platform.byte_order == comparison.b.platform.byte_order { return swapped }
 
@@ -61,57 +65,190 @@ fn swapped_fields(comparison: Comparison) -> List<Swapped> {
 }
 
 // For each record, those that hold it directly.
-type Holders { of: SideTable<RecordId, Set<RecordId>> }
+type Holders { schema: ProofOnly<Schema>, of: SideTable<RecordId, Set<RecordId>> }
+  claim @of.items.size == @schema.records.size
+  claim every inner, outers in @of.items {
+    every outer: RecordId { outers.has(outer) == holds(@schema, outer, inner) }
+  }
 
-fn Holders.new(schema: Schema) -> Holders {
-  var of = SideTable<RecordId, Set<RecordId>>.filled(schema.records, Set())
-  for id: RecordId, record in schema.records {
-    for field in record.fields {
+fn Holders.new(comparison: Comparison) -> Holders {
+  claim identical(result.schema, comparison.schema)
+
+  var of = SideTable<RecordId, Set<RecordId>>.filled(comparison.schema.records, Set())
+  for id: RecordId, record in comparison.schema.records {
+    invariant of.items.size == comparison.schema.records.size
+    invariant every inner, outers in of.items {
+      every outer: RecordId {
+        outers.has(outer) == (Int(outer) < Int(id) and holds(comparison.schema, outer, inner))
+      }
+    }
+
+    for at, field in record.fields {
+      invariant of.items.size == comparison.schema.records.size
+      invariant every inner, outers in of.items {
+        every outer: RecordId {
+          outers.has(outer)
+            == if Int(outer) == Int(id) {
+              is_among(record.fields[..at], inner)
+            } else {
+              Int(outer) < Int(id) and holds(comparison.schema, outer, inner)
+            }
+        }
+      }
+
       if field.element is :record(inner) { of[inner].add(id) }
     }
   }
 
-  Holders { of }
+  Holders { schema: proof_only(comparison.schema), of }
 }
 
 // Returns these records and all that hold them at any depth, from the inside out.
 fn Holders.spread(self, records: [RecordId]) -> List<RecordId> {
-  graph.reachable(records, record => @of[record].keys()).keys().sorted()
-}
-
-fn faulty_types(comparison: Comparison, cascades: [Traced], holders: Holders) -> List<FaultyType> {
-  // For each declaration at fault, the records in which its harm first shows.
-  var harmed = Map<Origin, List<RecordId>>()
-  for traced in cascades {
-    for origin in traced.origins { harmed.get_or_insert(origin, []).push(traced.record) }
+  proved require every record in records { Int(record) < @schema.records.size }
+  claim every outer: RecordId {
+    result.has(outer) == any inner in records { @schema.contains(outer, inner) }
   }
 
-  var faulty = List<FaultyType>()
-  for id: RecordId, record in comparison.schema.records {
-    var fields = List<Size>(), sites = List<RecordId>()
-    if harmed.get(Origin { record: id, field: none }) is some(records) { sites.extend(records) }
-    has_raised_align = not sites.is_empty()
+  claim result.is_sorted() and result.all_distinct(id => id)
 
-    for at, field in record.fields {
-      (a, b) = comparison.scalars(field) else continue
-      origin = Origin { record: id, field: at }
-      if is_misread(a, b) { harmed.get_or_insert(origin, []).push(id) }
-      if harmed.get(origin) is some(records) {
-        fields.push(at)
-        sites.extend(records)
+  reached = graph.reachable(records, record => @of[record].keys())
+  prove every outer: RecordId {
+    if any inner in records { @schema.contains(outer, inner) } { reached.has(outer) }
+  } by {
+    closed_set_has_holders(@schema, reached, records, outer)
+  }
+
+  proof search_finds_holders(@schema, reached.keys(), records, reached.size)
+  reached.keys().sorted()
+}
+
+// For each declaration that's blamed for a cascade, the records that those cascades are in.
+type Blame { cascades: ProofOnly<List<Traced>>, sites: Map<Origin, List<RecordId>> }
+  claim every origin: Origin {
+    every site: RecordId {
+      is_noted(@sites, origin, site) == is_blamed(@cascades, origin, site)
+    }
+  }
+
+fn Blame.new(cascades: [Traced]) -> Blame {
+  claim result.cascades == cascades
+
+  var sites = Map<Origin, List<RecordId>>()
+  for at, traced in cascades {
+    invariant every origin: Origin {
+      every site: RecordId {
+        is_noted(sites, origin, site) == is_blamed(cascades[..at], origin, site)
       }
     }
 
-    if sites.is_empty() { continue }
-    affects = holders.spread(sites).filter(other => other != id)
-    faulty.push(FaultyType { record: id, fields, has_raised_align, affects })
+    for done, blamed in traced.origins {
+      invariant every origin: Origin {
+        every site: RecordId {
+          is_noted(sites, origin, site)
+            == (is_blamed(cascades[..at], origin, site)
+              or (site == traced.record and traced.origins[..done].has(origin)))
+        }
+      }
+
+      sites.get_or_insert(blamed, []).push(traced.record)
+    }
+  }
+
+  Blame { cascades: proof_only(cascades), sites }
+}
+
+// Returns the records in which a declaration's harm first shows.
+fn harm_sites(comparison: Comparison, blame: Blame, origin: Origin) -> List<RecordId> {
+  claim every site: RecordId {
+    result.has(site) == harms(comparison, blame.cascades, origin, site)
+  }
+
+  claim result.is_empty() != is_at_fault(comparison, blame.cascades, origin)
+
+  var sites: List<RecordId> = blame.sites.get(origin) else []
+  if origin.field is some(at)
+      and comparison.scalars(comparison.schema.records[origin.record].fields[at]) is some((a, b))
+      and is_misread(a, b) {
+    sites.push(origin.record)
+  }
+
+  prove if sites.size > 0 { harms(comparison, blame.cascades, origin, sites[0]) }
+  sites
+}
+
+fn faulty_type(
+  comparison: Comparison,
+  blame: Blame,
+  holders: Holders,
+  id: RecordId,
+) -> FaultyType? {
+  proved require identical(holders.schema, comparison.schema)
+  proved require every traced in blame.cascades { trace.is_blamed_fairly(traced, comparison) }
+  claim (result is not none) == is_faulty(comparison, blame.cascades, id)
+  claim if result is some(faulty) {
+    faulty.record == id and is_described(faulty, comparison, blame.cascades)
+  }
+
+  spec cascades = blame.cascades
+  var fields = List<Size>()
+  var sites = harm_sites(comparison, blame, Origin { record: id, field: none })
+  has_raised_align = not sites.is_empty()
+  prove has_raised_align == is_at_fault(comparison, cascades, Origin { record: id, field: none })
+  for at in 0..comparison.schema.records[id].fields.size {
+    invariant every field: Size {
+      fields.has(field)
+        == (field < at and is_at_fault(comparison, cascades, Origin { record: id, field }))
+    }
+
+    invariant fields.all_distinct(field => field)
+    invariant every site: RecordId {
+      sites.has(site) == any field: Size? {
+        (field is none or (field is some(n) and n < at))
+          and harms(comparison, cascades, Origin { record: id, field }, site)
+      }
+    }
+
+    harmed = harm_sites(comparison, blame, Origin { record: id, field: at })
+    prove harmed.is_empty() != is_at_fault(comparison, cascades, Origin { record: id, field: at })
+    if not harmed.is_empty() { fields.push(at) }
+    sites.extend(harmed)
+  }
+
+  prove every site: RecordId {
+    sites.has(site) == is_harmed_by(comparison, cascades, id, site)
+  }
+
+  if sites.is_empty() { return none }
+  affects = holders.spread(sites).filter(other => other != id)
+  FaultyType { record: id, fields, has_raised_align, affects }
+}
+
+fn faulty_types(comparison: Comparison, cascades: [Traced], holders: Holders) -> List<FaultyType> {
+  proved require identical(holders.schema, comparison.schema)
+  proved require every traced in cascades { trace.is_blamed_fairly(traced, comparison) }
+  claim are_reported_once(result, comparison, cascades)
+
+  blame = Blame.new(cascades)
+  var faulty = List<FaultyType>()
+  for id: RecordId, _ in comparison.schema.records {
+    invariant every each in faulty { is_described(each, comparison, cascades) }
+    invariant every other: RecordId {
+      faulty.count(each => each.record == other)
+        == if Int(other) < Int(id) and is_faulty(comparison, cascades, other) { 1 } else { 0 }
+    }
+
+    if faulty_type(comparison, blame, holders, id) is some(found) { faulty.push(found) }
   }
 
   faulty
 }
 
 pub fn examine(comparison: Comparison) -> Findings {
-  holders = Holders.new(comparison.schema)
+  claim trace.is_traced(result.cascades, comparison)
+  claim are_reported_once(result.faulty, comparison, result.cascades)
+
+  holders = Holders.new(comparison)
   cascades = trace.trace(comparison)
   swapped = swapped_fields(comparison)
   Findings {
@@ -119,5 +256,94 @@ pub fn examine(comparison: Comparison) -> Findings {
     cascades,
     swapped,
     swap_affects: holders.spread(swapped.map(each => each.record)),
+  }
+}
+
+spec fn is_among(fields: [Field], inner: Int) -> Bool {
+  any field in fields { field.element is :record(held) and Int(held) == inner }
+}
+
+spec fn holds(schema: Schema, outer: RecordId, inner: Int) -> Bool {
+  inner < Int(outer)
+    and schema.records.get(Int(outer)) is some(record)
+    and is_among(record.fields, inner)
+}
+
+// The field holds scalars whose size and meaning are the same on both platforms, and aren't
+// addresses, or else it holds records.
+spec fn keeps_its_values(comparison: Comparison, field: Field) -> Bool {
+  if field.element is :record(_) { return true }
+  field.element is not :pointer
+    and measure.supplied(comparison.a.platform, field.element) is some(a)
+    and measure.supplied(comparison.b.platform, field.element) is some(b)
+    and a.footprint.size == b.footprint.size
+    and a.meaning == b.meaning
+    and a.meaning.kind is not :pointer
+}
+
+spec fn is_blamed(cascades: [Traced], origin: Origin, site: RecordId) -> Bool {
+  any traced in cascades { traced.record == site and traced.origins.has(origin) }
+}
+
+spec fn is_noted(sites: Map<Origin, List<RecordId>>, origin: Origin, site: RecordId) -> Bool {
+  sites.get(origin) is some(records) and records.has(site)
+}
+
+// The declaration is blamed for a cascade in `site`, or it's a field of `site` that's misread.
+spec fn harms(comparison: Comparison, cascades: [Traced], origin: Origin, site: RecordId) -> Bool {
+  is_blamed(cascades, origin, site)
+    or (site == origin.record
+      and comparison.schema.records.get(Int(site)) is some(record)
+      and origin.field is some(at)
+      and record.fields.get(at) is some(field)
+      and not keeps_its_values(comparison, field))
+}
+
+spec fn is_at_fault(comparison: Comparison, cascades: [Traced], origin: Origin) -> Bool {
+  any site: RecordId { harms(comparison, cascades, origin, site) }
+}
+
+spec fn is_harmed_by(
+  comparison: Comparison,
+  cascades: [Traced],
+  id: RecordId,
+  site: RecordId,
+) -> Bool {
+  any field: Size? {
+    harms(comparison, cascades, Origin { record: id, field }, site)
+  }
+}
+
+spec fn is_faulty(comparison: Comparison, cascades: [Traced], id: RecordId) -> Bool {
+  any site: RecordId { is_harmed_by(comparison, cascades, id, site) }
+}
+
+// It lists just the declarations at fault, and just the other records that they harm or that hold
+// one of those, each once.
+spec fn is_described(faulty: FaultyType, comparison: Comparison, cascades: [Traced]) -> Bool {
+  (record, fields, affects) = (faulty.record, faulty.fields, faulty.affects)
+  faulty.has_raised_align == is_at_fault(comparison, cascades, Origin { record, field: none })
+    and (every field: Size {
+      fields.has(field) == is_at_fault(comparison, cascades, Origin { record, field })
+    })
+    and fields.all_distinct(at => at)
+    and (every other: RecordId {
+      affects.has(other)
+        == (other != record and any site: RecordId {
+          is_harmed_by(comparison, cascades, record, site)
+            and comparison.schema.contains(other, site)
+        })
+    })
+    and affects.all_distinct(id => id)
+}
+
+spec fn are_reported_once(
+  faulty: [FaultyType],
+  comparison: Comparison,
+  cascades: [Traced],
+) -> Bool {
+  (every each in faulty { is_described(each, comparison, cascades) }) and every id: RecordId {
+    faulty.count(each => each.record == id)
+      == if is_faulty(comparison, cascades, id) { 1 } else { 0 }
   }
 }

@@ -21,7 +21,7 @@ pub data Platform {
   record_align: Align,  // The least alignment of any record or union.
   pointer: Scalar,
   types: Map<Text, Scalar>,
-}
+} where pointer.meaning.kind is :pointer
 
 pub fn Meaning.describe(self) -> Text {
   if @format is some(format) { "{@kind.name} ({format})" } else { @kind.name }
