@@ -3,6 +3,7 @@
 part proofs/findings
 
 import graph
+import ./cascade
 import ./measure { Comparison }
 import ./platform { Scalar }
 import ./schema { Field, RecordId, Schema }
@@ -47,13 +48,21 @@ fn has_byte_order(scalar: Scalar) -> Bool {
 
 fn swapped_fields(comparison: Comparison) -> List<Swapped> {
   claim every each in result { Int(each.record) < comparison.schema.records.size }
+  claim result.is_empty()
+    == every record in comparison.schema.records { keeps_its_byte_order(comparison, record.fields) }
 
   var swapped = List<Swapped>()
   if comparison.a.platform.byte_order == comparison.b.platform.byte_order { return swapped }
 
   for id: RecordId, record in comparison.schema.records {
+    invariant swapped.is_empty() == every done in comparison.schema.records[..Int(id)] {
+      keeps_its_byte_order(comparison, done.fields)
+    }
+
     var fields = List<Size>()
     for at, field in record.fields {
+      invariant fields.is_empty() == keeps_its_byte_order(comparison, record.fields[..at])
+
       (a, b) = comparison.scalars(field) else continue
       if has_byte_order(a) or has_byte_order(b) { fields.push(at) }
     }
@@ -245,18 +254,50 @@ fn faulty_types(comparison: Comparison, cascades: [Traced], holders: Holders) ->
 }
 
 pub fn examine(comparison: Comparison) -> Findings {
+  claim result.passes() == reads_the_same(comparison)
   claim trace.is_traced(result.cascades, comparison)
   claim are_reported_once(result.faulty, comparison, result.cascades)
 
   holders = Holders.new(comparison)
   cascades = trace.trace(comparison)
   swapped = swapped_fields(comparison)
+  faulty = faulty_types(comparison, cascades, holders)
+  proof no_fault_means_no_change(comparison, cascades, faulty)
   Findings {
-    faulty: faulty_types(comparison, cascades, holders),
+    faulty,
     cascades,
     swapped,
     swap_affects: holders.spread(swapped.map(each => each.record)),
   }
+}
+
+// Nothing that reaches saved data differs in size, position or meaning, or is a pointer.
+pub spec fn reads_the_same(comparison: Comparison) -> Bool {
+  keeps_its_layouts(comparison) and every record in comparison.schema.records {
+    keeps_its_byte_order(comparison, record.fields)
+      and every field in record.fields { keeps_its_values(comparison, field) }
+  }
+}
+
+spec fn keeps_its_layouts(comparison: Comparison) -> Bool {
+  every id in 0..comparison.schema.records.size {
+    (a, b) = (comparison.a.records[id].layout, comparison.b.records[id].layout)
+    a.size == b.size and a.fields == b.fields
+  }
+}
+
+// The platforms have the same byte order, or none of these fields holds a number of several bytes.
+spec fn keeps_its_byte_order(comparison: Comparison, fields: [Field]) -> Bool {
+  (a, b) = (comparison.a.platform, comparison.b.platform)
+  a.byte_order == b.byte_order or every field in fields {
+    is_orderless(measure.supplied(a, field.element))
+      and is_orderless(measure.supplied(b, field.element))
+  }
+}
+
+spec fn is_orderless(supplied: Scalar?) -> Bool {
+  scalar = supplied else return true
+  scalar.footprint.size == 1 or scalar.meaning.kind is :bytes | :pointer
 }
 
 spec fn is_among(fields: [Field], inner: Int) -> Bool {

@@ -1,7 +1,8 @@
-// Proves that a layout's offsets and size are the ones that `shift_at` works out again.
+// The lemmas that callers of `find` need.
 
 part of cascade
 
+// A layout's offsets and size are the ones that `shift_at` works out again.
 pub proof fn placed_is_packed(shape: Shape, placed: Placed, min_align: Align) {
   require layout.is_placed(placed.layout, shape, placed.members, min_align)
   claim is_packed(shape, placed)
@@ -25,4 +26,19 @@ proof fn only_multiple_in_reach(end: Int, align: Align, offset: Int) {
   claim offset == rounded_up(end, align)
 
   division_is_unique(end + align - 1, align, offset / align, end + align - 1 - offset)
+}
+
+pub proof fn none_means_same(cascades: [Cascade], a: Placed, b: Placed) {
+  require are_complete(cascades, a, b), every cascade in cascades { starts_at_its_cause(cascade) }
+  require a.layout.fields.size == b.layout.fields.size
+  claim cascades.is_empty()
+    == (a.layout.size == b.layout.size and a.layout.fields == b.layout.fields)
+
+  if cascades.first() is some(first) {
+    if first.fields.first() is some(at) { prove listings(cascades, at) > 0 }
+  } else {
+    prove every at in 0..a.layout.fields.size {
+      listings(cascades, at) == 0 and a.layout.fields[at] == b.layout.fields[at]
+    }
+  }
 }

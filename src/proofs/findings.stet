@@ -43,3 +43,55 @@ proof fn search_finds_holders(schema: Schema, found: [RecordId], records: [Recor
 
   if count > 0 { search_finds_holders(schema, found, records, count - 1) }
 }
+
+proof fn no_fault_means_no_change(
+  comparison: Comparison,
+  cascades: [Traced],
+  faulty: [FaultyType],
+) {
+  require comparison.schema.records.size <= 1 << 32  // Each record has a RecordId.
+  require trace.is_traced(cascades, comparison), are_reported_once(faulty, comparison, cascades)
+  claim faulty.is_empty()
+    == (keeps_its_layouts(comparison) and every record in comparison.schema.records {
+      every field in record.fields { keeps_its_values(comparison, field) }
+    })
+
+  no_cascade_means_no_shift(comparison, cascades)
+  if faulty.first() is some(first) {
+    prove is_faulty(comparison, cascades, first.record)
+  } else {
+    prove every id: RecordId { not is_faulty(comparison, cascades, id) }
+    if cascades.first() is some(traced) {
+      prove harms(comparison, cascades, traced.origins[0], traced.record)
+      prove is_harmed_by(comparison, cascades, traced.origins[0].record, traced.record)
+    }
+
+    prove every id, record in comparison.schema.records {
+      every at, field in record.fields { keeps_its_values(comparison, field) }
+    } by {
+      origin = Origin { record: RecordId(id), field: at }
+      prove not is_harmed_by(comparison, cascades, origin.record, origin.record)
+      prove not harms(comparison, cascades, origin, origin.record)
+    }
+  }
+}
+
+proof fn no_cascade_means_no_shift(comparison: Comparison, cascades: [Traced]) {
+  require trace.is_traced(cascades, comparison)
+  claim cascades.is_empty() == keeps_its_layouts(comparison)
+
+  prove every id in 0..comparison.schema.records.size {
+    (a, b) = (comparison.a.records[id].layout, comparison.b.records[id].layout)
+    trace.cascades_of(cascades, id).is_empty() == (a.size == b.size and a.fields == b.fields)
+  } by {
+    cascade.none_means_same(
+      trace.cascades_of(cascades, id),
+      comparison.a.records[id],
+      comparison.b.records[id],
+    )
+  }
+
+  if cascades.first() is some(first) {
+    prove not trace.cascades_of(cascades, Int(first.record)).is_empty()
+  }
+}
