@@ -1,6 +1,8 @@
 // Finds the records that some roots hold, and links each to those inside it. A record that the
 // roots don't hold is left out before anything checks it, so no later step can fail because of it.
 
+part proofs/schema
+
 import graph
 import ./input { BadInput }
 import ./layout { Shape }
@@ -21,32 +23,46 @@ pub data Record { name: Text, line: Int, shape: Shape, is_saved: Bool, fields: L
 // Each record comes after all those that it holds.
 pub data Schema { records: List<Record> }
 
-// Whether `outer` is `inner`, or holds it at any depth.
-pub spec fn Schema.contains(self, outer: RecordId, inner: RecordId) -> Bool {
-  decreases Int(outer)
-
-  record = @records.get(Int(outer)) else return false
-  outer == inner or any field in record.fields {
-    field.element is :record(held) and held < outer and @contains(held, inner)
-  }
-}
-
 // The name of what a field holds. A pointer holds only an address, and not what it points to.
 fn held_name(field: notation.Field) -> Str? {
   if field.written.stars == 0 { field.written.name[..] } else { none }
 }
 
-// Returns the declarations that the roots hold at any depth, and the roots, in the file's order.
-fn reached_from(roots: [Text], declarations: [Declaration]) -> List<Declaration> {
+// For each name that's declared, the names of the types that it holds directly.
+fn names_held(declarations: [Declaration]) -> Map<Text, List<Text>> {
+  claim lists_what_is_held(result, declarations)
+
   var held = Map<Text, List<Text>>()
-  for declaration in declarations {
-    edit names = held.get_or_insert(declaration.name, [])
-    for field in declaration.fields {
-      if held_name(field) is some(name) { names.push(name) }
-    }
+  for at, declaration in declarations {
+    invariant lists_what_is_held(held, declarations[..at])
+
+    names: List<Text> = declaration.fields.filter_map(field => held_name(field))
+    prove every inner: Text { names.has(inner) == has_field_of(declaration, inner) }
+    held.get_or_insert(declaration.name, []).append(names)
   }
 
+  held
+}
+
+// Returns the declarations that the roots hold at any depth, and the roots, in the file's order.
+fn reached_from(roots: [Text], declarations: [Declaration]) -> List<Declaration> {
+  claim result == reached_part(declarations, roots)
+
+  held = names_held(declarations)
   reached = graph.reachable(roots, name => held.get(name) else [])
+  prove is_closed(reached, declarations, roots)
+  prove every names: Set<Text> {
+    if is_closed(names, declarations, roots) {
+      every name in reached { names.has(name) }
+    }
+  } by {
+    search_stays_inside(names, declarations, roots, reached.keys(), reached.size)
+  }
+
+  prove every declaration in declarations {
+    reached.has(declaration.name) == is_reached(declaration.name, declarations, roots)
+  }
+
   declarations.filter(declaration => reached.has(declaration.name))
 }
 
@@ -131,8 +147,7 @@ fn link_record(declaration: Declaration, ids: Map<Text, RecordId>) -> Record {
   }
 }
 
-pub fn of_roots(declarations: [Declaration], roots: [Text]) -> Schema {
-  reached = reached_from(roots, declarations)
+fn link(reached: [Declaration], roots: [Text]) -> Schema {
   var schema = Schema { records: [] }, ids = Map<Text, RecordId>()
   for position in inner_first(reached) {
     declaration = reached[position]
@@ -149,7 +164,80 @@ pub fn of_roots(declarations: [Declaration], roots: [Text]) -> Schema {
   schema
 }
 
-pub fn of_saved(declarations: [Declaration]) -> Schema {
+pub fn of_roots(declarations: [Declaration], roots: [Text]) -> Schema {
+  // Only a declaration that's reached can make it fail, or change its result.
+  claim if link(reached_part(declarations, roots), roots) returns schema {
+    succeeds and result == schema
+  }
+
+  link(reached_from(roots, declarations), roots)
+}
+
+fn saved_names(declarations: [Declaration]) -> List<Text> {
+  claim every name: Text {
+    result.has(name) == any each in declarations { each.is_saved and each.name == name }
+  }
+
   saved = declarations.filter(declaration => declaration.is_saved)
-  of_roots(declarations, saved.map(declaration => declaration.name))
+  saved.map(declaration => declaration.name)
+}
+
+pub fn of_saved(declarations: [Declaration]) -> Schema {
+  // Only a declaration that reaches saved data can make it fail, or change its result.
+  spec roots = saved_names(declarations)
+  claim if link(reached_part(declarations, roots), roots) returns schema {
+    succeeds and result == schema
+  }
+
+  of_roots(declarations, saved_names(declarations))
+}
+
+// Whether `outer` is `inner`, or holds it at any depth.
+pub spec fn Schema.contains(self, outer: RecordId, inner: RecordId) -> Bool {
+  decreases Int(outer)
+
+  record = @records.get(Int(outer)) else return false
+  outer == inner or any field in record.fields {
+    field.element is :record(held) and held < outer and @contains(held, inner)
+  }
+}
+
+// One of its fields holds that type, and doesn't just point to it.
+spec fn has_field_of(declaration: Declaration, inner: Text) -> Bool {
+  any field in declaration.fields { field.written.stars == 0 and field.written.name == inner }
+}
+
+spec fn declares_holding(declarations: [Declaration], outer: Text, inner: Text) -> Bool {
+  any declaration in declarations {
+    declaration.name == outer and has_field_of(declaration, inner)
+  }
+}
+
+spec fn lists_what_is_held(held: Map<Text, List<Text>>, declarations: [Declaration]) -> Bool {
+  every outer: Text {
+    every inner: Text {
+      (held.get(outer) is some(names) and names.has(inner))
+        == declares_holding(declarations, outer, inner)
+    }
+  }
+}
+
+// The names include the roots, and whatever any of them holds.
+spec fn is_closed(names: Set<Text>, declarations: [Declaration], roots: [Text]) -> Bool {
+  (every root in roots { names.has(root) }) and every outer in names {
+    every inner: Text {
+      if declares_holding(declarations, outer, inner) { names.has(inner) }
+    }
+  }
+}
+
+// It's a root, or one holds it at some depth, so no closed set can leave it out.
+spec fn is_reached(name: Text, declarations: [Declaration], roots: [Text]) -> Bool {
+  every names: Set<Text> {
+    if is_closed(names, declarations, roots) { names.has(name) }
+  }
+}
+
+spec fn reached_part(declarations: [Declaration], roots: [Text]) -> [Declaration] {
+  declarations.filter(declaration => is_reached(declaration.name, declarations, roots))
 }
