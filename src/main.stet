@@ -48,7 +48,8 @@ fn read_platform(file: cli.File) -> Platform {
 fn run_check(records: cli.File, take a: Platform, take b: Platform) -> Outcome {
   claim if succeeds {
     any measure.compare(_, _, _) returned compared {
-      identical(compared.a.platform, old a)
+      (any schema.of_saved(_) returned saved { identical(compared.schema, saved) })
+        and identical(compared.a.platform, old a)
         and identical(compared.b.platform, old b)
         and result.exit_code == if findings.reads_the_same(compared) { 0 } else { 1 }
     }

@@ -82,6 +82,12 @@ fn positions_by_name(declarations: [Declaration]) -> Map<Text, Int> {
 
 // Returns the declarations' positions, each after those of the records that it holds.
 fn inner_first(declarations: [Declaration]) -> List<u32> {
+  claim if succeeds {
+    every at in 0..declarations.size {
+      any position in result { Int(position) == at }
+    }
+  }
+
   positions = positions_by_name(declarations)
   held = declarations.map(declaration => {
     declaration.fields.filter_map(field => positions.get(try held_name(field)))
@@ -96,9 +102,13 @@ fn inner_first(declarations: [Declaration]) -> List<u32> {
 }
 
 fn element_count(field: notation.Field) -> Count {
+  claim if succeeds { result == product(field.written.lengths) }
+
   too_long = BadInput { line: field.line, message: "the array `{field.name}` is too long" }
   var count = 1
-  for digits in field.written.lengths {
+  for at, digits in field.written.lengths {
+    invariant count == product(field.written.lengths[..at])
+
     length = digits.parse_digits(10) else fail too_long
     count = count.checked_mul(length) else fail too_long
   }
@@ -108,6 +118,8 @@ fn element_count(field: notation.Field) -> Count {
 }
 
 fn link_field(field: notation.Field, ids: Map<Text, RecordId>) -> Field {
+  claim if succeeds { is_field_of(result, field) and has_its_id(result, ids) }
+
   element: Element = match held_name(field) {
     none => :pointer
     some(name) => if ids.get(name) is some(id) { :record(id) } else { :scalar(name) }
@@ -123,6 +135,10 @@ fn link_field(field: notation.Field, ids: Map<Text, RecordId>) -> Field {
 }
 
 fn link_record(declaration: Declaration, ids: Map<Text, RecordId>) -> Record {
+  claim if succeeds {
+    is_copy_of(result, declaration) and every field in result.fields { has_its_id(field, ids) }
+  }
+
   // C and C++ give an empty record different sizes, and a platform doesn't say which applies.
   if declaration.fields.is_empty() {
     fail BadInput { line: declaration.line, message: "`{declaration.name}` has no fields" }
@@ -148,8 +164,19 @@ fn link_record(declaration: Declaration, ids: Map<Text, RecordId>) -> Record {
 }
 
 fn link(reached: [Declaration], roots: [Text]) -> Schema {
+  claim if succeeds { is_schema_of(result, reached) }
+
   var schema = Schema { records: [] }, ids = Map<Text, RecordId>()
-  for position in inner_first(reached) {
+  order = inner_first(reached)
+  for done, position in order {
+    invariant schema.records.size == done
+    invariant every name, id in ids { Int(id) < done and schema.records[id].name == name }
+    invariant every at, record in schema.records {
+      Int(order[at]) < reached.size and is_copy_of(record, reached[order[at]])
+    }
+
+    invariant are_linked(schema.records)
+
     declaration = reached[position]
     schema.records.push(link_record(declaration, ids))
     ids[declaration.name] = RecordId.at(schema.records, schema.records.size - 1)
@@ -170,6 +197,8 @@ pub fn of_roots(declarations: [Declaration], roots: [Text]) -> Schema {
     succeeds and result == schema
   }
 
+  claim if succeeds { is_schema_of(result, reached_part(declarations, roots)) }
+
   link(reached_from(roots, declarations), roots)
 }
 
@@ -188,6 +217,8 @@ pub fn of_saved(declarations: [Declaration]) -> Schema {
   claim if link(reached_part(declarations, roots), roots) returns schema {
     succeeds and result == schema
   }
+
+  claim if succeeds { is_schema_of(result, reached_part(declarations, roots)) }
 
   of_roots(declarations, saved_names(declarations))
 }
@@ -240,4 +271,54 @@ spec fn is_reached(name: Text, declarations: [Declaration], roots: [Text]) -> Bo
 
 spec fn reached_part(declarations: [Declaration], roots: [Text]) -> [Declaration] {
   declarations.filter(declaration => is_reached(declaration.name, declarations, roots))
+}
+
+spec fn product(lengths: [Text]) -> Int {
+  last = lengths.last() else return 1
+  product(lengths[..lengths.size - 1]) * (last.parse_digits(10) else 0)
+}
+
+spec fn is_field_of(field: Field, declared: notation.Field) -> Bool {
+  written = declared.written
+  field.name == declared.name
+    and field.line == declared.line
+    and field.written == written
+    and field.count == product(written.lengths)
+    and (field.element is :pointer) == (written.stars > 0)
+    and if field.element is :scalar(name) { name == written.name }
+}
+
+spec fn has_its_id(field: Field, ids: Map<Text, RecordId>) -> Bool {
+  if field.element is :record(id) { ids.get(field.written.name) == id }
+}
+
+spec fn is_copy_of(record: Record, declaration: Declaration) -> Bool {
+  record.name == declaration.name
+    and record.line == declaration.line
+    and record.shape == declaration.shape
+    and record.is_saved == declaration.is_saved
+    and record.fields.size == declaration.fields.size
+    and every at, field in record.fields { is_field_of(field, declaration.fields[at]) }
+}
+
+// A field that holds a record leads to an earlier one, which has the name that was written.
+spec fn are_linked(records: [Record]) -> Bool {
+  every at, record in records {
+    every field in record.fields {
+      if field.element is :record(id) {
+        Int(id) < at and records[Int(id)].name == field.written.name
+      }
+    }
+  }
+}
+
+// The schema has all of these declarations, as they were written, and no others.
+spec fn is_schema_of(schema: Schema, declarations: [Declaration]) -> Bool {
+  are_linked(schema.records)
+    and (every declaration in declarations {
+      any record in schema.records { is_copy_of(record, declaration) }
+    })
+    and every record in schema.records {
+      any declaration in declarations { is_copy_of(record, declaration) }
+    }
 }
