@@ -172,7 +172,6 @@ pub fn find(shape: Shape, a: Placed, b: Placed) -> List<Cascade> {
 
   var cascades = List<Cascade>()
   for at in 0..a.members.size {
-    invariant are_explained(cascades, a, b)
     invariant every cascade in cascades {
       starts_at_its_cause(cascade) and not cascade.resizes_record
     }

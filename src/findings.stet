@@ -85,15 +85,7 @@ fn Holders.new(comparison: Comparison) -> Holders {
 
   var of = SideTable<RecordId, Set<RecordId>>.filled(comparison.schema.records, Set())
   for id: RecordId, record in comparison.schema.records {
-    invariant of.items.size == comparison.schema.records.size
-    invariant every inner, outers in of.items {
-      every outer: RecordId {
-        outers.has(outer) == (Int(outer) < Int(id) and holds(comparison.schema, outer, inner))
-      }
-    }
-
     for at, field in record.fields {
-      invariant of.items.size == comparison.schema.records.size
       invariant every inner, outers in of.items {
         every outer: RecordId {
           outers.has(outer)
@@ -145,12 +137,6 @@ fn Blame.new(cascades: [Traced]) -> Blame {
 
   var sites = Map<Origin, List<RecordId>>()
   for at, traced in cascades {
-    invariant every origin: Origin {
-      every site: RecordId {
-        is_noted(sites, origin, site) == is_blamed(cascades[..at], origin, site)
-      }
-    }
-
     for done, blamed in traced.origins {
       invariant every origin: Origin {
         every site: RecordId {
@@ -219,7 +205,6 @@ fn faulty_type(
     }
 
     harmed = harm_sites(comparison, blame, Origin { record: id, field: at })
-    prove harmed.is_empty() != is_at_fault(comparison, cascades, Origin { record: id, field: at })
     if not harmed.is_empty() { fields.push(at) }
     sites.extend(harmed)
   }

@@ -65,6 +65,7 @@ fn strictest_align(members: [Footprint], min_align: Align) -> Align {
   var strictest = min_align
   for member in members { strictest = max(strictest, member.align) }
 
+  // Alignments are powers of two, so the largest is a multiple of all the others.
   proof smaller_divides_larger(min_align, strictest)
   prove every member in members { strictest % member.align == 0 } by {
     smaller_divides_larger(member.align, strictest)
@@ -110,7 +111,6 @@ pub fn place_union(members: [Footprint], min_align: Align) -> Layout {
   var end: ByteCount = 0
   for at, member in members {
     invariant fields.size == at and end == furthest_end(fields)
-    invariant every i in 0..at { fields[i].size == members[i].size and fields[i].offset == 0 }
 
     // The alternatives so far cover everything up to the end of the largest.
     invariant every byte: Int { (holders(fields, byte) > 0) == (0 <= byte < end) }

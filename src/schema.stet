@@ -106,9 +106,7 @@ fn element_count(field: notation.Field) -> Count {
 
   too_long = BadInput { line: field.line, message: "the array `{field.name}` is too long" }
   var count = 1
-  for at, digits in field.written.lengths {
-    invariant count == product(field.written.lengths[..at])
-
+  for digits in field.written.lengths {
     length = digits.parse_digits(10) else fail too_long
     count = count.checked_mul(length) else fail too_long
   }

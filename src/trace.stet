@@ -83,6 +83,8 @@ fn cascades_in(comparison: Comparison, id: RecordId) -> List<Cascade> {
   claim every found in result { cascade.starts_at_its_cause(found) }
 
   shape = comparison.schema.records[id].shape
+
+  // `find` relies on how both layouts were placed.
   proof cascade.placed_is_packed(shape, comparison.a.of(id), comparison.a.platform.record_align)
   proof cascade.placed_is_packed(shape, comparison.b.of(id), comparison.b.platform.record_align)
   cascade.find(shape, comparison.a.of(id), comparison.b.of(id))

@@ -8,6 +8,8 @@ pub proof fn placed_is_packed(shape: Shape, placed: Placed, min_align: Align) {
   claim is_packed(shape, placed)
 
   fields = placed.layout.fields
+
+  // The record's size, like each offset, is the only multiple that so little padding can reach.
   only_multiple_in_reach(layout.furthest_end(fields), placed.layout.align, placed.layout.size)
   prove every at, member in placed.members {
     fields[at].offset
@@ -24,8 +26,6 @@ pub proof fn placed_is_packed(shape: Shape, placed: Placed, min_align: Align) {
 proof fn only_multiple_in_reach(end: Int, align: Align, offset: Int) {
   require 0 <= end <= offset < end + align, offset % align == 0
   claim offset == rounded_up(end, align)
-
-  division_is_unique(end + align - 1, align, offset / align, end + align - 1 - offset)
 }
 
 pub proof fn none_means_same(cascades: [Cascade], a: Placed, b: Placed) {
@@ -33,12 +33,4 @@ pub proof fn none_means_same(cascades: [Cascade], a: Placed, b: Placed) {
   require a.layout.fields.size == b.layout.fields.size
   claim cascades.is_empty()
     == (a.layout.size == b.layout.size and a.layout.fields == b.layout.fields)
-
-  if cascades.first() is some(first) {
-    if first.fields.first() is some(at) { prove listings(cascades, at) > 0 }
-  } else {
-    prove every at in 0..a.layout.fields.size {
-      listings(cascades, at) == 0 and a.layout.fields[at] == b.layout.fields[at]
-    }
-  }
 }

@@ -72,7 +72,6 @@ pub proof fn nothing_is_misaligned(
       }
     } by {
       (offset, size) = (placed.layout.fields[at].offset, size_of(measured, field.element))
-      prove is_room_for(placed.members[at], field, measured.platform, measured.records[..Int(id)])
       item_is_aligned(start, placed.layout.align, offset, item, size, placed.members[at].align)
       nothing_is_misaligned(measured, schema, field.element, start + offset + item * size)
     }
@@ -84,6 +83,7 @@ proof fn item_is_aligned(start: Int, outer: Int, offset: Int, item: Int, size: I
   require start % outer == 0, outer % align == 0, offset % align == 0, size % align == 0
   claim start + offset + item * size >= 0 and (start + offset + item * size) % align == 0
 
+  // Each of the three terms is a whole number of steps of `align`.
   steps = start / outer * (outer / align) + offset / align + item * (size / align)
   division_is_unique(start + offset + item * size, align, steps, 0)
 }
