@@ -130,6 +130,16 @@ test "check passes when only unsaved types differ" with scenarios {
   })
 }
 
+test "check fails when only the byte order differs" with scenarios {
+  with_tool(() => {
+    write_file("level", `saved record Save { level: int }`)
+    write_file("console", fixtures.console_file)
+    result = run_command("check level linux32 console")
+    expect result.exit_code == 1
+    expect result.stdout.ends_with("FAIL: 1 field in the opposite byte order.\n")
+  })
+}
+
 test "check says so when nothing is saved" with scenarios {
   with_tool(() => {
     write_file("unsaved", `record Live { id: long }`)

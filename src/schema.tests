@@ -22,6 +22,12 @@ test "what a pointer points to isn't saved, and needn't be declared" {
   expect schema.records[0].fields.all(field => field.element is :pointer)
 }
 
+test "a pointer to a pointer is a pointer" {
+  schema = saved_in(`saved record A { rows: **B[2] } record B { n: int }`)
+  field = schema.records[0].fields[0]
+  expect names(schema) == ["A"] and field.element is :pointer and "{field.written}" == "**B[2]"
+}
+
 test "a mistake counts only if it reaches saved data" {
   (bad, message) = each(
     (`record B { c: C } record C { b: B[1] }`, "`B` holds itself: B -> C -> B"),

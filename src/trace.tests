@@ -69,3 +69,11 @@ test "an alignment that several fields give a record is traced to the first" {
     `
   expect traces(text) == ["Save: Lap.seconds"]
 }
+
+test "a union's size is traced to the first of its largest alternatives" {
+  text = `
+    union Slot { id: long, weight: size_t }
+    saved record Save { slot: Slot }
+    `
+  expect traces(text) == ["Slot: Slot.id", "Slot: Slot.weight", "Save: Slot.id"]
+}
