@@ -82,6 +82,7 @@ fn positions_by_name(declarations: [Declaration]) -> Map<Text, Int> {
 
 // Returns the declarations' positions, each after those of the records that it holds.
 fn inner_first(declarations: [Declaration]) -> List<u32> {
+  claim if succeeds { result.size == declarations.size }
   claim if succeeds {
     every at in 0..declarations.size {
       any position in result { Int(position) == at }
@@ -310,9 +311,10 @@ spec fn are_linked(records: [Record]) -> Bool {
   }
 }
 
-// The schema has all of these declarations, as they were written, and no others.
+// The schema has each of these declarations once, as it was written, and no others.
 spec fn is_schema_of(schema: Schema, declarations: [Declaration]) -> Bool {
-  are_linked(schema.records)
+  schema.records.size == declarations.size
+    and are_linked(schema.records)
     and (every declaration in declarations {
       any record in schema.records { is_copy_of(record, declaration) }
     })
