@@ -11,7 +11,7 @@
 
 1. Fields and padding account for every byte of each record. No byte is both, and only a union's alternatives share bytes.
 2. Every offset obeys the alignment that I supplied for that platform, however deep in records and arrays the field is.
-3. If the check passes, my save reads the same on both platforms: no saved field differs in size, position or meaning, and none is a pointer. If it fails, one does.
+3. If the check passes, my save reads the same on both platforms: no saved record differs in size, no saved field differs in size, position or meaning, and none is a pointer. If it fails, one of those is found.
 4. Every shifted field is traced to a declaration of mine that really differs between the platforms.
 5. A faulty nested type is reported once, with the records that it affects.
 6. Types that never reach saved data never fail the check.
@@ -21,7 +21,7 @@
 - A difference in alignment is a fault only if it moves a saved field or resizes a saved record, and it affects only the records where it does, and those that hold them.
 - A field whose size or meaning differs is a fault even if padding or a larger alternative hides it.
 - A cascade ends where the two layouts meet again. A later difference in the same record starts a new one.
-- When a nested record's size differs, the records that hold it name the declaration that started its last cascade. The others that add to that cascade are named under the nested record.
+- When a nested record's size differs, the records that hold it name the declaration that started the cascade that resizes it. Of a union's equally large alternatives, that's the first one's. The others that add to that cascade are named under the nested record.
 - When several fields give a record its stricter alignment, the record's alignment is traced to the first. Another may be named once that one is mended.
 - Opposite byte orders fail the check if a saved number is wider than a byte. That's one finding, which lists the fields, and it doesn't make their types faulty.
 - A union's padding is the bytes that no alternative covers.
