@@ -82,6 +82,7 @@ type Holders { schema: ProofOnly<Schema>, of: SideTable<RecordId, Set<RecordId>>
 
 fn Holders.new(comparison: Comparison) -> Holders {
   claim identical(result.schema, comparison.schema)
+  claim comparison.schema.records.size <= 1 << 32  // It has given each record a RecordId.
 
   var of = SideTable<RecordId, Set<RecordId>>.filled(comparison.schema.records, Set())
   for id: RecordId, record in comparison.schema.records {
