@@ -45,6 +45,14 @@ test "an alignment is a fault only in the records where it moves something" {
     == ["Time(seconds) -> Lap Race"]
 }
 
+test "an alignment isn't a fault where another field would bring the same padding" {
+  time = `record Time { seconds: double }`
+  expect faults(time + `saved record Save { time: Time, next: *Save, level: int }`)
+    == ["Save(next) -> "]
+  expect faults(`saved record Save { start: double, lap: int, best: double, level: int }`)
+    == ["Save(best) -> "]
+}
+
 test "a smaller alternative is a fault though its union keeps its size" {
   expect faults(`saved union Value { raw: u8[8], number: long }`) == ["Value(number) -> "]
 }
