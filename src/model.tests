@@ -12,8 +12,13 @@ import ./schema { RecordId }
 
 data Type { size: Int, align: Int, kind: Text, format: Text? = none }
 
-// The first type is the pointer.
-data Machine { is_big: Bool, record_align: Int, types: List<Type> }
+// The first type is the pointer. `exceptions` gives single declarations an alignment of their own.
+data Machine {
+  is_big: Bool,
+  record_align: Int,
+  types: List<Type>,
+  exceptions: Map<Cause, Int> = Map(),
+}
 
 data Member { is_record: Bool, target: Int, lengths: List<Int> }
 data Struct { is_union: Bool, is_saved: Bool, members: List<Member> }
@@ -90,6 +95,20 @@ fn random_world(edit rng: random.Rng) -> World {
   World { structs, a, b }
 }
 
+// Most types keep their size and differ in alignment, so that several often compete for the blame.
+fn realigned_world(edit rng: random.Rng) -> World {
+  var world = random_world(edit rng)
+  for at in 0..type_count {
+    size = [2, 4, 4, 8, 8, 16][rng.below(6)]
+    align = max(size >> rng.below(3), 1)
+    world.a.types[at] = Type { ..world.a.types[at], size, align }
+    world.b.types[at] = Type { ..world.a.types[at], align: size }
+    if rng.below(4) == 0 { world.b.types[at].size *= 2 }
+  }
+
+  if rng.below(2) == 0 { world } else { World { ..world, a: world.b, b: world.a } }
+}
+
 fn Machine.byte_order(self) -> Str {
   if @is_big { "big" } else { "little" }
 }
@@ -140,11 +159,19 @@ data Value { offset: Int, size: Int, kind: Text, format: Text? = none }
 // `fields` has each member's offset and size.
 data Image { size: Int, align: Int, fields: List<(Int, Int)>, values: List<Value> }
 
-fn World.item(self, machine: Machine, member: Member) -> Image {
+fn World.declared_align(self, machine: Machine, cause: Cause) -> Int {
+  if machine.exceptions.get(cause) is some(align) { return align }
+  at = cause.member else return machine.record_align
+  machine.types[@structs[cause.number].members[at].target].align
+}
+
+fn World.item(self, machine: Machine, number: Int, at: Int) -> Image {
+  member = @structs[number].members[at]
   if member.is_record { return @image(machine, member.target) }
   scalar = machine.types[member.target]
   value = Value { offset: 0, size: scalar.size, kind: scalar.kind, format: scalar.format }
-  Image { size: scalar.size, align: scalar.align, fields: [], values: [value] }
+  align = @declared_align(machine, Cause { number, member: at })
+  Image { size: scalar.size, align, fields: [], values: [value] }
 }
 
 fn aligned(offset: Int, align: Int) -> Int {
@@ -154,10 +181,10 @@ fn aligned(offset: Int, align: Int) -> Int {
 }
 
 fn World.image(self, machine: Machine, number: Int) -> Image {
-  var size = 0, align = machine.record_align
+  var size = 0, align = @declared_align(machine, Cause { number, member: none })
   var fields = List<(Int, Int)>(), values = List<Value>()
-  for member in @structs[number].members {
-    item = @item(machine, member)
+  for at, member in @structs[number].members {
+    item = @item(machine, number, at)
     var offset = if @structs[number].is_union { 0 } else { aligned(size, item.align) }
     fields.push((offset, item.size * member.count()))
     for _ in 0..member.count() {
@@ -200,6 +227,14 @@ fn World.is_reversed(self, number: Int) -> Bool {
 // A declaration to blame. It's the record's own alignment if `member` is none.
 data Cause { number: Int, member: Int? }
 
+// Each machine, paired with a copy that aligns just this declaration as the other machine does.
+fn World.crossed(self, cause: Cause) -> List<(Machine, Machine)> {
+  [(@a, @b), (@b, @a)].map(((machine, other)) => {
+    exceptions = Map.of_pairs([(cause, @declared_align(other, cause))])
+    (machine, Machine { ..machine, exceptions })
+  })
+}
+
 // A cascade. Its first cause started it.
 data Run { members: List<Int> = [], resizes: Bool = false, causes: List<Cause> = [] }
 
@@ -216,8 +251,8 @@ fn World.align_cause(self, number: Int, at: Int) -> Cause {
 
 fn World.own_align_cause(self, number: Int) -> Cause {
   strictest = max(@image(@a, number).align, @image(@b, number).align)
-  for at, member in @structs[number].members {
-    if max(@item(@a, member).align, @item(@b, member).align) == strictest {
+  for at in 0..@structs[number].members.size {
+    if max(@item(@a, number, at).align, @item(@b, number, at).align) == strictest {
       return @align_cause(number, at)
     }
   }
@@ -239,11 +274,12 @@ fn Image.ends(self) -> List<Int> { @fields.map(((offset, size)) => offset + size
 fn World.runs(self, number: Int) -> List<Run> {
   (a, b) = (@image(@a, number), @image(@b, number))
   var runs = List<Run>()
-  for at, member in @structs[number].members {
+  for at in 0..@structs[number].members.size {
     if a.fields[at] == b.fields[at] { continue }
     is_first = at == 0 or @structs[number].is_union
     ends = if is_first { [0, 0] } else { [a.ends()[at - 1], b.ends()[at - 1]] }
-    (by_ends, by_aligns) = reasons(ends, [@item(@a, member).align, @item(@b, member).align])
+    aligns = [@item(@a, number, at).align, @item(@b, number, at).align]
+    (by_ends, by_aligns) = reasons(ends, aligns)
     if not by_ends { runs.push(Run {}) }
     edit run = runs[runs.size - 1]
     run.members.push(at)
@@ -317,6 +353,7 @@ fn numbers_in(comparison: Comparison) -> List<Int> {
 fn for_each_world(check: fn(World)) {
   var rng = random.new(1)
   for _ in 0..3000 { check(random_world(edit rng)) }
+  for _ in 0..2000 { check(realigned_world(edit rng)) }
 }
 
 test "the worlds save each kind of type, and change each part of its meaning" {
@@ -417,6 +454,27 @@ test "a cascade is traced to reported declarations inside its record that really
         } else {
           expect faulty.has_raised_align and world.a.record_align != world.b.record_align
         }
+      }
+    }
+  })
+}
+
+test "a declaration that keeps its size is blamed only where its alignment alone moves something" {
+  for_each_world(world => {
+    comparison = world.comparison()
+    for traced in findings.examine(comparison).cascades {
+      site = number_of(comparison, traced.record)
+      for origin in traced.origins {
+        number = number_of(comparison, origin.record)
+        if origin.field is some(at)
+            and world.item(world.a, number, at).size != world.item(world.b, number, at).size {
+          continue
+        }
+
+        crossed = world.crossed(Cause { number, member: origin.field.map(at => Int(at)) })
+        expect crossed.any(((machine, changed)) => {
+          world.image(machine, site).values != world.image(changed, site).values
+        })
       }
     }
   })
