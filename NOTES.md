@@ -18,11 +18,11 @@
 
 ## Other rules that a user would notice
 
-- A difference in alignment is a fault only if it moves a saved field or resizes a saved record, and it affects only the records where it does, and those that hold them.
+- A difference in alignment is a fault only if it alone would move a saved field or resize a saved record, with everything else as it is on one of the two platforms. It affects only the records where it would, and those that hold them.
 - A field whose size or meaning differs is a fault even if padding or a larger alternative hides it.
 - A cascade ends where the two layouts meet again. A later difference in the same record starts a new one.
 - When a nested record's size differs, the records that hold it name the declaration that started the cascade that resizes it. Of a union's equally large alternatives, that's the first one's. The others that add to that cascade are named under the nested record.
-- When several fields give a record its stricter alignment, the record's alignment is traced to the first. Another may be named once that one is mended.
+- When several fields give a record its stricter alignment, the record's alignment is traced to the first, or to none if that one alone would move nothing. Another may be named once the reported faults are mended.
 - Opposite byte orders fail the check if a saved number is wider than a byte. That's one finding, which lists the fields, and it doesn't make their types faulty.
 - A union's padding is the bytes that no alternative covers.
 - These are refused, with the first one's line, but only in the records that are being checked or laid out: an unknown type, a record that holds itself, a name that's declared twice or is both a record and a platform's type, a record with no fields, an array with no items, and a size of 2^63 bytes or more.

@@ -88,6 +88,23 @@ fn after_fields(placed: Placed) -> Boundary {
   Boundary { end: placed.layout.fields[furthest_field(placed)].end(), align: placed.layout.align }
 }
 
+// Whether the one declaration behind an alignment would move a field, or the record's end if `at`
+// is none, were it alone aligned as on the other platform. On the looser platform it would bring
+// the stricter alignment, and on the stricter one it would leave `fallback`.
+pub fn is_moved_by_one(shape: Shape, a: Placed, b: Placed, at: Size?, fallback: Align) -> Bool {
+  (on_a, on_b) = match at {
+    some(field) => (before_field(shape, a, field), before_field(shape, b, field))
+    none => (after_fields(a), after_fields(b))
+  }
+
+  (looser, stricter) = if on_a.align < on_b.align { (on_a, on_b) } else { (on_b, on_a) }
+  looser.moves_under(stricter.align) or stricter.moves_under(fallback)
+}
+
+fn Boundary.moves_under(self, other: Align) -> Bool {
+  next_offset(@end, other) != next_offset(@end, @align)
+}
+
 pub spec fn is_real(trigger: Trigger, a: Placed, b: Placed) -> Bool {
   count = min(a.members.size, b.members.size)
   match trigger {

@@ -1,5 +1,6 @@
 import ./fixtures { compared, linux32, linux32_with, linux64 }
-import ./platform { Meaning, Platform }
+import ./layout { Footprint }
+import ./platform { Meaning, Platform, Scalar }
 
 // Each faulty type, with its faulty fields and the records that it affects.
 fn faults(text: Str, take other: Platform = linux64()) -> List<Text> {
@@ -10,6 +11,17 @@ fn faults(text: Str, take other: Platform = linux64()) -> List<Text> {
     affects = faulty.affects.map(id => comparison.schema.records[id].name).join(" ")
     "{record.name}({fields}) -> {affects}"
   })
+}
+
+// Like linux64, but a `long` is aligned as on linux32.
+fn loose_longs() -> Platform {
+  var changed = linux64()
+  changed.types["long"] = Scalar {
+    footprint: Footprint { size: 8, align: 4 },
+    meaning: Meaning { kind: :signed },
+  }
+
+  changed
 }
 
 test "a faulty type is found once, however many records hold it" {
@@ -51,6 +63,23 @@ test "an alignment isn't a fault where another field would bring the same paddin
     == ["Save(next) -> "]
   expect faults(`saved record Save { start: double, lap: int, best: double, level: int }`)
     == ["Save(best) -> "]
+}
+
+test "an alignment isn't a fault where record_align would bring the same padding" {
+  text = `saved record Save { time: double, id: long, level: int }`
+  expect faults(text, Platform { ..loose_longs(), record_align: 8 }) == ["Save(id) -> "]
+}
+
+test "an alignment is a fault if it alone would pad the record on either platform" {
+  // Only linux32's end isn't a multiple of 8 here.
+  expect faults(`saved record Save { time: double, id: long }`) == ["Save(time id) -> "]
+
+  // Only the other platform's isn't here, and both times get their alignment from one declaration.
+  text = `
+    record Time { seconds: double }
+    saved record Save { start: Time, best: Time, id: long, level: int }
+    `
+  expect faults(text, loose_longs()) == ["Time(seconds) -> Save", "Save(id) -> "]
 }
 
 test "a smaller alternative is a fault though its union keeps its size" {

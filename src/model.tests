@@ -271,6 +271,17 @@ fn reasons(ends: [Int], aligns: [Int]) -> (Bool, Bool) {
 
 fn Image.ends(self) -> List<Int> { @fields.map(((offset, size)) => offset + size) }
 
+// Whether giving just this declaration its other alignment changes the padding before a member, or
+// at the record's end, while the members before that stay where they are.
+fn World.moves_alone(self, cause: Cause, number: Int, member: Int?) -> Bool {
+  @crossed(cause).any(((machine, changed)) => {
+    image = @image(machine, number)
+    at = member
+      else return aligned(image.ends().max() else 0, @image(changed, number).align) != image.size
+    aligned(image.ends()[at - 1], @item(changed, number, at).align) != image.fields[at].0
+  })
+}
+
 fn World.runs(self, number: Int) -> List<Run> {
   (a, b) = (@image(@a, number), @image(@b, number))
   var runs = List<Run>()
@@ -283,7 +294,10 @@ fn World.runs(self, number: Int) -> List<Run> {
     if not by_ends { runs.push(Run {}) }
     edit run = runs[runs.size - 1]
     run.members.push(at)
-    if by_aligns { run.causes.push_unique(@align_cause(number, at)) }
+    if by_aligns and @moves_alone(@align_cause(number, at), number, at) {
+      run.causes.push_unique(@align_cause(number, at))
+    }
+
     if a.fields[at].1 != b.fields[at].1 { run.causes.push_unique(@size_cause(number, at)) }
   }
 
@@ -297,7 +311,10 @@ fn World.runs(self, number: Int) -> List<Run> {
   edit run = runs.last_where(each => not by_ends or each.members.has(furthest))
     else panic("the furthest member differs")
   run.resizes = true
-  if by_aligns { run.causes.push_unique(@own_align_cause(number)) }
+  if by_aligns and @moves_alone(@own_align_cause(number), number, none) {
+    run.causes.push_unique(@own_align_cause(number))
+  }
+
   runs
 }
 

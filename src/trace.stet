@@ -1,6 +1,7 @@
 // Follows each cascade down through nested records to the declarations that caused it.
 
 import ./cascade { Cascade, Trigger }
+import ./layout { Align }
 import ./measure { Comparison }
 import ./schema { RecordId, Schema }
 
@@ -16,6 +17,7 @@ pub data Traced { record: RecordId, cascade: Cascade, origins: List<Origin> }
 type Tracer {
   size_origins: Map<RecordId, Origin> = Map(),
   align_origins: Map<RecordId, Origin> = Map(),
+  fallback_aligns: Map<RecordId, Align> = Map(),
 }
 
 // A field that holds a record differs for the reason that the record does.
@@ -44,6 +46,8 @@ fn Tracer.align_origin(self, comparison: Comparison, record: RecordId) -> Origin
   proved require Int(record) < comparison.schema.records.size,
     are_suspects(@align_origins, comparison)
   claim if result is some(origin) { is_suspect(comparison, origin, record) }
+  claim (result is none)
+    == (comparison.a.of(record).layout.align == comparison.b.of(record).layout.align)
 
   a = comparison.a.of(record)
   b = comparison.b.of(record)
@@ -53,6 +57,60 @@ fn Tracer.align_origin(self, comparison: Comparison, record: RecordId) -> Origin
   match stricter.members.find_where(member => member.align == stricter.layout.align) {
     some(at) => field_origin(comparison, record, at, @align_origins)
     none => Origin { record, field: none }
+  }
+}
+
+// The alignment that a field would have on the stricter platform, if the declaration that it's
+// traced to were aligned as on the looser one.
+fn Tracer.field_fallback(self, comparison: Comparison, record: RecordId, at: Size) -> Align {
+  if comparison.schema.records[record].fields[at].element is :record(inner) {
+    return @fallback_aligns.get(inner) else panic("a record is traced before those that hold it")
+  }
+
+  min(comparison.a.of(record).members[at].align, comparison.b.of(record).members[at].align)
+}
+
+// The same for a record, whose other declarations may keep it just as strictly aligned.
+fn Tracer.record_fallback(self, comparison: Comparison, record: RecordId, origin: Origin) -> Align {
+  proved require Int(record) < comparison.schema.records.size,
+    are_suspects(@align_origins, comparison)
+  proved require comparison.a.of(record).layout.align != comparison.b.of(record).layout.align
+
+  (a, b) = (comparison.a, comparison.b)
+  is_a_stricter = a.of(record).layout.align > b.of(record).layout.align
+  stricter = if is_a_stricter { a } else { b }
+  looser = if is_a_stricter { b } else { a }
+
+  var fallback = if origin == Origin { record, field: none } {
+    looser.platform.record_align
+  } else {
+    stricter.platform.record_align
+  }
+
+  for at, member in stricter.of(record).members {
+    is_from_origin = member.align == stricter.of(record).layout.align
+      and field_origin(comparison, record, at, @align_origins) == origin
+    kept = if is_from_origin { @field_fallback(comparison, record, at) } else { member.align }
+    fallback = max(fallback, kept)
+  }
+
+  fallback
+}
+
+// An alignment is traced to one declaration. That's harmless if the others in its record would
+// bring the same padding, and it would bring none by itself.
+fn Tracer.is_harmful(self, comparison: Comparison, record: RecordId, trigger: Trigger) -> Bool {
+  shape = comparison.schema.records[record].shape
+  (a, b) = (comparison.a.of(record), comparison.b.of(record))
+  match trigger {
+    :field_size(_) => true
+    :field_align(at) => {
+      cascade.is_moved_by_one(shape, a, b, at, @field_fallback(comparison, record, at))
+    }
+    :own_align => {
+      fallback = @fallback_aligns.get(record) else panic("a trigger is a real difference")
+      cascade.is_moved_by_one(shape, a, b, none, fallback)
+    }
   }
 }
 
@@ -109,7 +167,15 @@ fn Tracer.add(
       == cascades_of(old all, other) + if other == Int(id) { [found] } else { [] }
   }
 
-  causes = found.triggers.map(trigger => @origin_of(comparison, id, trigger))
+  // Nothing is carried into a cascade's start, so what starts it does that by itself.
+  var causes: List<Origin> = [@origin_of(comparison, id, found.triggers[0])]
+  for trigger in found.triggers[1..] {
+    invariant causes.size > 0 and causes[0] == @origin_of(comparison, id, found.triggers[0])
+    invariant every cause in causes { is_suspect(comparison, cause, id) }
+
+    if @is_harmful(comparison, id, trigger) { causes.push(@origin_of(comparison, id, trigger)) }
+  }
+
   if found.resizes_record { @size_origins[id] = causes[0] }
   all.push(Traced { record: id, cascade: found, origins: Set.of(causes).keys() })
 }
@@ -134,7 +200,10 @@ pub fn trace(comparison: Comparison) -> List<Traced> {
       cascades_of(all, other).is_empty()
     }
 
-    if tracer.align_origin(comparison, id) is some(origin) { tracer.align_origins[id] = origin }
+    if tracer.align_origin(comparison, id) is some(origin) {
+      tracer.fallback_aligns[id] = tracer.record_fallback(comparison, id, origin)
+      tracer.align_origins[id] = origin
+    }
 
     spec earlier = all
     cascades = cascades_in(comparison, id)
