@@ -155,3 +155,11 @@ test "check refuses a saved type that only one platform has" with scenarios {
       == refused("game:2: `long` is neither a declared record nor a type of bare")
   })
 }
+
+test "check refuses a saved record that's also a platform's type" with scenarios {
+  with_tool(() => {
+    write_file("clash", `saved record size_t { low: u32 }`)
+    expect run_command("check clash linux32 linux64")
+      == refused("clash:1: `size_t` is both a declared record and a type of linux32")
+  })
+}
