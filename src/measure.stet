@@ -43,13 +43,15 @@ pub spec fn is_room_for(
   }
 }
 
+// The record is placed by the platform's rules, none of which gives its name another layout.
 pub spec fn is_laid_out(
   placed: Placed,
   record: Record,
   platform: Platform,
   earlier: [Placed],
 ) -> Bool {
-  layout.covers_each_byte(placed.layout, record.shape)
+  not platform.types.has(record.name)
+    and layout.covers_each_byte(placed.layout, record.shape)
     and layout.is_placed(placed.layout, record.shape, placed.members, platform.record_align)
     and placed.members.size == record.fields.size
     and every at, field in record.fields {
