@@ -67,7 +67,7 @@ pub spec fn is_measured(measured: Measured, schema: Schema) -> Bool {
 
 fn Measured.name(self) -> Str { @platform.name }
 
-fn Measured.element_footprint(self, schema: Schema, field: Field) -> Footprint {
+fn Measured.element_footprint(self, field: Field) -> Footprint {
   match field.element {
     :pointer => @platform.pointer.footprint
     :scalar(name) => {
@@ -78,28 +78,25 @@ fn Measured.element_footprint(self, schema: Schema, field: Field) -> Footprint {
 
       scalar.footprint
     }
-    :record(id) => {
-      name = schema.records[id].name
-      if @platform.types.has(name) {
-        message = "`{name}` is both a declared record and a type of {@name()}"
-        fail BadInput { line: field.line, message }
-      }
-
-      Footprint { size: @of(id).layout.size, align: @of(id).layout.align }
-    }
+    :record(id) => Footprint { size: @of(id).layout.size, align: @of(id).layout.align }
   }
 }
 
-fn Measured.room_for(self, schema: Schema, field: Field) -> Footprint {
+fn Measured.room_for(self, field: Field) -> Footprint {
   claim if succeeds { is_room_for(result, field, @platform, @records) }
 
-  layout.array_of(@element_footprint(schema, field), field.count)
+  layout.array_of(@element_footprint(field), field.count)
 }
 
-fn Measured.place(self, schema: Schema, record: Record) -> Placed {
+fn Measured.place(self, record: Record) -> Placed {
   claim if succeeds { is_laid_out(result, record, @platform, @records) }
 
-  members = record.fields.map(field => @room_for(schema, field))
+  if @platform.types.has(record.name) {
+    message = "`{record.name}` is both a declared record and a type of {@name()}"
+    fail BadInput { line: record.line, message }
+  }
+
+  members = record.fields.map(field => @room_for(field))
   placed = match record.shape {
     :record => layout.place_record(members, @platform.record_align)
     :union => layout.place_union(members, @platform.record_align)
@@ -124,7 +121,7 @@ pub fn measure(schema: Schema, take platform: Platform) -> Measured {
       )
     }
 
-    placed = measured.place(schema, record) catch layout.TooLarge(_) {
+    placed = measured.place(record) catch layout.TooLarge(_) {
       message = "`{record.name}` takes 2^63 bytes or more on {measured.name()}"
       fail BadInput { line: record.line, message }
     }

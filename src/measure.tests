@@ -39,6 +39,12 @@ test "a type must be either a record or the platform's" {
   }
 }
 
+test "a record with the name of a platform's type is refused at its line, unless it isn't saved" {
+  clash = "\nrecord int \{ n: u8 }"
+  expect layout_of(`saved record A { n: int }` + clash, linux64()) fails BadInput { line: 2, .. }
+  expect layout_of(`saved record A { n: u16 }` + clash, linux64()).size == 2
+}
+
 test "a record that's too large for one platform is refused there" {
   text = `saved record A { n: long[1152921504606846976] }`
   expect layout_of(text, linux32()).size == 1 << 62
