@@ -222,7 +222,7 @@ pub fn trace(comparison: Comparison) -> List<Traced> {
 }
 
 // The origin is a declaration in this record, at any depth, and the two platforms supply different
-// rules for it.
+// rules for it. If it's a whole record, that record's own alignment differs too.
 pub spec fn is_suspect(comparison: Comparison, origin: Origin, id: RecordId) -> Bool {
   (a, b) = (comparison.a.platform, comparison.b.platform)
   record = comparison.schema.records.get(Int(origin.record)) else return false
@@ -232,6 +232,9 @@ pub spec fn is_suspect(comparison: Comparison, origin: Origin, id: RecordId) -> 
       and measure.supplied(b, field.element) is some(on_b)
       and on_a.footprint != on_b.footprint
     none => a.record_align != b.record_align
+      and comparison.a.records.get(Int(origin.record)) is some(on_a)
+      and comparison.b.records.get(Int(origin.record)) is some(on_b)
+      and on_a.layout.align != on_b.layout.align
   }
 }
 
