@@ -60,9 +60,7 @@ proof fn no_fault_means_no_change(
   if faulty.first() is some(first) {
     prove is_faulty(comparison, cascades, first.record)
   } else {
-    prove every id: RecordId { not is_faulty(comparison, cascades, id) }
     if cascades.first() is some(traced) {
-      prove harms(comparison, cascades, traced.origins[0], traced.record)
       prove is_harmed_by(comparison, cascades, traced.origins[0].record, traced.record)
     }
 
@@ -71,7 +69,6 @@ proof fn no_fault_means_no_change(
     } by {
       origin = Origin { record: RecordId(id), field: at }
       prove not is_harmed_by(comparison, cascades, origin.record, origin.record)
-      prove not harms(comparison, cascades, origin, origin.record)
     }
   }
 }
