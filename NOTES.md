@@ -2,32 +2,38 @@
 
 ## Open questions about the spec
 
-- **Does a stored pointer fail the check if it has the same size on both platforms?** Taken as yes: an address means nothing to the run that loads it.
-- **Does padding fail the check?** Taken as no. It's reported, but it only fails the check by moving a field or resizing a record.
-- **What if no record is marked as saved?** Then no type reaches saved data, so the check passes, and says that it checked nothing. An empty file passes too, so a build script that reads only the exit code wouldn't notice that its records were lost. The alternative is to refuse it.
-- **Should the notation have packed records or bit-fields?** The spec names neither, and both would put fields at offsets that the platform's alignment forbids, so it has neither.
-- **May a mistake in a type that's never saved have the input refused?** Taken as yes, with exit code 2, for a syntax error in any record, such as `name: char[MAX_PATH]`, and for a bad line in a platform, such as an unused type of size 10 and alignment 4. The alternative is to skip them, at the risk of skipping a saved record after a missing brace.
-- **Which declaration should a holder name when several resize a nested record?** Taken as the one that started the nested record's cascade, even if padding would absorb that one alone. With `record Name { id: int, initial: wchar_t, rest: wchar_t[2] }` between linux32 and console, holders name `initial`, though only mending `rest` restores their size. Both are reported as faults. The alternative is to name them all in every holder.
+- **At which byte is a later group of bit-fields tried, and what if the two tries disagree?** Taken as the byte where the field before it ends, on each platform. If the tries first move different things, the earlier one counts, so the order of the platforms doesn't matter. The alternative is the first platform's.
+- **May a group add to one cascade by starting the next?** Taken as no. If a cascade ends inside a group, and the group's placing then starts another, only what the group would move before that point adds to the first. The alternative is to name the bit-field under both.
 
 ## Rules that must always hold
 
-1. Fields and padding account for every byte of each record. No byte is both, and only a union's alternatives share bytes.
-2. Every offset obeys the alignment that I supplied for that platform, however deep in records and arrays the field is.
-3. If the check passes, my save reads the same on both platforms: no saved record differs in size, no saved field differs in size, position or meaning, and none is a pointer. If it fails, one of those is found.
+1. Fields and padding account for every bit of each record. No bit is both, and only a union's alternatives share a bit.
+2. Every ordinary field's offset obeys the alignment that I supplied for that platform, and each bit-field fits within its type's size, counted from a multiple of its type's alignment. Both hold however deep in records and arrays the field is.
+3. If the check passes, my save reads the same on both platforms: no saved record differs in size, no saved field differs in size, position or meaning, none is a pointer, and every saved bit-field is read from the same bits. If it fails, one of those is found.
 4. Every shifted field is traced to a declaration of mine that really differs between the platforms.
 5. A faulty nested type is reported once, with the records that it affects.
 6. Types that never reach saved data never fail the check.
 
 ## Other rules that a user would notice
 
-- A difference in alignment is a fault only if it alone would move a saved field or resize a saved record, with everything else as it is on one of the two platforms. It affects only the records where it would, and those that hold them.
-- A field whose size or meaning differs is a fault even if padding or a larger alternative hides it.
-- A cascade ends where the two layouts meet again, or where the next field's padding would absorb it under either platform's alignment. A later difference in the same record starts a new one.
-- When a nested record's size differs, the records that hold it name the declaration that started the cascade that resizes it. Of a union's equally large alternatives, that's the first one's. The others that add to that cascade are named under the nested record.
-- When several fields give a record its stricter alignment, the record's alignment is traced to the first, or to none if that one alone would move nothing. Another may be named once the reported faults are mended.
-- Opposite byte orders fail the check if a saved number is wider than a byte. That's one finding, which lists the fields, and it doesn't make their types faulty.
+- A stored pointer fails the check even if it has the same size on both platforms.
+- Padding is reported, but it only fails the check by moving a field or resizing a record.
+- If no record is marked as saved, as in an empty file, the check passes and says that it checked nothing.
+- There are no packed records.
+- A syntax error in any record, or a bad line in a platform, is refused with exit code 2, even if it's about a type that's never saved.
+- Apart from the placing of bit-fields, a difference in alignment is a fault only if it alone would move a saved field or resize a saved record, with everything else as it is on one of the two platforms. It affects only the records where it would, and those that hold them.
+- A field whose size or meaning differs is a fault even if padding or a larger alternative hides it. A bit-field's size is its width, so its rule, its type's size and its alignment are faults only where they move a field or resize a record.
+- A cascade ends where the two layouts meet again, or where the next field's padding would absorb it under either platform's alignment. For a bit-field, that's under either platform's way of placing it. A later difference in the same record starts a new one.
+- A cascade that the placing of bit-fields starts names the nearest bit-field, at or before the first thing that moves, whose rule, type size or alignment differs.
+- A later group of adjacent bit-fields adds to a cascade only if it would still move something when begun at the same byte on both platforms: one of its own bit-fields, the field after it or the record's end. Each platform's byte is tried. It names one bit-field, chosen the same way.
+- When a nested record's size differs, the records that hold it name the declaration that started the cascade that resizes it, even if padding would absorb that one alone. Of a union's equally large alternatives, that's the first one's. The others that add to that cascade are named under the nested record.
+- When several fields give a record its stricter alignment, bit-fields among them, the record's alignment is traced to the first, or to none if that one alone would move nothing. Another may be named once the reported faults are mended.
+- Opposite byte orders fail the check if a saved number is wider than a byte, or a saved bit-field isn't exactly one whole byte on both platforms. That's one finding, which lists the fields and then the records that declare such bit-fields, and it doesn't make their types faulty.
+- A faulty bit-field's row gives whichever of these differ, in order: its meaning, its rule, its type's size (as `unit`) and its alignment.
+- Padding that starts inside a byte is one run, written in bits. Any other is written in bytes.
 - A union's padding is the bytes that no alternative covers.
 - These are refused, but only in the records that are being checked or laid out: an unknown type, a record that holds itself, a name that's declared twice or is both a record and a platform's type, a record with no fields, an array with no items, and a size of 2^63 bytes or more. One is reported at a time, with its line, and it needn't be the earliest in the file.
-- An array's length is decimal, even with a leading zero, which C would read as octal.
+- So is a bit-field that has no bits or more than its type has on a platform in use, is an array (`u8[2]:3` or `u8:3[2]`), isn't of a `signed` or `unsigned` type, lies directly in a union, or meets a platform with no `bit_fields` line.
+- An array's length and a bit-field's width are decimal, even with a leading zero, which C would read as octal.
 - Reports list each record after those that it holds.
 - Names are ASCII. Comments may be in any encoding that extends ASCII, and lines may end with LF, CR LF or CR.
