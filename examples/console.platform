@@ -2,6 +2,7 @@
 platform console
 byte_order big
 pointer size 4 align 4
+bit_fields gcc
 
 type bool         unsigned  size 1   align 1
 type char         unsigned  size 1   align 1

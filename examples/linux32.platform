@@ -2,6 +2,7 @@
 platform linux32
 byte_order little
 pointer size 4 align 4
+bit_fields gcc
 
 type bool         unsigned  size 1   align 1
 type char         signed    size 1   align 1

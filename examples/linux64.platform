@@ -2,6 +2,7 @@
 platform linux64
 byte_order little
 pointer size 8 align 8
+bit_fields gcc
 
 type bool         unsigned  size 1   align 1
 type char         signed    size 1   align 1

@@ -8,10 +8,12 @@ import ./schema
 pub const linux32_file: [u8] = embed "../examples/linux32.platform"
 pub const linux64_file: [u8] = embed "../examples/linux64.platform"
 pub const console_file: [u8] = embed "../examples/console.platform"
+pub const win64_file: [u8] = embed "../examples/win64.platform"
 
 pub fn linux32() -> Platform { platform.parse(linux32_file.utf8_lossy()) }
 pub fn linux64() -> Platform { platform.parse(linux64_file.utf8_lossy()) }
 pub fn console() -> Platform { platform.parse(console_file.utf8_lossy()) }
+pub fn win64() -> Platform { platform.parse(win64_file.utf8_lossy()) }
 
 pub fn linux32_with(name: Str, take meaning: Meaning) -> Platform {
   var changed = linux32()

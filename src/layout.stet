@@ -6,6 +6,9 @@ pub type Align = Int where it > 0 and it.is_power_of_two()
 // A record's fields follow one another. A union's are alternatives, which overlap.
 pub type Shape = record | union
 
+// Whose way of placing bit-fields a compiler follows.
+pub type BitFieldRule = gcc | msvc
+
 // The room that a value needs.
 pub data Footprint { size: ByteCount, align: Align }
 

@@ -1,4 +1,4 @@
-import ./fixtures { linux32, linux64 }
+import ./fixtures { linux32, linux64, win64 }
 import ./notation
 
 // The layout of the outermost record.
@@ -19,6 +19,10 @@ test "sizes and alignments pass up through records, arrays and unions" {
 
   wide = layout_of(text, linux64())
   expect wide.size == 112 and wide.fields.map(field => field.offset) == [0, 8, 104]
+}
+
+test "64-bit Windows has wide pointers and narrow longs" {
+  expect layout_of(`saved record A { a: long, b: long, next: *A }`, win64()).size == 16
 }
 
 test "record_align pads each item of an array of small records" {

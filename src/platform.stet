@@ -1,7 +1,7 @@
 // Reads a platform's rules: its byte order, and the size, alignment and meaning of each type.
 
 import ./input { BadInput }
-import ./layout { Align, Footprint }
+import ./layout { Align, BitFieldRule, Footprint }
 
 pub type ByteOrder = little | big
 
@@ -19,6 +19,7 @@ pub data Platform {
   name: Text,
   byte_order: ByteOrder,
   record_align: Align,  // The least alignment of any record or union.
+  bit_fields: BitFieldRule?,
   pointer: Scalar,
   types: Map<Text, Scalar>,
 } where pointer.meaning.kind is :pointer
@@ -32,6 +33,7 @@ type Draft {
   name: Text? = none,
   byte_order: ByteOrder? = none,
   record_align: Align? = none,
+  bit_fields: BitFieldRule? = none,
   pointer: Scalar? = none,
   types: Map<Text, Scalar> = Map(),
 }
@@ -42,9 +44,10 @@ table usage(keyword: Str) -> Str {
   "platform"     => "`platform NAME`"
   "byte_order"   => "`byte_order little` or `byte_order big`"
   "record_align" => "`record_align N`"
+  "bit_fields"   => "`bit_fields gcc` or `bit_fields msvc`"
   "pointer"      => "`pointer size N align N`"
   "type"         => "`type NAME KIND size N align N`, and then at most `format NAME`"
-  else           => "`platform`, `byte_order`, `record_align`, `pointer` or `type`"
+  else           => "`platform`, `byte_order`, `record_align`, `bit_fields`, `pointer` or `type`"
 }
 
 fn parse_name(word: Str) -> Text {
@@ -93,6 +96,8 @@ fn Draft.add_rule(edit self, words: [Str]) {
     ["byte_order", "little"] => set_once(edit @byte_order, ByteOrder.little, "byte_order")
     ["byte_order", "big"] => set_once(edit @byte_order, ByteOrder.big, "byte_order")
     ["record_align", align] => set_once(edit @record_align, parse_align(align), "record_align")
+    ["bit_fields", "gcc"] => set_once(edit @bit_fields, BitFieldRule.gcc, "bit_fields")
+    ["bit_fields", "msvc"] => set_once(edit @bit_fields, BitFieldRule.msvc, "bit_fields")
     ["pointer", "size", size, "align", align] => {
       meaning = Meaning { kind: :pointer }
       set_once(
@@ -130,6 +135,7 @@ pub fn parse(text: Str) -> Platform {
     name: draft.name else fail missing("platform"),
     byte_order: draft.byte_order else fail missing("byte_order"),
     record_align: draft.record_align else 1,
+    bit_fields: draft.bit_fields,
     pointer: draft.pointer else fail missing("pointer"),
     types: draft.types,
   }

@@ -55,3 +55,14 @@ test "the name, the byte order and the pointer are never guessed" {
   keyword = each("platform", "byte_order", "pointer")
   expect parse(basics.replace(keyword, "#")) fails BadInput { line: none, .. }
 }
+
+test "a platform may have one rule for bit-fields, and none is guessed" {
+  expect parse(basics).bit_fields is none
+  expect parse(basics + "bit_fields gcc").bit_fields == :gcc
+  expect parse(basics + "bit_fields msvc").bit_fields == :msvc
+  expect mistake_in("bit_fields clang") == "expected `bit_fields gcc` or `bit_fields msvc`"
+  expect parse(basics + "bit_fields gcc\n".repeat(2)) fails BadInput {
+    line: 5,
+    message: "`bit_fields` is given twice",
+  }
+}
