@@ -54,7 +54,8 @@ fn Shift.is_shifted(self) -> Bool { @is_carried or @is_realigned }
 
 // The record is padded to the next multiple of its alignment, and no further.
 spec fn ends_at_its_alignment(placed: Placed) -> Bool {
-  placed.layout.size == rounded_up(layout.furthest_end(placed.layout.fields), placed.layout.align)
+  placed.layout.size
+    == rounded_up(layout.furthest_end(placed.layout.fields) / 8, placed.layout.align)
 }
 
 // Each field lies at the first multiple of its alignment that's free.
@@ -63,16 +64,17 @@ pub spec fn is_packed(shape: Shape, placed: Placed) -> Bool {
   fields.size == placed.members.size
     and ends_at_its_alignment(placed)
     and every at, member in placed.members {
-      fields[at].size == member.size
-        and fields[at].offset == rounded_up(
-          if shape is :record { layout.end_before(fields, at) } else { 0 },
-          member.align,
-        )
+      fields[at].size == 8 * member.size
+        and fields[at].offset
+          == 8 * rounded_up(
+            if shape is :record { layout.end_before(fields, at) / 8 } else { 0 },
+            member.align,
+          )
     }
 }
 
 fn before_field(shape: Shape, placed: Placed, at: Size) -> Boundary {
-  end = if shape is :record and at > 0 { placed.layout.fields[at - 1].end() } else { 0 }
+  end = if shape is :record and at > 0 { Int(placed.layout.fields[at - 1].end() / 8) } else { 0 }
   Boundary { end, align: placed.members[at].align }
 }
 
@@ -82,10 +84,11 @@ fn furthest_field(placed: Placed) -> Size {
 }
 
 fn after_fields(placed: Placed) -> Boundary {
-  claim result.end == layout.furthest_end(placed.layout.fields)
+  claim 8 * result.end == layout.furthest_end(placed.layout.fields)
     and result.align == placed.layout.align
 
-  Boundary { end: placed.layout.fields[furthest_field(placed)].end(), align: placed.layout.align }
+  end = Int(placed.layout.fields[furthest_field(placed)].end() / 8)
+  Boundary { end, align: placed.layout.align }
 }
 
 // Whether the one declaration behind an alignment would move a field, or the record's end if `at`

@@ -1,7 +1,7 @@
 // Writes the output of `savecheck check`.
 
 import ./findings { FaultyType, Findings }
-import ./layout { Layout, Span }
+import ./layout { BitCount, Layout, Span }
 import ./measure { Comparison }
 import ./prose
 import ./schema { Record, RecordId }
@@ -83,8 +83,10 @@ fn cascade_entry(comparison: Comparison, traced: Traced) -> Text {
 
   var rows: List<List<Text>> = [["field", "offset", "size"]]
   for at in traced.cascade.fields {
-    offset = change(a.fields[at].offset, b.fields[at].offset)
-    rows.push([record.fields[at].name, offset, change(a.fields[at].size, b.fields[at].size)])
+    (on_a, on_b) = (a.fields[at], b.fields[at])
+    offset = change(prose.whole_bytes(on_a.offset), prose.whole_bytes(on_b.offset))
+    size = change(prose.whole_bytes(on_a.size), prose.whole_bytes(on_b.size))
+    rows.push([record.fields[at].name, offset, size])
   }
 
   if traced.cascade.resizes_record {
@@ -118,14 +120,14 @@ fn byte_order_entries(comparison: Comparison, found: Findings) -> List<Text> {
 }
 
 // Returns the run of padding that starts at this offset, if there is one.
-fn padding_at(layout: Layout, offset: Int) -> Span? {
+fn padding_at(layout: Layout, offset: BitCount) -> Span? {
   span = try layout.padding.get(layout.padding.partition_point(span => span.offset < offset))
   if span.offset == offset { span } else { none }
 }
 
 fn padding_cell(padding: Span?) -> Text {
   span = padding else return "none"
-  "{prose.byte_count(span.size)} at {span.offset}"
+  "{prose.byte_count(prose.whole_bytes(span.size))} at {prose.whole_bytes(span.offset)}"
 }
 
 // A row for each place where either platform pads the record.

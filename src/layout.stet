@@ -1,6 +1,7 @@
 // Places a record's fields in memory, given each one's size and alignment.
 
 pub type ByteCount = Int where it >= 0
+pub type BitCount = i128 where it >= 0  // Any size in bytes has to fit, so an Int won't do.
 pub type Align = Int where it > 0 and it.is_power_of_two()
 
 // A record's fields follow one another. A union's are alternatives, which overlap.
@@ -12,18 +13,20 @@ pub type BitFieldRule = gcc | msvc
 // The room that a value needs.
 pub data Footprint { size: ByteCount, align: Align }
 
-pub data Span { offset: ByteCount, size: ByteCount }
+pub data Span { offset: BitCount, size: BitCount }
 
 pub data Layout { size: ByteCount, align: Align, fields: List<Span>, padding: List<Span> }
 
 // A size doesn't fit in an Int.
 pub data TooLarge {}
 
-pub fn Span.end(self) -> ByteCount { @offset + @size }
+pub fn bits_in(bytes: ByteCount) -> BitCount { 8 * i128(bytes) }
 
-// How many of the spans hold this byte.
-spec fn holders(spans: [Span], byte: Int) -> Int {
-  spans.count(span => span.offset <= byte < span.offset + span.size)
+pub fn Span.end(self) -> BitCount { @offset + @size }
+
+// How many of the spans hold this bit.
+spec fn holders(spans: [Span], bit: Int) -> Int {
+  spans.count(span => span.offset <= bit < span.offset + span.size)
 }
 
 // Returns the bytes to skip after `end` to reach a multiple of `align`.
@@ -48,14 +51,17 @@ pub fn array_of(item: Footprint, count: Int) -> Footprint {
 fn pad(edit padding: List<Span>, end: ByteCount, align: Align) -> ByteCount {
   claim if succeeds { end <= result < end + align and result % align == 0 }
   claim if succeeds {
-    every byte: Int {
-      holders(padding, byte)
-        == holders(old padding, byte) + if end <= byte < result { 1 } else { 0 }
+    every bit: Int {
+      holders(padding, bit)
+        == holders(old padding, bit) + if 8 * end <= bit < 8 * result { 1 } else { 0 }
     }
   }
 
   gap = gap_after(end, align)
-  if gap > 0 { padding.push(Span { offset: end, size: gap }) }
+  if gap > 0 {
+    padding.push(Span { offset: bits_in(end), size: bits_in(gap) })
+  }
+
   add(end, gap)
 }
 
@@ -83,21 +89,21 @@ proof fn smaller_divides_larger(smaller: Align, larger: Align) {
 }
 
 pub fn place_record(members: [Footprint], min_align: Align) -> Layout {
-  claim if succeeds { covers_each_byte(result, :record) }
+  claim if succeeds { covers_each_bit(result, :record) }
   claim if succeeds { is_placed(result, :record, members, min_align) }
 
   var fields = List<Span>(), padding = List<Span>()
   var end: ByteCount = 0
   for at, member in members {
-    invariant fields.size == at and end == end_before(fields, at) and is_tight(fields, members)
-    invariant end == furthest_end(fields)
+    invariant fields.size == at and 8 * end == end_before(fields, at) and is_tight(fields, members)
+    invariant 8 * end == furthest_end(fields)
 
-    invariant every byte: Int {
-      holders(fields, byte) + holders(padding, byte) == if 0 <= byte < end { 1 } else { 0 }
+    invariant every bit: Int {
+      holders(fields, bit) + holders(padding, bit) == if 0 <= bit < 8 * end { 1 } else { 0 }
     }
 
     offset = pad(edit padding, end, member.align)
-    fields.push(Span { offset, size: member.size })
+    fields.push(Span { offset: bits_in(offset), size: bits_in(member.size) })
     end = add(offset, member.size)
   }
 
@@ -107,18 +113,18 @@ pub fn place_record(members: [Footprint], min_align: Align) -> Layout {
 }
 
 pub fn place_union(members: [Footprint], min_align: Align) -> Layout {
-  claim if succeeds { covers_each_byte(result, :union) }
+  claim if succeeds { covers_each_bit(result, :union) }
   claim if succeeds { is_placed(result, :union, members, min_align) }
 
   var fields = List<Span>(), padding = List<Span>()
   var end: ByteCount = 0
   for at, member in members {
-    invariant fields.size == at and end == furthest_end(fields)
+    invariant fields.size == at and 8 * end == furthest_end(fields)
 
     // The alternatives so far cover everything up to the end of the largest.
-    invariant every byte: Int { (holders(fields, byte) > 0) == (0 <= byte < end) }
+    invariant every bit: Int { (holders(fields, bit) > 0) == (0 <= bit < 8 * end) }
 
-    fields.push(Span { offset: 0, size: member.size })
+    fields.push(Span { offset: 0, size: bits_in(member.size) })
     end = max(end, member.size)
   }
 
@@ -127,13 +133,13 @@ pub fn place_union(members: [Footprint], min_align: Align) -> Layout {
   Layout { size, align, fields, padding }
 }
 
-// Each byte is in exactly one field or one run of padding, and nothing lies outside the record.
-// Only a union's alternatives may share a byte.
-pub spec fn covers_each_byte(layout: Layout, shape: Shape) -> Bool {
-  every byte: Int {
-    in_fields = holders(layout.fields, byte)
-    (if shape is :union { min(in_fields, 1) } else { in_fields }) + holders(layout.padding, byte)
-      == if 0 <= byte < layout.size { 1 } else { 0 }
+// Each bit is in exactly one field or one run of padding, and nothing lies outside the record.
+// Only a union's alternatives may share a bit.
+pub spec fn covers_each_bit(layout: Layout, shape: Shape) -> Bool {
+  every bit: Int {
+    in_fields = holders(layout.fields, bit)
+    (if shape is :union { min(in_fields, 1) } else { in_fields }) + holders(layout.padding, bit)
+      == if 0 <= bit < 8 * layout.size { 1 } else { 0 }
   }
 }
 
@@ -146,7 +152,7 @@ pub spec fn is_placed(
 ) -> Bool {
   is_aligned(layout, members, min_align)
     and is_strictest(layout.align, members, min_align)
-    and 0 <= layout.size - furthest_end(layout.fields) < layout.align
+    and 0 <= 8 * layout.size - furthest_end(layout.fields) < 8 * layout.align
     and match shape {
       :record => is_tight(layout.fields, members)
       :union => every field in layout.fields { field.offset == 0 }
@@ -178,8 +184,8 @@ spec fn is_aligned(layout: Layout, members: [Footprint], min_align: Align) -> Bo
     and layout.size % layout.align == 0
     and layout.align % min_align == 0
     and every i in 0..members.size {
-      layout.fields[i].size == members[i].size
-        and layout.fields[i].offset % members[i].align == 0
+      layout.fields[i].size == 8 * members[i].size
+        and layout.fields[i].offset % (8 * members[i].align) == 0
         and layout.align % members[i].align == 0
     }
 }
@@ -191,6 +197,6 @@ pub spec fn end_before(fields: [Span], at: Int) -> Int {
 // The fields are in order, and none is further on than its alignment needs.
 spec fn is_tight(fields: [Span], members: [Footprint]) -> Bool {
   fields.size <= members.size and every i in 0..fields.size {
-    0 <= fields[i].offset - end_before(fields, i) < members[i].align
+    0 <= fields[i].offset - end_before(fields, i) < 8 * members[i].align
   }
 }

@@ -2,7 +2,10 @@ fn members(pairs: [(Int, Int)]) -> List<Footprint> {
   pairs.map(((size, align)) => Footprint { size, align })
 }
 
-fn spans(pairs: [(Int, Int)]) -> List<Span> { pairs.map(((offset, size)) => Span { offset, size }) }
+// Each is an offset and a size in bytes.
+fn spans(pairs: [(Int, Int)]) -> List<Span> {
+  pairs.map(((offset, size)) => Span { offset: 8 * offset, size: 8 * size })
+}
 
 test "a record is padded between its fields and after them" {
   expect place_record(members([(1, 1), (8, 8), (2, 2)]), 1) == Layout {

@@ -18,7 +18,11 @@ fn record_table(record: Record, placed: Placed) -> Text {
 
   var cells: List<List<Text>> = [["offset", "size", "field"]]
   for row in rows {
-    cells.push(["{row.span.offset}", "{row.span.size}", row.label])
+    cells.push([
+      "{prose.whole_bytes(row.span.offset)}",
+      "{prose.whole_bytes(row.span.size)}",
+      row.label,
+    ])
   }
 
   size = prose.byte_count(placed.layout.size)

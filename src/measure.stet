@@ -51,7 +51,7 @@ pub spec fn is_laid_out(
   earlier: [Placed],
 ) -> Bool {
   not platform.types.has(record.name)
-    and layout.covers_each_byte(placed.layout, record.shape)
+    and layout.covers_each_bit(placed.layout, record.shape)
     and layout.is_placed(placed.layout, record.shape, placed.members, platform.record_align)
     and placed.members.size == record.fields.size
     and every at, field in record.fields {

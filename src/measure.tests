@@ -15,10 +15,10 @@ test "sizes and alignments pass up through records, arrays and unions" {
     `
 
   narrow = layout_of(text, linux32())
-  expect narrow.size == 80 and narrow.fields.map(field => field.offset) == [0, 4, 76]
+  expect narrow.size == 80 and narrow.fields.map(field => field.offset) == [0, 8 * 4, 8 * 76]
 
   wide = layout_of(text, linux64())
-  expect wide.size == 112 and wide.fields.map(field => field.offset) == [0, 8, 104]
+  expect wide.size == 112 and wide.fields.map(field => field.offset) == [0, 8 * 8, 8 * 104]
 }
 
 test "64-bit Windows has wide pointers and narrow longs" {

@@ -401,7 +401,8 @@ test "the worlds save each kind of type, and change each part of its meaning" {
 fn expect_layout(measured: Measured, id: RecordId, image: Image) {
   layout = measured.of(id).layout
   expect layout.size == image.size and layout.align == image.align
-  expect layout.fields.map(span => (Int(span.offset), Int(span.size))) == image.fields
+  expect layout.fields.map(span => (Int(span.offset), Int(span.size)))
+    == image.fields.map(((offset, size)) => (8 * offset, 8 * size))
 }
 
 test "the layouts are the model's" {

@@ -1,10 +1,13 @@
 // Pieces of text that the reports share.
 
 import unicode
+import ./layout { BitCount }
 
 pub fn byte_count(count: Int) -> Text {
   if count == 1 { "1 byte" } else { "{count} bytes" }
 }
+
+pub fn whole_bytes(bits: BitCount) -> Int { Int(bits / 8) }
 
 pub fn indented(text: Str) -> Text { text.lines().map(line => "  {line}\n").join("") }
 

@@ -41,7 +41,7 @@ spec fn is_aligned_inside(
           measured,
           schema,
           field.element,
-          start + span.offset + item * size_of(measured, field.element),
+          start + span.offset / 8 + item * size_of(measured, field.element),
         )
       }
   }
@@ -67,11 +67,11 @@ pub proof fn nothing_is_misaligned(
           measured,
           schema,
           field.element,
-          start + placed.layout.fields[at].offset + item * size_of(measured, field.element),
+          start + placed.layout.fields[at].offset / 8 + item * size_of(measured, field.element),
         )
       }
     } by {
-      (offset, size) = (placed.layout.fields[at].offset, size_of(measured, field.element))
+      (offset, size) = (placed.layout.fields[at].offset / 8, size_of(measured, field.element))
       item_is_aligned(start, placed.layout.align, offset, item, size, placed.members[at].align)
       nothing_is_misaligned(measured, schema, field.element, start + offset + item * size)
     }
