@@ -3,7 +3,7 @@
 
 part proofs/cascade
 
-import ./layout { Align, ByteCount, Shape }
+import ./layout { Align, ByteCount, Frontier, Member, Shape }
 import ./measure { Placed }
 
 // Something that differs between the platforms, and so starts a cascade or adds to it.
@@ -27,7 +27,7 @@ spec fn rounded_up(end: Int, align: Align) -> Int { (end + align - 1) / align * 
 fn next_offset(end: ByteCount, align: Align) -> i128 {
   claim result == rounded_up(end, align)
 
-  i128(end) + layout.gap_after(end, align)
+  Frontier.at_byte(end).offset_for(Member { size: 0, align }) / 8
 }
 
 // Blames the earlier fields only if they would move the next one under a single alignment, and the
@@ -54,8 +54,7 @@ fn Shift.is_shifted(self) -> Bool { @is_carried or @is_realigned }
 
 // The record is padded to the next multiple of its alignment, and no further.
 spec fn ends_at_its_alignment(placed: Placed) -> Bool {
-  placed.layout.size
-    == rounded_up(layout.furthest_end(placed.layout.fields) / 8, placed.layout.align)
+  placed.layout.size == rounded_up(layout.furthest(placed.layout.free_bytes), placed.layout.align)
 }
 
 // Each field lies at the first multiple of its alignment that's free.
@@ -67,7 +66,7 @@ pub spec fn is_packed(shape: Shape, placed: Placed) -> Bool {
       fields[at].size == 8 * member.size
         and fields[at].offset
           == 8 * rounded_up(
-            if shape is :record { layout.end_before(fields, at) / 8 } else { 0 },
+            if shape is :record { layout.free_before(placed.layout.free_bytes, at) } else { 0 },
             member.align,
           )
     }
@@ -84,7 +83,7 @@ fn furthest_field(placed: Placed) -> Size {
 }
 
 fn after_fields(placed: Placed) -> Boundary {
-  claim 8 * result.end == layout.furthest_end(placed.layout.fields)
+  claim result.end == layout.furthest(placed.layout.free_bytes)
     and result.align == placed.layout.align
 
   end = Int(placed.layout.fields[furthest_field(placed)].end() / 8)

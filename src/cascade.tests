@@ -1,8 +1,6 @@
-import ./layout { Footprint }
-
 // Each member is a size and an alignment.
 fn placed(shape: Shape, pairs: [(Int, Int)]) -> Placed {
-  members = pairs.map(((size, align)) => Footprint { size, align })
+  members = pairs.map(((size, align)) => Member { size, align })
   Placed {
     members,
     layout: match shape {

@@ -13,14 +13,36 @@ pub type BitFieldRule = gcc | msvc
 // The room that a value needs.
 pub data Footprint { size: ByteCount, align: Align }
 
+pub data BitField { width: BitCount, rule: BitFieldRule }
+
+// A field that's to be placed. A bit-field's `size` and `align` are those of its type.
+pub data Member { size: ByteCount, align: Align, bit_field: BitField? = none }
+  where if bit_field is some(bits) { 0 < bits.width <= 8 * size }
+
 pub data Span { offset: BitCount, size: BitCount }
 
-pub data Layout { size: ByteCount, align: Align, fields: List<Span>, padding: List<Span> }
+pub data Layout {
+  size: ByteCount,
+  align: Align,
+  fields: List<Span>,
+  free_bytes: List<ByteCount>,  // After each field, the first byte that an ordinary one may use.
+  padding: List<Span>,
+}
+
+// A byte's offset, before it's known to fit in an Int.
+pub type WideOffset = i128 where it >= 0
+
+// Where the fields that have been placed so far leave off.
+pub data Frontier {
+  end: BitCount,            // The end of the last field.
+  free_byte: WideOffset,    // The first byte that an ordinary field may use.
+  unit: Footprint? = none,  // The type of the unit that ends there, after a bit-field of MSVC's.
+}
 
 // A size doesn't fit in an Int.
 pub data TooLarge {}
 
-pub fn bits_in(bytes: ByteCount) -> BitCount { 8 * i128(bytes) }
+pub fn bits_in(bytes: WideOffset) -> BitCount { 8 * bytes }
 
 pub fn Span.end(self) -> BitCount { @offset + @size }
 
@@ -29,14 +51,45 @@ spec fn holders(spans: [Span], bit: Int) -> Int {
   spans.count(span => span.offset <= bit < span.offset + span.size)
 }
 
-// Returns the bytes to skip after `end` to reach a multiple of `align`.
-pub fn gap_after(end: ByteCount, align: Align) -> ByteCount {
-  claim result < align and (end + result) % align == 0
+fn next_multiple(offset: WideOffset, align: Align) -> WideOffset {
+  claim offset <= result < offset + align and result % align == 0
 
-  if end % align == 0 { 0 } else { align - end % align }
+  if offset % align == 0 { offset } else { offset + (align - offset % align) }
 }
 
-fn add(a: ByteCount, b: ByteCount) -> ByteCount { a.checked_add(b) else fail TooLarge {} }
+fn within_limit(bytes: WideOffset) -> ByteCount { Int.of(bytes) else fail TooLarge {} }
+
+fn Member.bit_count(self) -> BitCount { @bit_field?.width else bits_in(@size) }
+
+// The type of the unit that it lies in, if it's a bit-field of MSVC's.
+pub fn Member.unit(self) -> Footprint? {
+  if @bit_field?.rule == :msvc { Footprint { size: @size, align: @align } } else { none }
+}
+
+pub fn Frontier.at_byte(byte: ByteCount) -> Frontier {
+  Frontier { end: bits_in(byte), free_byte: byte }
+}
+
+// Whether the member is a bit-field that may start at the very next bit.
+fn Frontier.has_room_for(self, member: Member) -> Bool {
+  bits = member.bit_field else return false
+  match bits.rule {
+    :gcc => @end % bits_in(member.align) + bits.width <= bits_in(member.size)
+    :msvc => @unit == member.unit() and @end + bits.width <= bits_in(@free_byte)
+  }
+}
+
+pub fn Frontier.offset_for(self, member: Member) -> BitCount {
+  if @has_room_for(member) { @end } else { bits_in(next_multiple(@free_byte, member.align)) }
+}
+
+pub fn Frontier.after(self, member: Member) -> Frontier {
+  offset = @offset_for(member)
+  end = offset + member.bit_count()
+  unit = member.unit() else return Frontier { end, free_byte: (end + 7) / 8 }
+  free_byte = if @has_room_for(member) { @free_byte } else { offset / 8 + unit.size }
+  Frontier { end, free_byte, unit }
+}
 
 pub fn array_of(item: Footprint, count: Int) -> Footprint {
   require count >= 0
@@ -47,26 +100,16 @@ pub fn array_of(item: Footprint, count: Int) -> Footprint {
   Footprint { size: item.size.checked_mul(count) else fail TooLarge {}, align: item.align }
 }
 
-// Pads from `end` to the next multiple of `align`, and returns that multiple.
-fn pad(edit padding: List<Span>, end: ByteCount, align: Align) -> ByteCount {
-  claim if succeeds { end <= result < end + align and result % align == 0 }
-  claim if succeeds {
-    every bit: Int {
-      holders(padding, bit)
-        == holders(old padding, bit) + if 8 * end <= bit < 8 * result { 1 } else { 0 }
-    }
+fn pad(edit padding: List<Span>, from: BitCount, to: BitCount) {
+  claim every bit: Int {
+    holders(padding, bit) == holders(old padding, bit) + if from <= bit < to { 1 } else { 0 }
   }
 
-  gap = gap_after(end, align)
-  if gap > 0 {
-    padding.push(Span { offset: bits_in(end), size: bits_in(gap) })
-  }
-
-  add(end, gap)
+  if from < to { padding.push(Span { offset: from, size: to - from }) }
 }
 
 // A record is aligned as strictly as its strictest field, and at least to `min_align`.
-fn strictest_align(members: [Footprint], min_align: Align) -> Align {
+fn strictest_align(members: [Member], min_align: Align) -> Align {
   claim is_strictest(result, members, min_align)
   claim result % min_align == 0
   claim every member in members { result % member.align == 0 }
@@ -88,38 +131,39 @@ proof fn smaller_divides_larger(smaller: Align, larger: Align) {
   claim larger % smaller == 0
 }
 
-pub fn place_record(members: [Footprint], min_align: Align) -> Layout {
+pub fn place_record(members: [Member], min_align: Align) -> Layout {
   claim if succeeds { covers_each_bit(result, :record) }
   claim if succeeds { is_placed(result, :record, members, min_align) }
 
-  var fields = List<Span>(), padding = List<Span>()
-  var end: ByteCount = 0
-  for at, member in members {
-    invariant fields.size == at and 8 * end == end_before(fields, at) and is_tight(fields, members)
-    invariant 8 * end == furthest_end(fields)
-
+  var fields = List<Span>(), free_bytes = List<ByteCount>(), padding = List<Span>()
+  var frontier = Frontier.at_byte(0)
+  for member in members {
     invariant every bit: Int {
-      holders(fields, bit) + holders(padding, bit) == if 0 <= bit < 8 * end { 1 } else { 0 }
+      holders(fields, bit) + holders(padding, bit) == if 0 <= bit < frontier.end { 1 } else { 0 }
     }
 
-    offset = pad(edit padding, end, member.align)
-    fields.push(Span { offset: bits_in(offset), size: bits_in(member.size) })
-    end = add(offset, member.size)
+    offset = frontier.offset_for(member)
+    pad(edit padding, frontier.end, offset)
+    fields.push(Span { offset, size: member.bit_count() })
+    frontier = frontier.after(member)
+    free_bytes.push(within_limit(frontier.free_byte))
   }
 
   align = strictest_align(members, min_align)
-  size = pad(edit padding, end, align)
-  Layout { size, align, fields, padding }
+  size = within_limit(next_multiple(frontier.free_byte, align))
+  pad(edit padding, frontier.end, bits_in(size))
+  Layout { size, align, fields, free_bytes, padding }
 }
 
-pub fn place_union(members: [Footprint], min_align: Align) -> Layout {
+pub fn place_union(members: [Member], min_align: Align) -> Layout {
+  require every member in members { member.bit_field is none }
   claim if succeeds { covers_each_bit(result, :union) }
   claim if succeeds { is_placed(result, :union, members, min_align) }
 
   var fields = List<Span>(), padding = List<Span>()
   var end: ByteCount = 0
   for at, member in members {
-    invariant fields.size == at and 8 * end == furthest_end(fields)
+    invariant fields.size == at and end == furthest(members[..at].map(done => done.size))
 
     // The alternatives so far cover everything up to the end of the largest.
     invariant every bit: Int { (holders(fields, bit) > 0) == (0 <= bit < 8 * end) }
@@ -129,8 +173,9 @@ pub fn place_union(members: [Footprint], min_align: Align) -> Layout {
   }
 
   align = strictest_align(members, min_align)
-  size = pad(edit padding, end, align)
-  Layout { size, align, fields, padding }
+  size = within_limit(next_multiple(end, align))
+  pad(edit padding, bits_in(end), bits_in(size))
+  Layout { size, align, fields, free_bytes: members.map(member => member.size), padding }
 }
 
 // Each bit is in exactly one field or one run of padding, and nothing lies outside the record.
@@ -143,60 +188,105 @@ pub spec fn covers_each_bit(layout: Layout, shape: Shape) -> Bool {
   }
 }
 
-// Everything is aligned, and no offset, size or alignment is larger than that takes.
-pub spec fn is_placed(
-  layout: Layout,
-  shape: Shape,
-  members: [Footprint],
-  min_align: Align,
-) -> Bool {
+// Everything is aligned, and no offset, size or alignment is larger than the rules make it.
+pub spec fn is_placed(layout: Layout, shape: Shape, members: [Member], min_align: Align) -> Bool {
   is_aligned(layout, members, min_align)
     and is_strictest(layout.align, members, min_align)
-    and 0 <= 8 * layout.size - furthest_end(layout.fields) < 8 * layout.align
-    and match shape {
-      :record => is_tight(layout.fields, members)
-      :union => every field in layout.fields { field.offset == 0 }
+    and 0 <= layout.size - furthest(layout.free_bytes) < layout.align
+    and every at, member in members {
+      match shape {
+        :record => is_tight(layout.fields, layout.free_bytes, members, at)
+        :union => member.bit_field is none
+          and layout.fields[at].offset == 0
+          and layout.free_bytes[at] == member.size
+      }
     }
 }
 
-spec fn is_strictest(align: Int, members: [Footprint], min_align: Int) -> Bool {
+spec fn is_strictest(align: Int, members: [Member], min_align: Int) -> Bool {
   (align == min_align or any member in members { align == member.align })
     and align >= min_align
     and every member in members { align >= member.align }
 }
 
-pub spec fn furthest_end(fields: [Span]) -> Int {
-  claim every field in fields { field.offset + field.size <= result }
-  claim if fields.is_empty() {
+pub spec fn furthest(bytes: [ByteCount]) -> Int {
+  claim every byte in bytes { byte <= result }
+  claim if bytes.is_empty() {
     result == 0
   } else {
-    any field in fields { field.offset + field.size == result }
+    any byte in bytes { byte == result }
   }
 
-  last = fields.last() else return 0
-  max(furthest_end(fields[..fields.size - 1]), last.offset + last.size)
+  last = bytes.last() else return 0
+  max(furthest(bytes[..bytes.size - 1]), last)
 }
 
-// Each member has a field of its size, at a multiple of its alignment. The record's own size and
-// alignment keep that so when it's put in another record or in an array.
-spec fn is_aligned(layout: Layout, members: [Footprint], min_align: Align) -> Bool {
+// Each member has a field that suits it. The record's own size and alignment keep that so when it's
+// put in another record or in an array.
+spec fn is_aligned(layout: Layout, members: [Member], min_align: Align) -> Bool {
   layout.fields.size == members.size
+    and layout.free_bytes.size == members.size
     and layout.size % layout.align == 0
     and layout.align % min_align == 0
-    and every i in 0..members.size {
-      layout.fields[i].size == 8 * members[i].size
-        and layout.fields[i].offset % (8 * members[i].align) == 0
-        and layout.align % members[i].align == 0
+    and every at, member in members {
+      suits(layout.fields[at], member) and layout.align % member.align == 0
     }
 }
 
-pub spec fn end_before(fields: [Span], at: Int) -> Int {
+// A bit-field has its width, and fits its type. Any other has its size, and is aligned.
+spec fn suits(span: Span, member: Member) -> Bool {
+  bits = member.bit_field
+    else return span.size == 8 * member.size and is_multiple(span.offset, member.align)
+  span.size == bits.width and fits_its_type(span.offset, bits.width, member.size, member.align)
+}
+
+// The bit is the first of a byte whose offset is a multiple of `align`.
+spec fn is_multiple(bit: Int, align: Align) -> Bool { bit % 8 == 0 and bit / 8 % align == 0 }
+
+// These bits lie within `size` bytes, counted from the last multiple of `align`.
+pub spec fn fits_its_type(first: Int, width: Int, size: Int, align: Align) -> Bool {
+  8 * (first / 8 % align) + first % 8 + width <= 8 * size
+}
+
+spec fn end_before(fields: [Span], at: Int) -> Int {
   if 0 < at <= fields.size { fields[at - 1].offset + fields[at - 1].size } else { 0 }
 }
 
-// The fields are in order, and none is further on than its alignment needs.
-spec fn is_tight(fields: [Span], members: [Footprint]) -> Bool {
-  fields.size <= members.size and every i in 0..fields.size {
-    0 <= fields[i].offset - end_before(fields, i) < 8 * members[i].align
+pub spec fn free_before(free_bytes: [ByteCount], at: Int) -> Int {
+  if 0 < at <= free_bytes.size { free_bytes[at - 1] } else { 0 }
+}
+
+// The member before this one is a bit-field of MSVC's, whose type has the same size and alignment.
+spec fn follows_its_like(members: [Member], at: Int) -> Bool {
+  0 < at < members.size
+    and members[at - 1].bit_field is some(bits)
+    and bits.rule is :msvc
+    and members[at - 1].size == members[at].size
+    and members[at - 1].align == members[at].align
+}
+
+// The field is at the first place that its rule allows after those before it, and keeps no more
+// bytes from the next one than that rule says.
+spec fn is_tight(fields: [Span], free_bytes: [ByteCount], members: [Member], at: Int) -> Bool {
+  if not (0 <= at < min(fields.size, min(free_bytes.size, members.size))) { return false }
+  (span, member, left_free) = (fields[at], members[at], free_bytes[at])
+  (end, free) = (end_before(fields, at), free_before(free_bytes, at))
+  is_at_next_multiple =
+    is_multiple(span.offset, member.align) and 0 <= span.offset / 8 - free < member.align
+  takes_only_its_bytes = 0 <= 8 * left_free - (span.offset + span.size) < 8
+
+  bits = member.bit_field else return is_at_next_multiple and takes_only_its_bytes
+  match bits.rule {
+    :gcc => takes_only_its_bytes
+      and if fits_its_type(end, bits.width, member.size, member.align) {
+        span.offset == end
+      } else {
+        is_at_next_multiple
+      }
+    :msvc => if follows_its_like(members, at) and end + bits.width <= 8 * free {
+      span.offset == end and left_free == free
+    } else {
+      is_at_next_multiple and left_free == span.offset / 8 + member.size
+    }
   }
 }

@@ -3,12 +3,12 @@
 part proofs/measure
 
 import ./input { BadInput }
-import ./layout { Footprint, Layout }
+import ./layout { Footprint, Layout, Member }
 import ./platform { Platform, Scalar }
 import ./schema { Element, Field, Record, RecordId, Schema }
 
 // `members` has the room that each field needs.
-pub data Placed { members: List<Footprint>, layout: Layout }
+pub data Placed { members: List<Member>, layout: Layout }
 
 // `records` is in the schema's order.
 pub data Measured { platform: Platform, records: List<Placed> }
@@ -27,7 +27,7 @@ pub spec fn supplied(platform: Platform, element: Element) -> Scalar? {
 // The member has the alignment of the field's element, and its size times their number. Those come
 // from the platform, or from the layout of the record that's held, which is one of `earlier`.
 pub spec fn is_room_for(
-  member: Footprint,
+  member: Member,
   field: Field,
   platform: Platform,
   earlier: [Placed],
@@ -82,10 +82,11 @@ fn Measured.element_footprint(self, field: Field) -> Footprint {
   }
 }
 
-fn Measured.room_for(self, field: Field) -> Footprint {
+fn Measured.room_for(self, field: Field) -> Member {
   claim if succeeds { is_room_for(result, field, @platform, @records) }
 
-  layout.array_of(@element_footprint(field), field.count)
+  room = layout.array_of(@element_footprint(field), field.count)
+  Member { size: room.size, align: room.align }
 }
 
 fn Measured.place(self, record: Record) -> Placed {

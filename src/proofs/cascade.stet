@@ -10,16 +10,20 @@ pub proof fn placed_is_packed(shape: Shape, placed: Placed, min_align: Align) {
   fields = placed.layout.fields
 
   // The record's size, like each offset, is the only multiple that so little padding can reach.
-  only_multiple_in_reach(layout.furthest_end(fields) / 8, placed.layout.align, placed.layout.size)
+  only_multiple_in_reach(
+    layout.furthest(placed.layout.free_bytes),
+    placed.layout.align,
+    placed.layout.size,
+  )
   prove every at, member in placed.members {
     fields[at].offset
       == 8 * rounded_up(
-        if shape is :record { layout.end_before(fields, at) / 8 } else { 0 },
+        if shape is :record { layout.free_before(placed.layout.free_bytes, at) } else { 0 },
         member.align,
       )
   } by {
     only_multiple_in_reach(
-      if shape is :record { layout.end_before(fields, at) / 8 } else { 0 },
+      if shape is :record { layout.free_before(placed.layout.free_bytes, at) } else { 0 },
       member.align,
       fields[at].offset / 8,
     )
