@@ -3,11 +3,12 @@
 
 part proofs/cascade
 
-import ./layout { Align, ByteCount, Frontier, Member, Shape }
+import ./layout { Align, BitCount, Frontier, Member, Shape }
 import ./measure { Placed }
 
-// Something that differs between the platforms, and so starts a cascade or adds to it.
-pub type Trigger = field_size(Size) | field_align(Size) | own_align
+// Something that differs between the platforms, and so starts a cascade or adds to it. `placing`
+// is a bit-field's rule, or its type's size or alignment.
+pub type Trigger = field_size(Size) | field_align(Size) | placing(Size) | own_align
 
 pub data Cascade {
   triggers: List<Trigger> = [],  // The first one started it.
@@ -15,38 +16,44 @@ pub data Cascade {
   resizes_record: Bool = false,
 }
 
-// Where the earlier fields end on one platform, and the alignment of what comes next.
-data Boundary { end: ByteCount, align: Align }
+// Where the earlier fields leave off on one platform, and what comes next.
+data Boundary { earlier: Frontier, next: Member }
 
 // Why what comes next has different offsets. Neither is true if it doesn't.
 data Shift { is_carried: Bool = false, is_realigned: Bool = false }
 
 spec fn rounded_up(end: Int, align: Align) -> Int { (end + align - 1) / align * align }
 
-// An end may be rounded by the other platform's alignment, so the result needn't fit in an Int.
-fn next_offset(end: ByteCount, align: Align) -> i128 {
-  claim result == rounded_up(end, align)
+// The record's end is placed as an empty field would be.
+fn marker(align: Align) -> Member { Member { size: 0, align } }
 
-  Frontier.at_byte(end).offset_for(Member { size: 0, align }) / 8
+fn next_offset(earlier: Frontier, next: Member) -> BitCount {
+  claim if next.bit_field is none { result == 8 * rounded_up(earlier.free_byte, next.align) }
+
+  earlier.offset_for(next)
 }
 
-// Blames the earlier fields only if they would move the next one under a single alignment, and the
-// alignment only if it would move the next one from a single end.
+// Blames the earlier fields only if they would move the next one under a single platform's rules,
+// and those rules only if they would move it from a single end.
 fn shift_at(a: Boundary, b: Boundary) -> Shift {
-  // Every shift has a reason, and each reason that's given is a real difference.
-  claim result.is_shifted() == (rounded_up(a.end, a.align) != rounded_up(b.end, b.align))
-  claim if result.is_carried { a.end != b.end }
-  claim if result.is_realigned { a.align != b.align }
+  // Every shift of an ordinary field has a reason, and each that's given is a real difference.
+  claim if a.next.bit_field is none and b.next.bit_field is none {
+    result.is_shifted()
+        == (rounded_up(a.earlier.free_byte, a.next.align)
+          != rounded_up(b.earlier.free_byte, b.next.align))
+      and (if result.is_carried { a.earlier.free_byte != b.earlier.free_byte })
+      and if result.is_realigned { a.next.align != b.next.align }
+  }
 
-  on_a = next_offset(a.end, a.align)
-  on_b = next_offset(b.end, b.align)
+  on_a = next_offset(a.earlier, a.next)
+  on_b = next_offset(b.earlier, b.next)
   if on_a == on_b { return Shift {} }
 
-  with_align_of_a = next_offset(b.end, a.align)
-  with_align_of_b = next_offset(a.end, b.align)
+  with_rules_of_a = next_offset(b.earlier, a.next)
+  with_rules_of_b = next_offset(a.earlier, b.next)
   Shift {
-    is_carried: on_a != with_align_of_a or on_b != with_align_of_b,
-    is_realigned: on_a != with_align_of_b or on_b != with_align_of_a,
+    is_carried: on_a != with_rules_of_a or on_b != with_rules_of_b,
+    is_realigned: on_a != with_rules_of_b or on_b != with_rules_of_a,
   }
 }
 
@@ -57,24 +64,39 @@ spec fn ends_at_its_alignment(placed: Placed) -> Bool {
   placed.layout.size == rounded_up(layout.furthest(placed.layout.free_bytes), placed.layout.align)
 }
 
-// Each field lies at the first multiple of its alignment that's free.
+// Each ordinary field lies at the first multiple of its alignment that's free.
 pub spec fn is_packed(shape: Shape, placed: Placed) -> Bool {
-  fields = placed.layout.fields
+  (fields, free_bytes) = (placed.layout.fields, placed.layout.free_bytes)
   fields.size == placed.members.size
+    and free_bytes.size == placed.members.size
     and ends_at_its_alignment(placed)
     and every at, member in placed.members {
-      fields[at].size == 8 * member.size
-        and fields[at].offset
-          == 8 * rounded_up(
-            if shape is :record { layout.free_before(placed.layout.free_bytes, at) } else { 0 },
-            member.align,
-          )
+      free = if shape is :record { layout.free_before(free_bytes, at) } else { 0 }
+      if member.bit_field is some(bits) {
+        fields[at].size == bits.width
+      } else {
+        fields[at].size == 8 * member.size
+          and fields[at].offset == 8 * rounded_up(free, member.align)
+      }
     }
 }
 
+fn frontier_after(placed: Placed, at: Size) -> Frontier {
+  Frontier {
+    end: placed.layout.fields[at].end(),
+    free_byte: placed.layout.free_bytes[at],
+    unit: placed.members[at].unit(),
+  }
+}
+
 fn before_field(shape: Shape, placed: Placed, at: Size) -> Boundary {
-  end = if shape is :record and at > 0 { Int(placed.layout.fields[at - 1].end() / 8) } else { 0 }
-  Boundary { end, align: placed.members[at].align }
+  earlier = if shape is :record and at > 0 {
+    frontier_after(placed, at - 1)
+  } else {
+    Frontier.at_byte(0)
+  }
+
+  Boundary { earlier, next: placed.members[at] }
 }
 
 // Returns the first of the fields that end last.
@@ -83,11 +105,11 @@ fn furthest_field(placed: Placed) -> Size {
 }
 
 fn after_fields(placed: Placed) -> Boundary {
-  claim result.end == layout.furthest(placed.layout.free_bytes)
-    and result.align == placed.layout.align
+  claim result.earlier.free_byte == layout.furthest(placed.layout.free_bytes)
+    and result.next == marker(placed.layout.align)
 
-  end = Int(placed.layout.fields[furthest_field(placed)].end() / 8)
-  Boundary { end, align: placed.layout.align }
+  free_byte = placed.layout.free_bytes.max() else panic("a record has a field")
+  Boundary { earlier: Frontier.at_byte(free_byte), next: marker(placed.layout.align) }
 }
 
 // Whether the one declaration behind an alignment would move a field, or the record's end if `at`
@@ -99,12 +121,30 @@ pub fn is_moved_by_one(shape: Shape, a: Placed, b: Placed, at: Size?, fallback: 
     none => (after_fields(a), after_fields(b))
   }
 
-  (looser, stricter) = if on_a.align < on_b.align { (on_a, on_b) } else { (on_b, on_a) }
-  looser.moves_under(stricter.align) or stricter.moves_under(fallback)
+  (looser, stricter) = if on_a.next.align < on_b.next.align { (on_a, on_b) } else { (on_b, on_a) }
+  looser.moves_under(stricter.next.align) or stricter.moves_under(fallback)
 }
 
 fn Boundary.moves_under(self, other: Align) -> Bool {
-  next_offset(@end, other) != next_offset(@end, @align)
+  next_offset(@earlier, marker(other)) != next_offset(@earlier, @next)
+}
+
+fn is_bit_field(placed: Placed, at: Size) -> Bool { placed.members.get(at)?.bit_field is not none }
+
+// Whether this is a bit-field whose rule, type size or alignment differs.
+fn is_placed_differently(a: Placed, b: Placed, at: Size) -> Bool {
+  is_bit_field(a, at) and a.members[at] != b.members[at]
+}
+
+fn blame_placing(nearest: Size?) -> Trigger {
+  :placing(nearest else panic("bit-fields that are placed alike move nothing"))
+}
+
+// Whether the placing of bit-fields starts a cascade at this field. It does if it moves a
+// bit-field that no cascade is carried to, or a field that follows one that's in no cascade.
+fn is_started_by_placing(a: Placed, b: Placed, at: Size, shift: Shift) -> Bool {
+  is_continued = shift.is_carried and at > 0 and a.layout.fields[at - 1] != b.layout.fields[at - 1]
+  not is_continued and (is_bit_field(a, at) or shift.is_carried)
 }
 
 pub spec fn is_real(trigger: Trigger, a: Placed, b: Placed) -> Bool {
@@ -112,6 +152,8 @@ pub spec fn is_real(trigger: Trigger, a: Placed, b: Placed) -> Bool {
   match trigger {
     :field_size(at) => at < count and a.members[at].size != b.members[at].size
     :field_align(at) => at < count and a.members[at].align != b.members[at].align
+    :placing(at) =>
+      at < count and a.members[at].bit_field is not none and a.members[at] != b.members[at]
     :own_align => a.layout.align != b.layout.align
   }
 }
@@ -123,14 +165,16 @@ pub spec fn are_explained(cascades: [Cascade], a: Placed, b: Placed) -> Bool {
   }
 }
 
-// Its fields follow one another, and what started it is a difference in the first of them. One that
-// has no fields only pads the record's end.
+// Its fields follow one another, and what started it is a difference in the first of them, or the
+// placing of a bit-field that's no later. One that has no fields only pads the record's end.
 pub spec fn starts_at_its_cause(cascade: Cascade) -> Bool {
   first = cascade.triggers.first() else return false
-  match first {
-    :field_size(at) | :field_align(at) => cascade.fields.size > 0
-      and every i, field in cascade.fields { field == at + i }
-    :own_align => cascade.fields.is_empty() and cascade.resizes_record
+  start =
+    cascade.fields.first() else return cascade.resizes_record and first is :placing(_) | :own_align
+  (every i, field in cascade.fields { field == start + i }) and match first {
+    :field_size(at) | :field_align(at) => at == start
+    :placing(at) => at <= start
+    :own_align => false
   }
 }
 
@@ -153,8 +197,9 @@ spec fn listings(cascades: [Cascade], at: Size) -> Int {
   cascades.count(cascade => cascade.fields.has(at))
 }
 
-// Adds a difference in the record's own size to the cascade that causes it.
-fn add_record_end(edit cascades: List<Cascade>, a: Placed, b: Placed) {
+// Adds a difference in the record's own size to the cascade that causes it. `nearest` is the last
+// bit-field that's placed differently.
+fn add_record_end(edit cascades: List<Cascade>, a: Placed, b: Placed, nearest: Size?) {
   proved require ends_at_its_alignment(a), ends_at_its_alignment(b)
   proved require every cascade in cascades {
     starts_at_its_cause(cascade) and not cascade.resizes_record
@@ -169,13 +214,16 @@ fn add_record_end(edit cascades: List<Cascade>, a: Placed, b: Placed) {
   shift = shift_at(after_fields(a), after_fields(b))
   if not shift.is_shifted() { return }
 
-  position = if shift.is_carried {
-    furthest = furthest_field(if after_fields(a).end > after_fields(b).end { a } else { b })
-    cascades.find_where(cascade => cascade.fields.has(furthest))
-      else panic("a field that ends further on one platform is in a cascade")
+  var position = cascades.size
+  if shift.is_carried {
+    is_a_longer = after_fields(a).earlier.free_byte > after_fields(b).earlier.free_byte
+    furthest = furthest_field(if is_a_longer { a } else { b })
+    match cascades.find_where(cascade => cascade.fields.has(furthest)) {
+      some(found) => position = found
+      none => cascades.push(Cascade { triggers: [blame_placing(nearest)] })
+    }
   } else {
     cascades.push(Cascade {})
-    cascades.size - 1
   }
 
   if shift.is_realigned { cascades[position].triggers.push(:own_align) }
@@ -190,6 +238,7 @@ pub fn find(shape: Shape, a: Placed, b: Placed) -> List<Cascade> {
   claim every cascade in result { starts_at_its_cause(cascade) }
 
   var cascades = List<Cascade>()
+  var nearest: Size? = none  // The latest bit-field that's placed differently.
   for at in 0..a.members.size {
     invariant every cascade in cascades {
       starts_at_its_cause(cascade) and not cascade.resizes_record
@@ -203,18 +252,26 @@ pub fn find(shape: Shape, a: Placed, b: Placed) -> List<Cascade> {
       cascades.last() is some(latest) and latest.fields.last() == at - 1
     }
 
-    shift = shift_at(before_field(shape, a, at), before_field(shape, b, at))
-    is_resized = a.members[at].size != b.members[at].size
-    if not shift.is_shifted() and not is_resized { continue }
+    if is_placed_differently(a, b, at) { nearest = at }
+    if a.layout.fields[at] == b.layout.fields[at] { continue }
 
-    // A shift can only be carried from the field before, which is in the latest cascade.
-    if not shift.is_carried { cascades.push(Cascade {}) }
+    // Unless placing starts it, a shift is carried from the field before, in the latest cascade.
+    shift = shift_at(before_field(shape, a, at), before_field(shape, b, at))
+    if is_started_by_placing(a, b, at, shift) {
+      cascades.push(Cascade { triggers: [blame_placing(nearest)] })
+    } else if not shift.is_carried {
+      cascades.push(Cascade {})
+    }
+
     edit cascade = cascades[cascades.size - 1]
-    if shift.is_realigned { cascade.triggers.push(:field_align(at)) }
-    if is_resized { cascade.triggers.push(:field_size(at)) }
+    if not is_bit_field(a, at) {
+      if shift.is_realigned { cascade.triggers.push(:field_align(at)) }
+      if a.members[at].size != b.members[at].size { cascade.triggers.push(:field_size(at)) }
+    }
+
     cascade.fields.push(at)
   }
 
-  add_record_end(edit cascades, a, b)
+  add_record_end(edit cascades, a, b, nearest)
   cascades
 }

@@ -1,3 +1,5 @@
+import ./layout { BitField, BitFieldRule }
+
 // Each member is a size and an alignment.
 fn placed(shape: Shape, pairs: [(Int, Int)]) -> Placed {
   members = pairs.map(((size, align)) => Member { size, align })
@@ -54,4 +56,55 @@ test "only a union's largest alternative resizes it" {
 
 test "an end near the largest size is compared without overflow" {
   expect between([(Int.max_value() - 1, 1), (1, 1)], [(8, 1), (8, 8)])[0].fields == [0, 1]
+}
+
+// Each field is its type's size and alignment, and then its width, or 0 if it's an ordinary one.
+fn placed_by(rule: BitFieldRule, fields: [(Int, Int, Int)]) -> Placed {
+  members = fields.map(((size, align, width)) => Member {
+    size,
+    align,
+    bit_field: if width > 0 { BitField { width, rule } } else { none },
+  })
+
+  Placed { members, layout: layout.place_record(members, 1) }
+}
+
+fn gcc_to_msvc(fields: [(Int, Int, Int)]) -> List<Cascade> {
+  find(:record, placed_by(:gcc, fields), placed_by(:msvc, fields))
+}
+
+test "a bit-field that its placing moves starts a cascade, which the rest of its group joins" {
+  expect gcc_to_msvc([(1, 1, 1), (4, 4, 7), (4, 4, 20)])
+    == [Cascade { triggers: [:placing(1)], fields: [1, 2], resizes_record: true }]
+  expect gcc_to_msvc([(4, 4, 1), (4, 4, 7), (4, 4, 20), (4, 4, 0)]).is_empty()
+}
+
+test "a unit that moves what follows it is blamed on its last bit-field" {
+  expect gcc_to_msvc([(4, 4, 1), (4, 4, 4), (1, 1, 0)])
+    == [Cascade { triggers: [:placing(1)], fields: [2], resizes_record: true }]
+  expect gcc_to_msvc([(8, 4, 1), (8, 4, 4)])
+    == [Cascade { triggers: [:placing(1)], resizes_record: true }]
+}
+
+test "a bit-field that's placed alike is passed over for the nearest that isn't" {
+  a = placed_by(:msvc, [(4, 4, 5), (4, 4, 5), (4, 4, 5)])
+  b = placed_by(:msvc, [(8, 4, 5), (4, 4, 5), (4, 4, 5)])
+  expect find(:record, a, b)
+    == [Cascade { triggers: [:placing(0)], fields: [1, 2], resizes_record: true }]
+}
+
+test "layouts that meet again inside a group end the cascade, and may part again" {
+  expect gcc_to_msvc([(1, 1, 1), (2, 2, 9), (4, 4, 30), (1, 1, 1)]) == [
+    Cascade { triggers: [:placing(1)], fields: [1] },
+    Cascade { triggers: [:placing(3)], fields: [3], resizes_record: true },
+  ]
+}
+
+test "a cascade ends at a bit-field that would absorb it on either platform" {
+  a = placed_by(:gcc, [(1, 1, 0), (1, 1, 5), (8, 4, 60)])
+  b = placed_by(:gcc, [(2, 1, 0), (1, 1, 5), (8, 8, 60)])
+  expect find(:record, a, b) == [
+    Cascade { triggers: [:field_size(0)], fields: [0, 1] },
+    Cascade { triggers: [:placing(2), :own_align], fields: [2], resizes_record: true },
+  ]
 }

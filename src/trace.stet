@@ -103,7 +103,7 @@ fn Tracer.is_harmful(self, comparison: Comparison, record: RecordId, trigger: Tr
   shape = comparison.schema.records[record].shape
   (a, b) = (comparison.a.of(record), comparison.b.of(record))
   match trigger {
-    :field_size(_) => true
+    :field_size(_) | :placing(_) => true
     :field_align(at) => {
       cascade.is_moved_by_one(shape, a, b, at, @field_fallback(comparison, record, at))
     }
@@ -119,7 +119,7 @@ fn Tracer.origin_of(self, comparison: Comparison, record: RecordId, trigger: Tri
   proved require are_suspects(@size_origins, comparison), are_suspects(@align_origins, comparison)
   proved require cascade.is_real(trigger, comparison.a.of(record), comparison.b.of(record))
   claim is_suspect(comparison, result, record)
-  claim if trigger is :field_size(at) | :field_align(at) {
+  claim if trigger is :field_size(at) | :field_align(at) | :placing(at) {
     is_in_field(comparison.schema, result, record, at)
   }
 
@@ -130,6 +130,7 @@ fn Tracer.origin_of(self, comparison: Comparison, record: RecordId, trigger: Tri
   match trigger {
     :field_size(at) => field_origin(comparison, record, at, @size_origins)
     :field_align(at) => field_origin(comparison, record, at, @align_origins)
+    :placing(at) => Origin { record, field: at }
     :own_align => @align_origins.get(record) else panic("a trigger is a real difference")
   }
 }
@@ -255,8 +256,8 @@ spec fn starts_resizing(all: [Traced], origin: Origin, id: RecordId) -> Bool {
   }
 }
 
-// The first origin is in the cascade's first field. If that's a record whose size started the
-// cascade, it's the declaration that started resizing that record.
+// The first origin is in the field that started the cascade. If that's a record whose size started
+// it, it's the declaration that started resizing that record.
 spec fn names_its_starter(traced: Traced, all: [Traced], schema: Schema) -> Bool {
   starter = traced.origins.first() else return false
   match traced.cascade.triggers.first() {
@@ -264,7 +265,7 @@ spec fn names_its_starter(traced: Traced, all: [Traced], schema: Schema) -> Bool
       and if held_at(schema, traced.record, at) is some(inner) {
         starts_resizing(all, starter, inner)
       }
-    some(:field_align(at)) => is_in_field(schema, starter, traced.record, at)
+    some(:field_align(at) | :placing(at)) => is_in_field(schema, starter, traced.record, at)
     some(:own_align) => true
     none => false
   }
