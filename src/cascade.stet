@@ -3,7 +3,7 @@
 
 part proofs/cascade
 
-import ./layout { Align, BitCount, Frontier, Member, Shape }
+import ./layout { Align, BitCount, ByteCount, Frontier, Member, Shape }
 import ./measure { Placed }
 
 // Something that differs between the platforms, and so starts a cascade or adds to it. `placing`
@@ -89,14 +89,19 @@ fn frontier_after(placed: Placed, at: Size) -> Frontier {
   }
 }
 
-fn before_field(shape: Shape, placed: Placed, at: Size) -> Boundary {
-  earlier = if shape is :record and at > 0 {
-    frontier_after(placed, at - 1)
-  } else {
-    Frontier.at_byte(0)
-  }
+fn member_or_end(placed: Placed, at: Size) -> Member {
+  placed.members.get(at) else marker(placed.layout.align)
+}
 
-  Boundary { earlier, next: placed.members[at] }
+// In a record, `at` may be one past the last field, for its end.
+fn before_field(shape: Shape, placed: Placed, at: Size) -> Boundary {
+  next = member_or_end(placed, at)
+  if shape is :union or at == 0 { return Boundary { earlier: Frontier.at_byte(0), next } }
+  Boundary { earlier: frontier_after(placed, at - 1), next }
+}
+
+fn actual_shift(shape: Shape, a: Placed, b: Placed, at: Size) -> Shift {
+  shift_at(before_field(shape, a, at), before_field(shape, b, at))
 }
 
 // Returns the first of the fields that end last.
@@ -144,7 +149,40 @@ fn blame_placing(nearest: Size?) -> Trigger {
 // bit-field that no cascade is carried to, or a field that follows one that's in no cascade.
 fn is_started_by_placing(a: Placed, b: Placed, at: Size, shift: Shift) -> Bool {
   is_continued = shift.is_carried and at > 0 and a.layout.fields[at - 1] != b.layout.fields[at - 1]
-  not is_continued and (is_bit_field(a, at) or shift.is_carried)
+  not is_continued and if is_bit_field(a, at) { shift.is_shifted() } else { shift.is_carried }
+}
+
+// Begins the group of bit-fields that starts at `first` at one byte on both platforms. If that
+// would move one of them or what follows them, returns the nearest to it that's placed differently.
+fn try_group(a: Placed, b: Placed, first: Size, start: ByteCount) -> Size? {
+  var on_a = Frontier.at_byte(start), on_b = Frontier.at_byte(start)
+  var nearest: Size? = none
+  for at in first..=a.members.size {
+    // What the group does from here on belongs to the next cascade.
+    if is_started_by_placing(a, b, at, actual_shift(:record, a, b, at)) { return none }
+
+    if is_placed_differently(a, b, at) { nearest = at }
+    (next_a, next_b) = (member_or_end(a, at), member_or_end(b, at))
+    shift =
+      shift_at(Boundary { earlier: on_a, next: next_a }, Boundary { earlier: on_b, next: next_b })
+    if not is_bit_field(a, at) {
+      return if shift.is_carried { nearest } else { none }
+    }
+
+    if shift.is_shifted() { return nearest }
+    on_a = on_a.after(next_a)
+    on_b = on_b.after(next_b)
+  }
+
+  none
+}
+
+// If a cascade is carried to a group of bit-fields that starts here, returns the one that adds to
+// it.
+fn added_by_group(a: Placed, b: Placed, first: Size) -> Size? {
+  if first == 0 or is_bit_field(a, first - 1) { return none }
+  starts = [a.layout.free_bytes[first - 1], b.layout.free_bytes[first - 1]]
+  starts.filter_map(start => try_group(a, b, first, start)).min()
 }
 
 pub spec fn is_real(trigger: Trigger, a: Placed, b: Placed) -> Bool {
@@ -256,7 +294,7 @@ pub fn find(shape: Shape, a: Placed, b: Placed) -> List<Cascade> {
     if a.layout.fields[at] == b.layout.fields[at] { continue }
 
     // Unless placing starts it, a shift is carried from the field before, in the latest cascade.
-    shift = shift_at(before_field(shape, a, at), before_field(shape, b, at))
+    shift = actual_shift(shape, a, b, at)
     if is_started_by_placing(a, b, at, shift) {
       cascades.push(Cascade { triggers: [blame_placing(nearest)] })
     } else if not shift.is_carried {
@@ -264,7 +302,9 @@ pub fn find(shape: Shape, a: Placed, b: Placed) -> List<Cascade> {
     }
 
     edit cascade = cascades[cascades.size - 1]
-    if not is_bit_field(a, at) {
+    if is_bit_field(a, at) {
+      if added_by_group(a, b, at) is some(adder) { cascade.triggers.push(:placing(adder)) }
+    } else {
       if shift.is_realigned { cascade.triggers.push(:field_align(at)) }
       if a.members[at].size != b.members[at].size { cascade.triggers.push(:field_size(at)) }
     }

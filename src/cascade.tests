@@ -108,3 +108,42 @@ test "a cascade ends at a bit-field that would absorb it on either platform" {
     Cascade { triggers: [:placing(2), :own_align], fields: [2], resizes_record: true },
   ]
 }
+
+// The triggers of each cascade from GCC to MSVC, after a first field of these two sizes.
+fn triggers_after(sizes: (Int, Int), rest: [(Int, Int, Int)]) -> List<List<Trigger>> {
+  a = placed_by(:gcc, [(sizes.0, 1, 0)] + rest)
+  b = placed_by(:msvc, [(sizes.1, 1, 0)] + rest)
+  triggers = find(:record, a, b).map(cascade => cascade.triggers)
+  expect find(:record, b, a).map(cascade => cascade.triggers) == triggers
+  triggers
+}
+
+test "a later group adds to a cascade only if it would move something from the same byte" {
+  expect triggers_after((4, 8), [(2, 2, 5), (2, 2, 6), (1, 1, 0)]) == [[:field_size(0)]]
+  expect triggers_after((4, 8), [(1, 1, 2), (2, 2, 9), (4, 4, 1)])
+    == [[:field_size(0), :placing(2)]]
+}
+
+test "a later group may move only the field after it, or the record's end" {
+  expect triggers_after((4, 8), [(4, 4, 1), (4, 4, 4), (1, 1, 0)])
+    == [[:field_size(0), :placing(2)]]
+  expect triggers_after((4, 8), [(4, 4, 1), (4, 4, 4), (4, 4, 0)]) == [[:field_size(0)]]
+  expect triggers_after((4, 8), [(8, 4, 1), (8, 4, 4)]) == [[:field_size(0), :placing(2)]]
+}
+
+test "a later group is tried at each platform's byte, and the first thing that moves counts" {
+  sizes = each((4, 9), (9, 4))
+  expect triggers_after(sizes, [(4, 4, 8), (4, 4, 0)]) == [[:field_size(0), :placing(1)]]
+  expect triggers_after(sizes, [(4, 4, 8), (1, 1, 1)]) == [[:field_size(0), :placing(1)]]
+}
+
+test "a group isn't blamed for the alignment of the field after it" {
+  a = placed_by(:gcc, [(4, 4, 0), (4, 4, 1), (8, 4, 0)])
+  b = placed_by(:msvc, [(8, 4, 0), (4, 4, 1), (8, 8, 0)])
+  expect find(:record, a, b)[0].triggers == [:field_size(0), :field_align(2)]
+}
+
+test "a group doesn't add to one cascade by starting the next" {
+  expect triggers_after((1, 2), [(1, 1, 1), (4, 4, 32), (1, 1, 1), (4, 4, 1)])
+    == [[:field_size(0)], [:placing(4)]]
+}
