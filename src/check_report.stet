@@ -83,9 +83,9 @@ fn cascade_entry(comparison: Comparison, traced: Traced) -> Text {
 
   var rows: List<List<Text>> = [["field", "offset", "size"]]
   for at in traced.cascade.fields {
-    (on_a, on_b) = (a.fields[at], b.fields[at])
-    offset = change(prose.whole_bytes(on_a.offset), prose.whole_bytes(on_b.offset))
-    size = change(prose.whole_bytes(on_a.size), prose.whole_bytes(on_b.size))
+    unit = prose.field_unit(comparison.a.of(traced.record).members[at])
+    offset = change(prose.offset(a.fields[at], unit), prose.offset(b.fields[at], unit))
+    size = change(prose.size(a.fields[at], unit), prose.size(b.fields[at], unit))
     rows.push([record.fields[at].name, offset, size])
   }
 
@@ -127,7 +127,9 @@ fn padding_at(layout: Layout, offset: BitCount) -> Span? {
 
 fn padding_cell(padding: Span?) -> Text {
   span = padding else return "none"
-  "{prose.byte_count(prose.whole_bytes(span.size))} at {prose.whole_bytes(span.offset)}"
+  unit = prose.padding_unit(span)
+  size = if unit is :bytes { prose.byte_count(Int(span.size / 8)) } else { prose.size(span, unit) }
+  "{size} at {prose.offset(span, unit)}"
 }
 
 // A row for each place where either platform pads the record.

@@ -12,6 +12,7 @@ fn with_tool(scene: fn()) {
     ("game", game),
     ("linux32", fixtures.linux32_file),
     ("linux64", fixtures.linux64_file),
+    ("win64", fixtures.win64_file),
   ]
 
   scenarios.run(main, autostart: false, files: files, scene)
@@ -161,5 +162,79 @@ test "check refuses a saved record that's also a platform's type" with scenarios
     write_file("clash", `saved record size_t { low: u32 }`)
     expect run_command("check clash linux32 linux64")
       == refused("clash:1: `size_t` is both a declared record and a type of linux32")
+  })
+}
+
+const hero = `
+  saved record Hero {
+    tag:   u8
+    alive: u32:1
+    level: u32:7
+    gold:  u32:20
+    mood:  u8:3
+    keys:  u8:6
+    slot:  u8
+  }
+  `
+
+test "layout prints bit-fields as GCC places them" with scenarios {
+  expected = `
+    Layouts on linux64, little-endian
+
+    record Hero: 12 bytes, aligned to 4
+      offset     size  field
+           0        1  tag: u8
+         1:0    1 bit  alive: u32:1
+         1:1   7 bits  level: u32:7
+           2        2  (padding)
+         4:0  20 bits  gold: u32:20
+         6:4   3 bits  mood: u8:3
+         6:7    1 bit  (padding)
+         7:0   6 bits  keys: u8:6
+         7:6   2 bits  (padding)
+           8        1  slot: u8
+           9        3  (padding)
+
+    `
+
+  with_tool(() => {
+    write_file("hero", hero)
+    expect run_command("layout hero linux64") == CommandResult { stdout: expected }
+  })
+}
+
+test "layout prints bit-fields as MSVC places them" with scenarios {
+  expected = `
+    Layouts on win64, little-endian
+
+    record Hero: 12 bytes, aligned to 4
+      offset     size  field
+           0        1  tag: u8
+           1        3  (padding)
+         4:0    1 bit  alive: u32:1
+         4:1   7 bits  level: u32:7
+         5:0  20 bits  gold: u32:20
+         7:4   4 bits  (padding)
+         8:0   3 bits  mood: u8:3
+         8:3   5 bits  (padding)
+         9:0   6 bits  keys: u8:6
+         9:6   2 bits  (padding)
+          10        1  slot: u8
+          11        1  (padding)
+
+    `
+
+  with_tool(() => {
+    write_file("hero", hero)
+    expect run_command("layout hero win64") == CommandResult { stdout: expected }
+  })
+}
+
+test "check refuses a bit-field that's too wide for one platform" with scenarios {
+  with_tool(() => {
+    write_file("clock", "saved record Clock \{\n  day:   long:32\n  ticks: long:33\n}\n")
+    expect run_command("check clock linux64 win64") == refused(
+      "clock:3: the bit-field `ticks` is wider than the 32 bits that `long` has on win64"
+    )
   })
 }

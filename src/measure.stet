@@ -3,7 +3,7 @@
 part proofs/measure
 
 import ./input { BadInput }
-import ./layout { Footprint, Layout, Member }
+import ./layout { BitField, Footprint, Layout, Member, Shape }
 import ./platform { Platform, Scalar }
 import ./schema { Element, Field, Record, RecordId, Schema }
 
@@ -26,18 +26,31 @@ pub spec fn supplied(platform: Platform, element: Element) -> Scalar? {
 
 // The member has the alignment of the field's element, and its size times their number. Those come
 // from the platform, or from the layout of the record that's held, which is one of `earlier`.
+// A bit-field is one integer, with the width that was written and the platform's rule.
 pub spec fn is_room_for(
   member: Member,
   field: Field,
   platform: Platform,
   earlier: [Placed],
 ) -> Bool {
-  if field.element is :record(inner) {
-    earlier.get(Int(inner)) is some(held)
+  if field.written.width is some(digits) {
+    supplied(platform, field.element) is some(scalar)
+      and scalar.meaning.kind is :signed | :unsigned
+      and field.written.lengths.is_empty()
+      and member.size == scalar.footprint.size
+      and member.align == scalar.footprint.align
+      and member.bit_field is some(bits)
+      and platform.bit_fields == bits.rule
+      and parsed_int(digits) is some(width)
+      and bits.width == width
+  } else if field.element is :record(inner) {
+    member.bit_field is none
+      and earlier.get(Int(inner)) is some(held)
       and member.size == held.layout.size * field.count
       and member.align == held.layout.align
   } else {
-    supplied(platform, field.element) is some(scalar)
+    member.bit_field is none
+      and supplied(platform, field.element) is some(scalar)
       and member.size == scalar.footprint.size * field.count
       and member.align == scalar.footprint.align
   }
@@ -82,9 +95,38 @@ fn Measured.element_footprint(self, field: Field) -> Footprint {
   }
 }
 
-fn Measured.room_for(self, field: Field) -> Member {
-  claim if succeeds { is_room_for(result, field, @platform, @records) }
+fn bad_bit_field(field: Field, problem: Str) -> BadInput {
+  BadInput { line: field.line, message: "the bit-field `{field.name}` {problem}" }
+}
 
+fn Measured.is_integer(self, element: Element) -> Bool {
+  element is :scalar(name) and @platform.types.get(name)?.meaning.kind is some(:signed | :unsigned)
+}
+
+fn Measured.bit_field(self, field: Field, digits: Str, shape: Shape) -> Member {
+  room = @element_footprint(field)
+  if shape is :union { fail bad_bit_field(field, "lies directly in a union") }
+  if not field.written.lengths.is_empty() { fail bad_bit_field(field, "is an array") }
+  if not @is_integer(field.element) {
+    fail bad_bit_field(field, "isn't of a signed or unsigned type of {@name()}")
+  }
+
+  rule = @platform.bit_fields
+    else fail bad_bit_field(field, "needs a `bit_fields` line, which {@name()} doesn't have")
+
+  most = layout.bits_in(room.size)
+  too_wide = "is wider than the {most} bits that `{field.written.name}` has on {@name()}"
+  width = i128.parse(digits) catch _ { fail bad_bit_field(field, too_wide) }
+  if width > most { fail bad_bit_field(field, too_wide) }
+  if width < 1 { fail bad_bit_field(field, "has no bits") }
+  Member { size: room.size, align: room.align, bit_field: BitField { width, rule } }
+}
+
+fn Measured.room_for(self, field: Field, shape: Shape) -> Member {
+  claim if succeeds { is_room_for(result, field, @platform, @records) }
+  claim if succeeds and shape is :union { result.bit_field is none }
+
+  if field.written.width is some(digits) { return @bit_field(field, digits, shape) }
   room = layout.array_of(@element_footprint(field), field.count)
   Member { size: room.size, align: room.align }
 }
@@ -97,7 +139,7 @@ fn Measured.place(self, record: Record) -> Placed {
     fail BadInput { line: record.line, message }
   }
 
-  members = record.fields.map(field => @room_for(field))
+  members = record.fields.map(field => @room_for(field, record.shape))
   placed = match record.shape {
     :record => layout.place_record(members, @platform.record_align)
     :union => layout.place_union(members, @platform.record_align)

@@ -1,5 +1,6 @@
-import ./fixtures { linux32, linux64, win64 }
+import ./fixtures { linux32, linux64, linux64_file, win64 }
 import ./notation
+import ./platform
 
 // The layout of the outermost record.
 fn layout_of(text: Str, rules: Platform) -> Layout {
@@ -56,4 +57,45 @@ test "a record that's too large for one platform is refused there" {
     message: "`A` takes 2^63 bytes or more on linux64",
     ..,
   }
+}
+
+fn mistake_in(text: Str) -> Text {
+  _ = layout_of(text, linux32()) catch e { return "{e.line else 0}: {e.message}" }
+  "none"
+}
+
+test "a bad bit-field is refused at its line, unless it isn't saved" {
+  not_integer = "isn't of a signed or unsigned type of linux32"
+  too_wide = "is wider than the 32 bits that `long` has on linux32"
+  (shape, written, problem) = each(
+    ("record", "u8:0", "has no bits"),
+    ("record", "long:33", too_wide),
+    ("record", "long:" + "9".repeat(50), too_wide),
+    ("record", "u8[1]:3", "is an array"),
+    ("record", "u8:3[2]", "is an array"),
+    ("record", "float:3", not_integer),
+    ("record", "*u8:3", not_integer),
+    ("record", "Inner:3", not_integer),
+    ("union", "u8:3", "lies directly in a union"),
+  )
+
+  text = "record Inner \{ n: u8 } {shape} B \{\n n: {written} }\n"
+  expect mistake_in(text + `saved record A { b: B }`) == "2: the bit-field `n` {problem}"
+  expect layout_of(text + `saved record A { b: *B }`, linux32()).size == 4
+}
+
+test "a bit-field needs a platform that has a rule for it" {
+  plain = Platform { ..linux32(), bit_fields: none }
+  expect layout_of(`saved record A { n: u8 } record B { n: u8:1 }`, plain).size == 1
+  expect layout_of(`saved record A { n: u8:1 }`, plain) fails BadInput {
+    line: 1,
+    message: "the bit-field `n` needs a `bit_fields` line, which linux32 doesn't have",
+  }
+}
+
+test "a bit-field may be as wide as its type, however large that is" {
+  expect layout_of(`saved record A { n: long:64 }`, linux64()).size == 8
+
+  huge = platform.parse(linux64_file.utf8_lossy() + "type huge signed size {1 << 62} align 1")
+  expect layout_of(`saved record A { n: huge:36893488147419103232 }`, huge).size == 1 << 62
 }

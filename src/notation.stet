@@ -5,8 +5,9 @@ import scan
 import ./input { BadInput }
 import ./layout { Shape }
 
-// A field's type as it's written, such as `*Item[4][2]`, which is an array of pointers.
-pub data WrittenType { stars: Size, name: Text, lengths: List<Text> }
+// A field's type as it's written, such as `*Item[4][2]`, which is an array of pointers. Only a
+// bit-field, such as `u32:7`, has a width.
+pub data WrittenType { stars: Size, name: Text, lengths: List<Text>, width: Text? = none }
 
 pub data Field { name: Text, line: Int, written: WrittenType }
 
@@ -14,7 +15,8 @@ pub data Declaration { name: Text, line: Int, shape: Shape, is_saved: Bool, fiel
 
 pub WrittenType is Shown {
   fn text(self) -> Text {
-    "*".repeat(@stars) + @name + @lengths.map(length => "[{length}]").join("")
+    text = "*".repeat(@stars) + @name + @lengths.map(length => "[{length}]").join("")
+    if @width is some(width) { "{text}:{width}" } else { text }
   }
 }
 
@@ -51,18 +53,32 @@ fn Parser.name(edit self, what: Str) -> Text {
   word
 }
 
-fn Parser.written_type(edit self) -> WrittenType {
-  var stars = 0, lengths = List<Text>()
-  while @scanner.eat_token("*") { stars += 1 }
-  name = @name("a type")
+fn Parser.number(edit self, what: Str) -> Text {
+  number: Text = @scanner.eat_word(digits)
+  if number.is_empty() { fail @expected("{what}, in digits") }
+  number
+}
+
+fn Parser.lengths(edit self) -> List<Text> {
+  var lengths = List<Text>()
   while @scanner.eat_token("[") {
-    length: Text = @scanner.eat_word(digits)
-    if length.is_empty() { fail @expected("an array's length, in digits") }
-    lengths.push(length)
+    lengths.push(@number("an array's length"))
     @symbol("]")
   }
 
-  WrittenType { stars, name, lengths }
+  lengths
+}
+
+fn Parser.written_type(edit self) -> WrittenType {
+  var stars = 0
+  while @scanner.eat_token("*") { stars += 1 }
+  name = @name("a type")
+  lengths = @lengths()
+  if not @scanner.eat_token(":") { return WrittenType { stars, name, lengths } }
+
+  // An array of bit-fields is a mistake only in saved data, whichever way round it's written.
+  width = @number("a bit-field's width")
+  WrittenType { stars, name, lengths: lengths + @lengths(), width }
 }
 
 fn Parser.field(edit self) -> Field {

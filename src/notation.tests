@@ -22,6 +22,11 @@ test "records and unions are read with their lines" {
   expect value.fields.map(field => field.name) == ["whole", "real"]
 }
 
+test "a bit-field is read with its width" {
+  fields = parse(`record A { level: u32:7 mood: u8 : 03, slot: u8 }`)[0].fields
+  expect fields.map(field => "{field.written}") == ["u32:7", "u8:03", "u8"]
+}
+
 test "an empty file and a file from Windows are read" {
   expect parse("").is_empty()
   expect parse("\u{feff}record A \{\r\n a: int\r\n}\r\n")[0].fields[0].line == 2
@@ -39,7 +44,9 @@ test "a syntax error gives its line and what was expected" {
   expect mistake_in(`record A { a: 3 }`) == "1: expected a type, not `3`"
   expect mistake_in(`record A { a: int[-1] }`) == "1: expected an array's length, in digits"
   expect mistake_in(`record A { a: int[0x10] }`) == "1: expected `]`"
-  expect mistake_in(`record A { bits: int:3 }`) == "1: expected a field or `}`"
+  expect mistake_in(`record A { bits: int:-3 }`) == "1: expected a bit-field's width, in digits"
+  expect mistake_in(`record A { bits: int:3:3 }`) == "1: expected a field or `}`"
+  expect mistake_in(`record A { int:3 }`) == "1: expected a type, not `3`"
 }
 
 test "damaged text is read or refused, and never crashes" (at: u8, inserted: Text) {

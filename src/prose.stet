@@ -1,13 +1,39 @@
 // Pieces of text that the reports share.
 
 import unicode
-import ./layout { BitCount }
+import ./layout { Member, Span }
 
 pub fn byte_count(count: Int) -> Text {
   if count == 1 { "1 byte" } else { "{count} bytes" }
 }
 
-pub fn whole_bytes(bits: BitCount) -> Int { Int(bits / 8) }
+// How a span's offset and size are written.
+pub type Unit = bytes | bits
+
+pub fn field_unit(member: Member) -> Unit {
+  if member.bit_field is none { :bytes } else { :bits }
+}
+
+// Padding always ends at a whole byte, but it may start inside one.
+pub fn padding_unit(span: Span) -> Unit {
+  if span.offset % 8 == 0 { :bytes } else { :bits }
+}
+
+pub fn offset(span: Span, unit: Unit) -> Text {
+  byte = Int(span.offset / 8)
+  match unit {
+    :bytes => "{byte}"
+    :bits => "{byte}:{span.offset % 8}"
+  }
+}
+
+// A size in bytes is a bare number.
+pub fn size(span: Span, unit: Unit) -> Text {
+  match unit {
+    :bytes => "{Int(span.size / 8)}"
+    :bits => if span.size == 1 { "1 bit" } else { "{span.size} bits" }
+  }
+}
 
 pub fn indented(text: Str) -> Text { text.lines().map(line => "  {line}\n").join("") }
 
