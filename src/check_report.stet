@@ -39,7 +39,15 @@ fn field_faults(comparison: Comparison, id: RecordId, at: Size) -> Text {
     faults.push(change(a.meaning.describe(), b.meaning.describe()))
   }
 
-  if room_a.size != room_b.size { faults.push("size {change(room_a.size, room_b.size)}") }
+  if room_a.bit_field is some(on_a) and room_b.bit_field is some(on_b) and on_a.rule != on_b.rule {
+    faults.push("bit_fields {change(on_a.rule.name, on_b.rule.name)}")
+  }
+
+  if room_a.size != room_b.size {
+    label = if room_a.bit_field is none { "size" } else { "unit" }
+    faults.push("{label} {change(room_a.size, room_b.size)}")
+  }
+
   if room_a.align != room_b.align {
     faults.push("alignment {change(room_a.align, room_b.align)}")
   }

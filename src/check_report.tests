@@ -1,4 +1,4 @@
-import ./fixtures { compared, console, linux32, linux32_with }
+import ./fixtures { compared, console, linux32, linux32_with, win64 }
 import ./platform { Meaning, Platform }
 
 fn report(text: Str, take other: Platform, take first: Platform = linux32()) -> Text {
@@ -94,4 +94,12 @@ test "a field that's a number on either platform is among those that byte order 
 test "a change of format is named" {
   other = linux32_with("float", Meaning { kind: :float, format: "vax" })
   expect report(`saved record Save { speed: float }`, other).contains(" -> float (vax)\n")
+}
+
+test "a faulty bit-field's row gives each thing that differs, in order" {
+  var other = win64()
+  other.types["long"] = other.types.get("u64") else panic("win64 has this type")
+  expect report(`saved record Save { n: long:5 }`, other).contains(
+    "n: long:5  signed -> unsigned, bit_fields gcc -> msvc, unit 4 -> 8, alignment 4 -> 8\n"
+  )
 }

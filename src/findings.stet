@@ -36,9 +36,10 @@ pub fn is_pointer(a: Scalar, b: Scalar) -> Bool {
 }
 
 // Whether a value is misread wherever it lies. A different alignment isn't enough, since it does
-// harm only where it starts a cascade.
-fn is_misread(a: Scalar, b: Scalar) -> Bool {
-  a.footprint.size != b.footprint.size or a.meaning != b.meaning or is_pointer(a, b)
+// harm only where it starts a cascade. The same goes for the size of a bit-field's type.
+fn is_misread(field: Field, a: Scalar, b: Scalar) -> Bool {
+  is_resized = field.written.width is none and a.footprint.size != b.footprint.size
+  is_resized or a.meaning != b.meaning or is_pointer(a, b)
 }
 
 // Raw bytes have no order, and swapping a pointer wouldn't mend it.
@@ -163,10 +164,11 @@ fn harm_sites(comparison: Comparison, blame: Blame, origin: Origin) -> List<Reco
   claim result.is_empty() != is_at_fault(comparison, blame.cascades, origin)
 
   var sites: List<RecordId> = blame.sites.get(origin) else []
-  if origin.field is some(at)
-      and comparison.scalars(comparison.schema.records[origin.record].fields[at]) is some((a, b))
-      and is_misread(a, b) {
-    sites.push(origin.record)
+  if origin.field is some(at) {
+    field = comparison.schema.records[origin.record].fields[at]
+    if comparison.scalars(field) is some((a, b)) and is_misread(field, a, b) {
+      sites.push(origin.record)
+    }
   }
 
   prove if sites.size > 0 { harms(comparison, blame.cascades, origin, sites[0]) }
@@ -297,13 +299,13 @@ spec fn holds(schema: Schema, outer: RecordId, inner: Int) -> Bool {
 }
 
 // The field holds scalars whose size and meaning are the same on both platforms, and aren't
-// addresses, or else it holds records.
+// addresses, or else it holds records. A bit-field's size is its width, whatever its type's is.
 spec fn keeps_its_values(comparison: Comparison, field: Field) -> Bool {
   if field.element is :record(_) { return true }
   field.element is not :pointer
     and measure.supplied(comparison.a.platform, field.element) is some(a)
     and measure.supplied(comparison.b.platform, field.element) is some(b)
-    and a.footprint.size == b.footprint.size
+    and (field.written.width is not none or a.footprint.size == b.footprint.size)
     and a.meaning == b.meaning
     and a.meaning.kind is not :pointer
 }

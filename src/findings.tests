@@ -102,3 +102,14 @@ test "byte order fails the check only for numbers wider than a byte" {
   expect examine(compared(`saved record Save { name: char[8], tag: u32 }`, little, big)).passes()
   expect not examine(compared(`saved record Save { level: u16 }`, little, big)).passes()
 }
+
+test "a bit-field's type is a fault only in the records where it moves something" {
+  safe = `record Luck { roll: long:5, seed: u32 } saved record Best { luck: Luck }`
+  expect faults(safe).is_empty()
+  expect faults(safe + `saved record Save { turn: u32, luck: Luck }`) == ["Luck(roll) -> Save"]
+}
+
+test "a bit-field's meaning is a fault though nothing moves" {
+  unsigned = linux32_with("char", Meaning { kind: :unsigned })
+  expect faults(`saved record Save { mark: char:4 }`, unsigned) == ["Save(mark) -> "]
+}

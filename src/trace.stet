@@ -231,7 +231,8 @@ pub spec fn is_suspect(comparison: Comparison, origin: Origin, id: RecordId) -> 
     some(at) => record.fields.get(at) is some(field)
       and measure.supplied(a, field.element) is some(on_a)
       and measure.supplied(b, field.element) is some(on_b)
-      and on_a.footprint != on_b.footprint
+      and (on_a.footprint != on_b.footprint
+        or (field.written.width is not none and a.bit_fields != b.bit_fields))
     none => a.record_align != b.record_align
       and comparison.a.records.get(Int(origin.record)) is some(on_a)
       and comparison.b.records.get(Int(origin.record)) is some(on_b)
