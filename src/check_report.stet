@@ -120,11 +120,24 @@ fn byte_order_entries(comparison: Comparison, found: Findings) -> List<Text> {
   entry += prose.columns(rows)
   entry += "  affects {record_names(comparison, found.swap_affects)}\n"
 
+  var entries: List<Text> = [entry]
   unions = found.swap_affects.filter(id => comparison.schema.records[id].shape is :union)
-  if unions.is_empty() { return [entry] }
+  if not unions.is_empty() {
+    names = record_names(comparison, unions)
+    entries.push("To swap these unions, a loader has to know which alternative is in use: {names}")
+  }
 
-  names = record_names(comparison, unions)
-  [entry, "To swap these unions, a loader has to know which alternative is in use: {names}"]
+  with_bit_fields = found.swapped.filter(swapped => {
+    record = comparison.schema.records[swapped.record]
+    swapped.fields.any(at => record.fields[at].written.width is not none)
+  })
+
+  if not with_bit_fields.is_empty() {
+    names = record_names(comparison, with_bit_fields.map(swapped => swapped.record))
+    entries.push("A loader has to move these records' bit-fields one by one: {names}")
+  }
+
+  entries
 }
 
 // Returns the run of padding that starts at this offset, if there is one.

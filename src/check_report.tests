@@ -103,3 +103,26 @@ test "a faulty bit-field's row gives each thing that differs, in order" {
     "n: long:5  signed -> unsigned, bit_fields gcc -> msvc, unit 4 -> 8, alignment 4 -> 8\n"
   )
 }
+
+test "the records whose bit-fields are reversed come last under byte order" {
+  text = `
+    record Flags { on: u8:1 }
+    union Word { flags: Flags, raw: u8 }
+    saved record Save { word: Word, level: u8:7 }
+    `
+  expected = `
+      To swap these unions, a loader has to know which alternative is in use: Word
+
+      A loader has to move these records' bit-fields one by one: Flags, Save (saved)
+
+    Unused padding
+    `
+  expect report(text, console()).contains(expected)
+}
+
+test "eight bits escape byte order only as a whole byte on both platforms" {
+  big = Platform { ..win64(), byte_order: :big }
+  (first, second) = each((linux32(), big), (big, linux32()))
+  text = `saved record Save { whole: u8:8, low: u8:4, split: u32:8 }`
+  expect report(text, second, first).contains("    Save  low, split\n")
+}

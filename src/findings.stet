@@ -4,7 +4,8 @@ part proofs/findings
 
 import graph
 import ./cascade
-import ./measure { Comparison }
+import ./layout { Span }
+import ./measure { Comparison, Measured }
 import ./platform { Scalar }
 import ./schema { Field, RecordId, Schema }
 import ./trace { Origin, Traced }
@@ -18,7 +19,7 @@ pub data FaultyType {
   affects: List<RecordId>,
 }
 
-// A record's own fields whose bytes the two platforms keep in opposite orders.
+// A record's own fields whose bytes or bits the two platforms keep in opposite orders.
 pub data Swapped { record: RecordId, fields: List<Size> }
 
 // Byte order is one cause however many fields it reverses, so it doesn't make each type faulty.
@@ -47,25 +48,38 @@ fn has_byte_order(scalar: Scalar) -> Bool {
   scalar.footprint.size > 1 and scalar.meaning.kind is :signed | :unsigned | :float
 }
 
+fn is_one_whole_byte(span: Span) -> Bool { span.size == 8 and span.offset % 8 == 0 }
+
+// Whether opposite byte orders would reverse a field. They fill a byte with bit-fields from
+// opposite ends, so even a narrow one is misread.
+fn is_reversible(comparison: Comparison, id: RecordId, at: Size) -> Bool {
+  claim result != is_orderless(comparison, Int(id), at)
+
+  field = comparison.schema.records[id].fields[at]
+  if field.written.width is not none {
+    return not is_one_whole_byte(comparison.a.of(id).layout.fields[at])
+      or not is_one_whole_byte(comparison.b.of(id).layout.fields[at])
+  }
+
+  (a, b) = comparison.scalars(field) else return false
+  has_byte_order(a) or has_byte_order(b)
+}
+
 fn swapped_fields(comparison: Comparison) -> List<Swapped> {
   claim every each in result { Int(each.record) < comparison.schema.records.size }
-  claim result.is_empty()
-    == every record in comparison.schema.records { keeps_its_byte_order(comparison, record.fields) }
+  claim result.is_empty() == keeps_its_byte_order(comparison)
 
   var swapped = List<Swapped>()
   if comparison.a.platform.byte_order == comparison.b.platform.byte_order { return swapped }
 
   for id: RecordId, record in comparison.schema.records {
-    invariant swapped.is_empty() == every done in comparison.schema.records[..Int(id)] {
-      keeps_its_byte_order(comparison, done.fields)
-    }
+    invariant swapped.is_empty() == every done in 0..Int(id) { are_orderless(comparison, done) }
 
     var fields = List<Size>()
-    for at, field in record.fields {
-      invariant fields.is_empty() == keeps_its_byte_order(comparison, record.fields[..at])
+    for at in 0..record.fields.size {
+      invariant fields.is_empty() == every done in 0..at { is_orderless(comparison, Int(id), done) }
 
-      (a, b) = comparison.scalars(field) else continue
-      if has_byte_order(a) or has_byte_order(b) { fields.push(at) }
+      if is_reversible(comparison, id, at) { fields.push(at) }
     }
 
     if not fields.is_empty() { swapped.push(Swapped { record: id, fields }) }
@@ -261,10 +275,11 @@ pub fn examine(comparison: Comparison) -> Findings {
 
 // Nothing that reaches saved data differs in size, position or meaning, or is a pointer.
 pub spec fn reads_the_same(comparison: Comparison) -> Bool {
-  keeps_its_layouts(comparison) and every record in comparison.schema.records {
-    keeps_its_byte_order(comparison, record.fields)
-      and every field in record.fields { keeps_its_values(comparison, field) }
-  }
+  keeps_its_layouts(comparison)
+    and keeps_its_byte_order(comparison)
+    and every record in comparison.schema.records {
+      every field in record.fields { keeps_its_values(comparison, field) }
+    }
 }
 
 spec fn keeps_its_layouts(comparison: Comparison) -> Bool {
@@ -274,17 +289,31 @@ spec fn keeps_its_layouts(comparison: Comparison) -> Bool {
   }
 }
 
-// The platforms have the same byte order, or none of these fields holds a number of several bytes.
-spec fn keeps_its_byte_order(comparison: Comparison, fields: [Field]) -> Bool {
-  (a, b) = (comparison.a.platform, comparison.b.platform)
-  a.byte_order == b.byte_order or every field in fields {
-    is_orderless(measure.supplied(a, field.element))
-      and is_orderless(measure.supplied(b, field.element))
-  }
+// The platforms have the same byte order, or it makes no difference to any field.
+spec fn keeps_its_byte_order(comparison: Comparison) -> Bool {
+  comparison.a.platform.byte_order == comparison.b.platform.byte_order
+    or every id in 0..comparison.schema.records.size { are_orderless(comparison, id) }
 }
 
-spec fn is_orderless(supplied: Scalar?) -> Bool {
-  scalar = supplied else return true
+spec fn are_orderless(comparison: Comparison, id: Int) -> Bool {
+  record = comparison.schema.records.get(id) else return true
+  every at in 0..record.fields.size { is_orderless(comparison, id, at) }
+}
+
+spec fn is_orderless(comparison: Comparison, id: Int, at: Int) -> Bool {
+  field = comparison.schema.records.get(id)?.fields.get(at) else return true
+  is_orderless_on(comparison.a, field, id, at) and is_orderless_on(comparison.b, field, id, at)
+}
+
+// The field holds no number of several bytes, and if it's a bit-field, it's exactly one whole byte.
+spec fn is_orderless_on(measured: Measured, field: Field, id: Int, at: Int) -> Bool {
+  if field.written.width is not none {
+    return measured.records.get(id)?.layout.fields.get(at) is some(span)
+      and span.offset % 8 == 0
+      and span.size == 8
+  }
+
+  scalar = measure.supplied(measured.platform, field.element) else return true
   scalar.footprint.size == 1 or scalar.meaning.kind is :bytes | :pointer
 }
 

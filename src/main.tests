@@ -427,3 +427,39 @@ test "check names a bit-field's unit and its meaning" with scenarios {
       == CommandResult { exit_code: 1, stdout: expected }
   })
 }
+
+test "check lists the bit-fields that byte order reverses" with scenarios {
+  records = `
+    record Flags { alive: u8:1, mood: u8:7 }
+    record Colour { red: u32:8, green: u32:8, blue: u32:8, alpha: u32:8 }
+    saved record Save { tint: Colour, flags: Flags, score: u16 }
+    `
+  expected = `
+    Comparing linux32 -> console. Sizes are in bytes, and offsets count from a record's start.
+
+    Byte order
+
+      byte_order little -> big reverses the numbers in these fields
+        Flags  alive, mood
+        Save   score
+        affects Flags, Save (saved)
+
+      A loader has to move these records' bit-fields one by one: Flags
+
+    Unused padding
+
+      These bytes are saved with whatever was in memory. That doesn't fail the check.
+        after       linux32      console
+        Save.flags  1 byte at 5  1 byte at 5
+
+    FAIL: 3 fields in the opposite byte order.
+
+    `
+
+  with_tool(() => {
+    write_file("bits", records)
+    write_file("console", fixtures.console_file)
+    expect run_command("check bits linux32 console")
+      == CommandResult { exit_code: 1, stdout: expected }
+  })
+}
