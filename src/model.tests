@@ -16,16 +16,18 @@ data Type { size: Int, align: Int, kind: Text, format: Text? = none }
 data Machine {
   is_big: Bool,
   record_align: Int,
+  rule: Text? = none,
   types: List<Type>,
   exceptions: Map<Cause, Int> = Map(),
 }
 
-data Member { is_record: Bool, target: Int, lengths: List<Int> }
+data Member { is_record: Bool, target: Int, lengths: List<Int>, width: Int? = none }
 data Struct { is_union: Bool, is_saved: Bool, members: List<Member> }
 data World { structs: List<Struct>, a: Machine, b: Machine }
 
 const type_count = 5
 const kinds: List<Text> = ["signed", "unsigned", "float", "bytes"]
+const rules: List<Text> = ["gcc", "msvc"]
 const formats: List<Text?> = [none, none, "ieee", "vax"]
 const array_shapes: List<List<Int>> = [[], [], [], [], [], [1], [3], [2, 3]]
 
@@ -109,6 +111,30 @@ fn realigned_world(edit rng: random.Rng) -> World {
   if rng.below(2) == 0 { world } else { World { ..world, a: world.b, b: world.a } }
 }
 
+// Its types are integers, and its records have runs of bit-fields among their other members.
+fn bit_field_world(edit rng: random.Rng) -> World {
+  var world = if rng.below(3) == 0 { realigned_world(edit rng) } else { random_world(edit rng) }
+  world.a.rule = rules[rng.below(2)]
+  world.b.rule = rules[rng.below(2)]
+  for at in 1..type_count {
+    if world.a.types[at].kind is not "signed" | "unsigned" { world.a.types[at].kind = "signed" }
+    if world.b.types[at].kind is not "signed" | "unsigned" { world.b.types[at].kind = "signed" }
+  }
+
+  for edit each in world.structs {
+    if each.is_union { continue }
+    for _ in 0..rng.below(8) {
+      target = 1 + rng.below(type_count - 1)
+      most = 8 * min(world.a.types[target].size, world.b.types[target].size)
+      width = [1, 8, most, 1 + rng.below(8), 1 + rng.below(most)][rng.below(5)]
+      member = Member { is_record: false, target, lengths: [], width }
+      each.members.insert(rng.below(each.members.size + 1), member)
+    }
+  }
+
+  world
+}
+
 fn Machine.byte_order(self) -> Str {
   if @is_big { "big" } else { "little" }
 }
@@ -120,6 +146,7 @@ fn Struct.shape(self) -> Str {
 fn Machine.source(self, name: Str) -> Text {
   var text = "platform {name}\nbyte_order {@byte_order()}\n"
   text += "record_align {@record_align}\n"
+  if @rule is some(rule) { text += "bit_fields {rule}\n" }
   for at, each in @types {
     start = if at == 0 { "pointer" } else { "type t{at} {each.kind}" }
     text += "{start} size {each.size} align {each.align}"
@@ -131,6 +158,7 @@ fn Machine.source(self, name: Str) -> Text {
 
 fn Member.written(self) -> Text {
   prefix = if @is_record { "R" } else if @target == 0 { "*R" } else { "t" }
+  if @width is some(width) { return "{prefix}{@target}:{width}" }
   "{prefix}{@target}" + @lengths.map(length => "[{length}]").join("")
 }
 
@@ -153,11 +181,26 @@ fn World.source(self) -> Text {
   text
 }
 
-// A value in memory. A record is one too, and comes before those inside it.
-data Value { offset: Int, size: Int, kind: Text, format: Text? = none }
+// A value in memory. A record is one too, and comes before those inside it. Offsets and
+// sizes are in bits, apart from an Image's own.
+data Value { offset: Int, size: Int, kind: Text, format: Text? = none, is_bit_field: Bool = false }
 
-// `fields` has each member's offset and size.
-data Image { size: Int, align: Int, fields: List<(Int, Int)>, values: List<Value> }
+// `fields` has each member's offset and size, and `cursors` has the cursor before each and after
+// all.
+data Image {
+  size: Int,
+  align: Int,
+  fields: List<(Int, Int)>,
+  values: List<Value>,
+  cursors: List<Cursor> = [],
+}
+
+// The next free bit, and the unit that MSVC has open: its first bit, and its type's size and
+// alignment.
+data Cursor { bit: Int, unit: (Int, Int, Int)? = none }
+
+// What's placed: `size` and `align` are in bytes, and a bit-field has a width and a rule.
+data Piece { size: Int, align: Int, width: Int? = none, rule: Text? = none }
 
 fn World.declared_align(self, machine: Machine, cause: Cause) -> Int {
   if machine.exceptions.get(cause) is some(align) { return align }
@@ -169,7 +212,14 @@ fn World.item(self, machine: Machine, number: Int, at: Int) -> Image {
   member = @structs[number].members[at]
   if member.is_record { return @image(machine, member.target) }
   scalar = machine.types[member.target]
-  value = Value { offset: 0, size: scalar.size, kind: scalar.kind, format: scalar.format }
+  value = Value {
+    offset: 0,
+    size: member.width else (8 * scalar.size),
+    kind: scalar.kind,
+    format: scalar.format,
+    is_bit_field: member.width is not none,
+  }
+
   align = @declared_align(machine, Cause { number, member: at })
   Image { size: scalar.size, align, fields: [], values: [value] }
 }
@@ -180,28 +230,73 @@ fn aligned(offset: Int, align: Int) -> Int {
   next
 }
 
+fn Cursor.free_byte(self) -> Int {
+  if @unit is some((start, size, _)) { start / 8 + size } else { aligned(@bit, 8) / 8 }
+}
+
+// Returns the piece's offset, and the cursor after it.
+fn Cursor.put(self, piece: Piece) -> (Int, Cursor) {
+  ordinary = 8 * aligned(@free_byte(), piece.align)
+  width = piece.width else return (ordinary, Cursor { bit: ordinary + 8 * piece.size })
+  if piece.rule == "gcc" {
+    var multiple = @bit
+    while multiple % (8 * piece.align) != 0 { multiple -= 1 }
+    offset = if @bit + width > multiple + 8 * piece.size {
+      multiple + 8 * piece.align
+    } else {
+      @bit
+    }
+
+    return (offset, Cursor { bit: offset + width })
+  }
+
+  if @unit is some((start, size, align))
+      and (size, align) == (piece.size, piece.align)
+      and @bit + width <= start + 8 * size {
+    return (@bit, Cursor { ..self, bit: @bit + width })
+  }
+
+  (ordinary, Cursor { bit: ordinary + width, unit: (ordinary, piece.size, piece.align) })
+}
+
+fn Member.piece(self, item: Image, machine: Machine) -> Piece {
+  rule = if @width is none { none } else { machine.rule }
+  Piece { size: item.size * @count(), align: item.align, width: @width, rule }
+}
+
 fn World.image(self, machine: Machine, number: Int) -> Image {
   var size = 0, align = @declared_align(machine, Cause { number, member: none })
   var fields = List<(Int, Int)>(), values = List<Value>()
+  var cursors: List<Cursor> = [Cursor { bit: 0 }]
   for at, member in @structs[number].members {
     item = @item(machine, number, at)
-    var offset = if @structs[number].is_union { 0 } else { aligned(size, item.align) }
-    fields.push((offset, item.size * member.count()))
-    for _ in 0..member.count() {
+    (offset, after) = cursors[at].put(member.piece(item, machine))
+    fields.push((offset, after.bit - offset))
+    for index in 0..member.count() {
       for value in item.values {
-        values.push(Value { ..value, offset: offset + value.offset })
+        values.push(Value { ..value, offset: offset + 8 * index * item.size + value.offset })
       }
-
-      offset += item.size
     }
 
-    size = max(size, offset)
+    cursors.push(if @structs[number].is_union { Cursor { bit: 0 } } else { after })
+    size = max(size, after.free_byte())
     align = max(align, item.align)
   }
 
+  cursors[cursors.size - 1] = Cursor { bit: 8 * size }
   size = aligned(size, align)
-  values.insert(0, Value { offset: 0, size, kind: "record" })
-  Image { size, align, fields, values }
+  values.insert(0, Value { offset: 0, size: 8 * size, kind: "record" })
+  Image { size, align, fields, values, cursors }
+}
+
+// Each member, and then the record's end.
+fn World.pieces(self, machine: Machine, number: Int) -> List<Piece> {
+  var pieces = List<Piece>()
+  for at, member in @structs[number].members {
+    pieces.push(member.piece(@item(machine, number, at), machine))
+  }
+
+  pieces + [Piece { size: 0, align: @image(machine, number).align }]
 }
 
 fn World.holds(self, outer: Int, inner: Int) -> Bool {
@@ -219,9 +314,17 @@ fn is_wide_number(size: Int, kind: Str) -> Bool {
   size > 1 and kind is "signed" | "unsigned" | "float"
 }
 
+// Which bit of which byte holds each of a bit-field's own bits, from its least significant.
+fn Value.memory_bits(self, machine: Machine) -> List<(Int, Int)> {
+  bits = List.filled_by(@size, n => ((@offset + n) / 8, (@offset + n) % 8))
+  if machine.is_big { bits.reversed().map(((byte, bit)) => (byte, 7 - bit)) } else { bits }
+}
+
 fn World.is_reversed(self, number: Int) -> Bool {
-  @a.is_big != @b.is_big
-    and @image(@a, number).values.any(value => is_wide_number(value.size, value.kind))
+  @a.is_big != @b.is_big and @image(@a, number).values.any(value => {
+    if not value.is_bit_field { return is_wide_number(value.size / 8, value.kind) }
+    value.memory_bits(@a) != value.memory_bits(@b)
+  })
 }
 
 // A declaration to blame. It's the record's own alignment if `member` is none.
@@ -260,58 +363,121 @@ fn World.own_align_cause(self, number: Int) -> Cause {
   Cause { number, member: none }
 }
 
-// Says whether the ends would move what comes next under one of the alignments, and whether the
-// alignments would from one of the ends. Neither counts if it doesn't move.
-fn reasons(ends: [Int], aligns: [Int]) -> (Bool, Bool) {
-  if aligned(ends[0], aligns[0]) == aligned(ends[1], aligns[1]) { return (false, false) }
-  by_ends = aligns.any(align => aligned(ends[0], align) != aligned(ends[1], align))
-  by_aligns = ends.any(end => aligned(end, aligns[0]) != aligned(end, aligns[1]))
+// One record on one machine.
+data Side { image: Image, pieces: List<Piece> }
+
+// Says whether the cursors would move what comes next as one of the pieces, and whether the pieces
+// would from one of the cursors. Neither counts if it doesn't move.
+fn reasons(cursors: [Cursor], pieces: [Piece]) -> (Bool, Bool) {
+  if cursors[0].put(pieces[0]).0 == cursors[1].put(pieces[1]).0 { return (false, false) }
+  by_ends = pieces.any(piece => cursors[0].put(piece).0 != cursors[1].put(piece).0)
+  by_aligns = cursors.any(cursor => cursor.put(pieces[0]).0 != cursor.put(pieces[1]).0)
   (by_ends, by_aligns)
+}
+
+fn reasons_at(a: Side, b: Side, at: Int) -> (Bool, Bool) {
+  reasons([a.image.cursors[at], b.image.cursors[at]], [a.pieces[at], b.pieces[at]])
 }
 
 fn Image.ends(self) -> List<Int> { @fields.map(((offset, size)) => offset + size) }
 
 // Whether giving just this declaration its other alignment changes the padding before a member, or
 // at the record's end, while the members before that stay where they are.
-fn World.moves_alone(self, cause: Cause, number: Int, member: Int?) -> Bool {
+fn World.moves_alone(self, cause: Cause, number: Int, at: Int) -> Bool {
   @crossed(cause).any(((machine, changed)) => {
-    image = @image(machine, number)
-    at = member
-      else return aligned(image.ends().max() else 0, @image(changed, number).align) != image.size
-    aligned(image.ends()[at - 1], @item(changed, number, at).align) != image.fields[at].0
+    cursor = @image(machine, number).cursors[at]
+    cursor.put(@pieces(machine, number)[at]).0 != cursor.put(@pieces(changed, number)[at]).0
   })
 }
 
+// The nearest bit-field, at or before this place, whose rule, type size or alignment differs.
+fn nearest_differing(a: Side, b: Side, at: Int) -> Int {
+  var member = at
+  while a.pieces[member].width is none or a.pieces[member] == b.pieces[member] { member -= 1 }
+  member
+}
+
+// Whether this moves because of a bit-field, and not because the member before it did.
+fn placing_starts_at(a: Side, b: Side, at: Int) -> Bool {
+  (by_ends, by_aligns) = reasons_at(a, b, at)
+  if a.pieces[at].width is not none and by_aligns and not by_ends { return true }
+  by_ends
+    and a.pieces[at - 1].width is not none
+    and a.image.fields[at - 1] == b.image.fields[at - 1]
+}
+
+// The first thing that the group at `first` would move, from either machine's byte.
+fn first_moved_by_group(a: Side, b: Side, first: Int) -> Int? {
+  var moved = List<Int>()
+  for start in [a.image.cursors[first], b.image.cursors[first]] {
+    var cursors: List<Cursor> = [start, start], at = first
+    while a.pieces[at].width is not none {
+      (on_a, on_b) = (cursors[0].put(a.pieces[at]), cursors[1].put(b.pieces[at]))
+      if on_a.0 != on_b.0 { moved.push(at) }
+      cursors = [on_a.1, on_b.1]
+      at += 1
+    }
+
+    if reasons(cursors, [a.pieces[at], b.pieces[at]]).0 { moved.push(at) }
+  }
+
+  earliest = try moved.min()
+  for at in first..=earliest {
+    if placing_starts_at(a, b, at) { return none }
+  }
+
+  earliest
+}
+
 fn World.runs(self, number: Int) -> List<Run> {
-  (a, b) = (@image(@a, number), @image(@b, number))
+  [a, b] = [@a, @b].map(on => Side { image: @image(on, number), pieces: @pieces(on, number) })
+    else panic("there are two machines")
+  members = @structs[number].members
   var runs = List<Run>()
-  for at in 0..@structs[number].members.size {
-    if a.fields[at] == b.fields[at] { continue }
-    is_first = at == 0 or @structs[number].is_union
-    ends = if is_first { [0, 0] } else { [a.ends()[at - 1], b.ends()[at - 1]] }
-    aligns = [@item(@a, number, at).align, @item(@b, number, at).align]
-    (by_ends, by_aligns) = reasons(ends, aligns)
-    if not by_ends { runs.push(Run {}) }
+  for at, member in members {
+    if a.image.fields[at] == b.image.fields[at] { continue }
+    (by_ends, by_aligns) = reasons_at(a, b, at)
+    if placing_starts_at(a, b, at) {
+      runs.push(Run { causes: [Cause { number, member: nearest_differing(a, b, at) }] })
+    } else if not by_ends {
+      runs.push(Run {})
+    }
+
     edit run = runs[runs.size - 1]
     run.members.push(at)
+    if member.width is not none {
+      if members[at - 1].width is none and first_moved_by_group(a, b, at) is some(moved) {
+        run.causes.push_unique(Cause { number, member: nearest_differing(a, b, moved) })
+      }
+
+      continue
+    }
+
     if by_aligns and @moves_alone(@align_cause(number, at), number, at) {
       run.causes.push_unique(@align_cause(number, at))
     }
 
-    if a.fields[at].1 != b.fields[at].1 { run.causes.push_unique(@size_cause(number, at)) }
+    if a.image.fields[at].1 != b.image.fields[at].1 {
+      run.causes.push_unique(@size_cause(number, at))
+    }
   }
 
-  if a.size == b.size { return runs }
+  if a.image.size == b.image.size { return runs }
 
-  ends = [a.ends().max() else 0, b.ends().max() else 0]
-  (by_ends, by_aligns) = reasons(ends, [a.align, b.align])
-  longer = if ends[0] > ends[1] { a } else { b }
-  furthest = longer.ends().find(max(ends[0], ends[1])) else panic("a member ends there")
-  if not by_ends { runs.push(Run {}) }
-  edit run = runs.last_where(each => not by_ends or each.members.has(furthest))
+  end = members.size
+  (by_ends, by_aligns) = reasons_at(a, b, end)
+  longer = if a.image.cursors[end].bit > b.image.cursors[end].bit { a.image } else { b.image }
+  furthest = longer.ends().find(longer.ends().max() else 0) else panic("a member ends there")
+  is_new = not by_ends or placing_starts_at(a, b, end)
+  if is_new { runs.push(Run {}) }
+  edit run = runs.last_where(each => is_new or each.members.has(furthest))
     else panic("the furthest member differs")
   run.resizes = true
-  if by_aligns and @moves_alone(@own_align_cause(number), number, none) {
+  if placing_starts_at(a, b, end) {
+    run.causes.push(Cause { number, member: nearest_differing(a, b, end) })
+  }
+
+  if by_aligns and @moves_alone(@own_align_cause(number), number, end) {
     run.causes.push_unique(@own_align_cause(number))
   }
 
@@ -328,9 +494,16 @@ fn World.checked(self) -> List<Int> {
 fn World.harms(self, cause: Cause, number: Int) -> Bool {
   if @runs(number).any(run => run.causes.has(cause)) { return true }
   member = @structs[cause.number].members[cause.member else return false]
-  if number != cause.number or member.is_record { return false }
+  number == cause.number and @is_always_harmful(member)
+}
+
+fn World.is_always_harmful(self, member: Member) -> Bool {
+  if member.is_record { return false }
   (a, b) = (@a.types[member.target], @b.types[member.target])
-  a.size != b.size or a.kind != b.kind or a.format != b.format or a.kind == "pointer"
+  (a.size != b.size and member.width is none)
+    or a.kind != b.kind
+    or a.format != b.format
+    or a.kind == "pointer"
 }
 
 // `members` are those at fault. `affects` is in the order of the records' numbers.
@@ -371,6 +544,7 @@ fn for_each_world(check: fn(World)) {
   var rng = random.new(1)
   for _ in 0..3000 { check(random_world(edit rng)) }
   for _ in 0..2000 { check(realigned_world(edit rng)) }
+  for _ in 0..3000 { check(bit_field_world(edit rng)) }
 }
 
 test "the worlds save each kind of type, and change each part of its meaning" {
@@ -398,11 +572,33 @@ test "the worlds save each kind of type, and change each part of its meaning" {
   ]
 }
 
+test "the worlds have bit-fields that pass, that start cascades and that add to them" {
+  var seen = Set<Text>()
+  for_each_world(world => {
+    comparison = world.comparison()
+    found = findings.examine(comparison)
+    fields = comparison.schema.records.flat_map(record => record.fields)
+    if fields.all(field => field.written.width is none) { return }
+    if found.passes() and world.a.rule != world.b.rule { seen.add("passes under two rules") }
+    for traced in found.cascades {
+      (triggers, moved) = (traced.cascade.triggers, traced.cascade.fields)
+      if triggers[1..].any(trigger => trigger is :placing(_)) { seen.add("adds") }
+      :placing(at) = triggers[0] else continue
+      seen.add(match moved.first() {
+        none => "moves the end"
+        some(first) => if first == at { "moves itself" } else { "moves a later field" }
+      })
+    }
+  })
+
+  expect seen.keys().sorted()
+    == ["adds", "moves a later field", "moves itself", "moves the end", "passes under two rules"]
+}
+
 fn expect_layout(measured: Measured, id: RecordId, image: Image) {
   layout = measured.of(id).layout
   expect layout.size == image.size and layout.align == image.align
-  expect layout.fields.map(span => (Int(span.offset), Int(span.size)))
-    == image.fields.map(((offset, size)) => (8 * offset, 8 * size))
+  expect layout.fields.map(span => (Int(span.offset), Int(span.size))) == image.fields
 }
 
 test "the layouts are the model's" {
@@ -468,7 +664,8 @@ test "a cascade is traced to reported declarations inside its record that really
           member = world.structs[number].members[at]
           expect faulty.fields.has(at) and not member.is_record
           (a, b) = (world.a.types[member.target], world.b.types[member.target])
-          expect a.size != b.size or a.align != b.align
+          is_ruled_apart = member.width is not none and world.a.rule != world.b.rule
+          expect a.size != b.size or a.align != b.align or is_ruled_apart
         } else {
           expect faulty.has_raised_align and world.a.record_align != world.b.record_align
         }
@@ -477,16 +674,18 @@ test "a cascade is traced to reported declarations inside its record that really
   })
 }
 
-test "a declaration that keeps its size is blamed only where its alignment alone moves something" {
+test "an ordinary field of one size is blamed only where its alignment alone moves something" {
   for_each_world(world => {
     comparison = world.comparison()
     for traced in findings.examine(comparison).cascades {
       site = number_of(comparison, traced.record)
       for origin in traced.origins {
         number = number_of(comparison, origin.record)
-        if origin.field is some(at)
-            and world.item(world.a, number, at).size != world.item(world.b, number, at).size {
-          continue
+        if origin.field is some(at) {
+          if world.structs[number].members[at].width is not none { continue }
+          if world.item(world.a, number, at).size != world.item(world.b, number, at).size {
+            continue
+          }
         }
 
         crossed = world.crossed(Cause { number, member: origin.field.map(at => Int(at)) })
@@ -515,12 +714,8 @@ test "a faulty type is reported once, with the records that it affects" {
           expect world.holds(number, inner) and world.is_misread(number)
         }
 
-        is_always_harmful = world.structs[inner].members.any(member => {
-          if member.is_record { return false }
-          (a, b) = (world.a.types[member.target], world.b.types[member.target])
-          a.size != b.size or a.kind != b.kind or a.format != b.format or a.kind == "pointer"
-        })
-
+        is_always_harmful =
+          world.structs[inner].members.any(member => world.is_always_harmful(member))
         if is_always_harmful and world.holds(number, inner) { expect each.affects.has(id) }
       }
     }
@@ -570,6 +765,13 @@ test "the faulty types, their fields and the records that they affect are the mo
   })
 }
 
+test "the same declarations are at fault whichever platform comes first" {
+  for_each_world(world => {
+    swapped = World { ..world, a: world.b, b: world.a }
+    expect findings.examine(world.comparison()) == findings.examine(swapped.comparison())
+  })
+}
+
 fn report(comparison: Comparison) -> Text {
   check_report.render(comparison, findings.examine(comparison))
 }
@@ -594,6 +796,15 @@ fn bytes(count: Int) -> Text {
   "{count} byte" + if count == 1 { "" } else { "s" }
 }
 
+fn offset_text(offset: Int, in_bits: Bool) -> Text {
+  if in_bits { "{offset / 8}:{offset % 8}" } else { "{offset / 8}" }
+}
+
+fn size_text(size: Int, in_bits: Bool) -> Text {
+  if not in_bits { return "{size / 8}" }
+  "{size} bit" + if size == 1 { "" } else { "s" }
+}
+
 fn titled(title: Str, lines: Str) -> Text {
   if lines.is_empty() { "" } else { "{title}\n{lines}" }
 }
@@ -602,16 +813,13 @@ fn Type.meaning(self) -> Text {
   @kind + if @format is some(format) { " ({format})" } else { "" }
 }
 
-// Looks at each byte, and returns the offset and size of each run that no member covers.
+// Returns the offset and size of each run of bits that no member covers.
 fn Image.padding(self) -> List<(Int, Int)> {
+  edges = Set.of(@fields.map(field => field.0) + @ends() + [0, 8 * @size]).keys().sorted()
   var runs = List<(Int, Int)>()
-  for byte in 0..@size {
-    if @fields.any(((offset, size)) => offset <= byte < offset + size) { continue }
-    if runs.last() is some((offset, size)) and offset + size == byte {
-      runs[runs.size - 1] = (offset, size + 1)
-    } else {
-      runs.push((byte, 1))
-    }
+  for at, bit in edges[..edges.size - 1] {
+    if @fields.any(((offset, size)) => offset <= bit < offset + size) { continue }
+    runs.push((bit, edges[at + 1] - bit))
   }
 
   runs
@@ -647,7 +855,16 @@ fn World.faulty_lines(self, number: Int, order: [Int]) -> Text {
     var faults = List<Text>()
     if a.kind == "pointer" or b.kind == "pointer" { faults.push("stored pointer") }
     if a.meaning() != b.meaning() { faults.push("{a.meaning()} -> {b.meaning()}") }
-    if a.size != b.size { faults.push("size {a.size * count} -> {b.size * count}") }
+    if member.width is none {
+      if a.size != b.size { faults.push("size {a.size * count} -> {b.size * count}") }
+    } else {
+      if @a.rule != @b.rule {
+        faults.push("bit_fields {@a.rule else ""} -> {@b.rule else ""}")
+      }
+
+      if a.size != b.size { faults.push("unit {a.size} -> {b.size}") }
+    }
+
     if a.align != b.align { faults.push("alignment {a.align} -> {b.align}") }
     text += "{@line(number, at)} f{at}: {member.written()} {faults.join(", ")}\n"
   }
@@ -665,8 +882,10 @@ fn World.cascade_lines(self, number: Int) -> Text {
     if causes.size > 1 { text += "and added to by {causes[1..].join(", ")}\n" }
     text += "field offset size\n"
     for at in run.members {
-      text += "f{at} {both("{a.fields[at].0}", "{b.fields[at].0}")} "
-      text += "{both("{a.fields[at].1}", "{b.fields[at].1}")}\n"
+      in_bits = @structs[number].members[at].width is not none
+      offset = both(offset_text(a.fields[at].0, in_bits), offset_text(b.fields[at].0, in_bits))
+      size = both(size_text(a.fields[at].1, in_bits), size_text(b.fields[at].1, in_bits))
+      text += "f{at} {offset} {size}\n"
     }
 
     if run.resizes {
@@ -677,15 +896,20 @@ fn World.cascade_lines(self, number: Int) -> Text {
   text
 }
 
-fn World.reversed_members(self, number: Int) -> List<Text> {
-  var names = List<Text>()
+fn World.reversed_members(self, number: Int) -> List<Int> {
+  var reversed = List<Int>()
   for at, member in @structs[number].members {
     if member.is_record or @a.is_big == @b.is_big { continue }
-    types = [@a.types[member.target], @b.types[member.target]]
-    if types.any(each => is_wide_number(each.size, each.kind)) { names.push("f{at}") }
+    is_listed = [@a, @b].any(on => {
+      width = member.width
+        else return is_wide_number(on.types[member.target].size, on.types[member.target].kind)
+      width != 8 or @image(on, number).fields[at].0 % 8 != 0
+    })
+
+    if is_listed { reversed.push(at) }
   }
 
-  names
+  reversed
 }
 
 fn World.byte_order_lines(self, order: [Int]) -> Text {
@@ -694,24 +918,36 @@ fn World.byte_order_lines(self, order: [Int]) -> Text {
 
   var text = "byte_order {@a.byte_order()} -> {@b.byte_order()} "
   text += "reverses the numbers in these fields\n"
-  for number in reversed { text += "R{number} {@reversed_members(number).join(", ")}\n" }
+  for number in reversed {
+    text += "R{number} {@reversed_members(number).map(at => "f{at}").join(", ")}\n"
+  }
 
   affected = order.filter(outer => reversed.any(inner => @holds(outer, inner)))
   text += "affects {@names(affected)}\n"
   unions = affected.filter(number => @structs[number].is_union)
-  if unions.is_empty() { return text }
-  text
-    + "To swap these unions, a loader has to know which alternative is in use: {@names(unions)}\n"
+  if not unions.is_empty() {
+    text += "To swap these unions, a loader has to know which alternative is in use: "
+    text += "{@names(unions)}\n"
+  }
+
+  declaring = reversed.filter(number => {
+    @reversed_members(number).any(at => @structs[number].members[at].width is not none)
+  })
+
+  if declaring.is_empty() { return text }
+  text + "A loader has to move these records' bit-fields one by one: {@names(declaring)}\n"
 }
 
 fn World.padding_lines(self, number: Int) -> Text {
   is_union = @structs[number].is_union
+  images = [@a, @b].map(on => (@image(on, number).ends(), @image(on, number).padding()))
   var text = ""
   for at in 0..if is_union { 1 } else { @structs[number].members.size } {
-    cells = [@image(@a, number), @image(@b, number)].map(image => {
-      runs = image.padding().filter(((offset, _)) => is_union or offset == image.ends()[at])
+    cells = images.map(((ends, padding)) => {
+      runs = padding.filter(((offset, _)) => is_union or offset == ends[at])
       (offset, size) = runs.first() else return "none"
-      "{bytes(size)} at {offset}"
+      if offset % 8 == 0 { return "{bytes(size / 8)} at {offset / 8}" }
+      "{size_text(size, true)} at {offset_text(offset, true)}"
     })
 
     place = if is_union { "the largest alternative of R{number}" } else { "R{number}.f{at}" }
@@ -736,6 +972,7 @@ fn World.verdict(self) -> Text {
 }
 
 test "check prints the model's report" {
+  set_time_limit(120s)
   padding_title = `
     Unused padding
     These bytes are saved with whatever was in memory. That doesn't fail the check.
@@ -760,15 +997,17 @@ fn World.layout_lines(self, number: Int) -> Text {
   padding = image.padding()
   var text = "{@structs[number].shape()} R{number}: {bytes(image.size)}, aligned to {image.align}\n"
   text += "offset size field\n"
-  for byte in 0..image.size {
+  for bit in Set.of((image.fields + padding).map(span => span.0)).keys().sorted() {
     for at, (offset, size) in image.fields {
-      if offset == byte {
-        text += "{byte} {size} f{at}: {@structs[number].members[at].written()}\n"
-      }
+      if offset != bit { continue }
+      member = @structs[number].members[at]
+      in_bits = member.width is not none
+      text += "{offset_text(bit, in_bits)} {size_text(size, in_bits)} f{at}: {member.written()}\n"
     }
 
     for (offset, size) in padding {
-      if offset == byte { text += "{byte} {size} (padding)\n" }
+      if offset != bit { continue }
+      text += "{offset_text(bit, bit % 8 != 0)} {size_text(size, bit % 8 != 0)} (padding)\n"
     }
   }
 
