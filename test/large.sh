@@ -3,16 +3,18 @@
 set -eu
 examples=$(dirname "$0")/../examples
 
-# Checks and lays out the records in a file, and expects the check to fail with this verdict.
+# Checks and lays out the records in a file, and expects the check to fail with this verdict. It
+# compares linux32 with linux64, or else with the platform that's named third.
 expect_verdict() {
+  other=$examples/${3:-linux64}.platform
   code=0
-  "$PROGRAM" check "$1" "$examples/linux32.platform" "$examples/linux64.platform" > out || code=$?
+  "$PROGRAM" check "$1" "$examples/linux32.platform" "$other" > out || code=$?
   verdict=$(tail -n 1 out)
   if [ "$code" != 1 ] || [ "$verdict" != "$2" ]; then
     echo "$1: expected exit code 1 and '$2', but got $code and '$verdict'"
     exit 1
   fi
-  "$PROGRAM" layout "$1" "$examples/linux64.platform" > layout
+  "$PROGRAM" layout "$1" "$other" > layout
 }
 
 # One fault at the bottom of 100,000 levels.
@@ -49,3 +51,20 @@ awk 'BEGIN {
   for (n = 1; n <= 50; n++) print "saved record R" n " { a: R" n - 1 ", b: R" n - 1 " }"
 }' > doubling
 expect_verdict doubling 'FAIL: 1 faulty type.'
+
+# One group of 200,000 bit-fields that parts and meets again, and 100,000 that add to a cascade.
+awk 'BEGIN {
+  print "saved record Long {"
+  for (n = 0; n < 50000; n++) print "a" n ": u8:1, b" n ": u16:9, c" n ": u32:30, d" n ": u32:32"
+  print "}\nsaved record Many {"
+  for (n = 0; n < 100000; n++) print "flag" n ": u32:1, tag" n ": u8"
+  print "}"
+}' > bits
+expect_verdict bits 'FAIL: 2 faulty types.' win64
+[ "$(grep -c 'In Long, started by' out)" = 50000 ]
+grep -q 'Many.flag99999 (line 150003)$' out
+
+# A bit-field in the last byte that a record may have.
+echo 'saved record Save { data: u8[9223372036854775806], low: u8:3, mark: char:5 }' > far
+expect_verdict far 'FAIL: 1 faulty type, and 2 fields in the opposite byte order.' console
+grep -q '9223372036854775806:3 *5 bits  mark: char:5' layout
