@@ -92,8 +92,10 @@ fn cascade_entry(comparison: Comparison, traced: Traced) -> Text {
   var rows: List<List<Text>> = [["field", "offset", "size"]]
   for at in traced.cascade.fields {
     unit = prose.field_unit(comparison.a.of(traced.record).members[at])
-    offset = change(prose.offset(a.fields[at], unit), prose.offset(b.fields[at], unit))
-    size = change(prose.size(a.fields[at], unit), prose.size(b.fields[at], unit))
+    (on_a, on_b) = (a.fields[at], b.fields[at])
+    var offset = prose.offset(on_a, unit), size = prose.size(on_a, unit)
+    if on_a.offset != on_b.offset { offset.add(" -> {prose.offset(on_b, unit)}") }
+    if on_a.size != on_b.size { size.add(" -> {prose.size(on_b, unit)}") }
     rows.push([record.fields[at].name, offset, size])
   }
 

@@ -136,6 +136,8 @@ pub fn place_record(members: [Member], min_align: Align) -> Layout {
   claim if succeeds { is_placed(result, :record, members, min_align) }
 
   var fields = List<Span>(), free_bytes = List<ByteCount>(), padding = List<Span>()
+  fields.reserve_exact(members.size)
+  free_bytes.reserve_exact(members.size)
   var frontier = Frontier.at_byte(0)
   for member in members {
     invariant every bit: Int {
@@ -161,6 +163,7 @@ pub fn place_union(members: [Member], min_align: Align) -> Layout {
   claim if succeeds { is_placed(result, :union, members, min_align) }
 
   var fields = List<Span>(), padding = List<Span>()
+  fields.reserve_exact(members.size)
   var end: ByteCount = 0
   for at, member in members {
     invariant fields.size == at and end == furthest(members[..at].map(done => done.size))

@@ -15,8 +15,11 @@ pub data Declaration { name: Text, line: Int, shape: Shape, is_saved: Bool, fiel
 
 pub WrittenType is Shown {
   fn text(self) -> Text {
-    text = "*".repeat(@stars) + @name + @lengths.map(length => "[{length}]").join("")
-    if @width is some(width) { "{text}:{width}" } else { text }
+    var text = "*".repeat(@stars)
+    text.add(@name)
+    for length in @lengths { text.add("[{length}]") }
+    if @width is some(width) { text.add(":{width}") }
+    text
   }
 }
 

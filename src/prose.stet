@@ -35,7 +35,11 @@ pub fn size(span: Span, unit: Unit) -> Text {
   }
 }
 
-pub fn indented(text: Str) -> Text { text.lines().map(line => "  {line}\n").join("") }
+pub fn indented(text: Str) -> Text {
+  var output = ""
+  for line in text.lines() { output.add("  {line}\n") }
+  output
+}
 
 // Lines up the rows' cells, and indents them.
 pub fn columns(rows: [List<Text>], alignments: [unicode.Align] = []) -> Text {
