@@ -64,6 +64,10 @@ spec fn ends_at_its_alignment(placed: Placed) -> Bool {
   placed.layout.size == rounded_up(layout.furthest(placed.layout.free_bytes), placed.layout.align)
 }
 
+spec fn free_before_field(shape: Shape, placed: Placed, at: Int) -> Int {
+  if shape is :record { layout.free_before(placed.layout.free_bytes, at) } else { 0 }
+}
+
 // Each ordinary field lies at the first multiple of its alignment that's free.
 pub spec fn is_packed(shape: Shape, placed: Placed) -> Bool {
   (fields, free_bytes) = (placed.layout.fields, placed.layout.free_bytes)
@@ -71,7 +75,7 @@ pub spec fn is_packed(shape: Shape, placed: Placed) -> Bool {
     and free_bytes.size == placed.members.size
     and ends_at_its_alignment(placed)
     and every at, member in placed.members {
-      free = if shape is :record { layout.free_before(free_bytes, at) } else { 0 }
+      free = free_before_field(shape, placed, at)
       if member.bit_field is some(bits) {
         fields[at].size == bits.width
       } else {
@@ -111,7 +115,7 @@ fn furthest_field(placed: Placed) -> Size {
 
 fn after_fields(placed: Placed) -> Boundary {
   claim result.earlier.free_byte == layout.furthest(placed.layout.free_bytes)
-    and result.next == marker(placed.layout.align)
+    and result.next == Member { size: 0, align: placed.layout.align }
 
   free_byte = placed.layout.free_bytes.max() else panic("a record has a field")
   Boundary { earlier: Frontier.at_byte(free_byte), next: marker(placed.layout.align) }
@@ -149,15 +153,24 @@ fn blame_placing(nearest: Size?) -> Trigger {
 // bit-field that no cascade is carried to, or a field that follows one that's in no cascade.
 fn is_started_by_placing(a: Placed, b: Placed, at: Size, shift: Shift) -> Bool {
   is_continued = shift.is_carried and at > 0 and a.layout.fields[at - 1] != b.layout.fields[at - 1]
-  not is_continued and if is_bit_field(a, at) { shift.is_shifted() } else { shift.is_carried }
+  not is_continued
+    and if is_bit_field(a, at) {
+      a.layout.fields[at] != b.layout.fields[at]
+    } else {
+      shift.is_carried
+    }
 }
 
 // Begins the group of bit-fields that starts at `first` at one byte on both platforms. If that
 // would move one of them or what follows them, returns the nearest to it that's placed differently.
 fn try_group(a: Placed, b: Placed, first: Size, start: ByteCount) -> Size? {
+  claim if result is some(at) { differs_in_placing(a, b, at) }
+
   var on_a = Frontier.at_byte(start), on_b = Frontier.at_byte(start)
   var nearest: Size? = none
   for at in first..=a.members.size {
+    invariant if nearest is some(latest) { differs_in_placing(a, b, latest) }
+
     // What the group does from here on belongs to the next cascade.
     if is_started_by_placing(a, b, at, actual_shift(:record, a, b, at)) { return none }
 
@@ -180,9 +193,19 @@ fn try_group(a: Placed, b: Placed, first: Size, start: ByteCount) -> Size? {
 // If a cascade is carried to a group of bit-fields that starts here, returns the one that adds to
 // it.
 fn added_by_group(a: Placed, b: Placed, first: Size) -> Size? {
+  claim if result is some(at) { differs_in_placing(a, b, at) }
+
   if first == 0 or is_bit_field(a, first - 1) { return none }
   starts = [a.layout.free_bytes[first - 1], b.layout.free_bytes[first - 1]]
   starts.filter_map(start => try_group(a, b, first, start)).min()
+}
+
+// It's a bit-field, and its rule, or its type's size or alignment, differs.
+spec fn differs_in_placing(a: Placed, b: Placed, at: Int) -> Bool {
+  a.members.get(at) is some(on_a)
+    and b.members.get(at) is some(on_b)
+    and on_a.bit_field is not none
+    and on_a != on_b
 }
 
 pub spec fn is_real(trigger: Trigger, a: Placed, b: Placed) -> Bool {
@@ -190,8 +213,7 @@ pub spec fn is_real(trigger: Trigger, a: Placed, b: Placed) -> Bool {
   match trigger {
     :field_size(at) => at < count and a.members[at].size != b.members[at].size
     :field_align(at) => at < count and a.members[at].align != b.members[at].align
-    :placing(at) =>
-      at < count and a.members[at].bit_field is not none and a.members[at] != b.members[at]
+    :placing(at) => differs_in_placing(a, b, at)
     :own_align => a.layout.align != b.layout.align
   }
 }
@@ -199,8 +221,30 @@ pub spec fn is_real(trigger: Trigger, a: Placed, b: Placed) -> Bool {
 // Something started each cascade, and all that's blamed for it really differs.
 pub spec fn are_explained(cascades: [Cascade], a: Placed, b: Placed) -> Bool {
   every cascade in cascades {
-    cascade.triggers.size > 0 and every trigger in cascade.triggers { is_real(trigger, a, b) }
+    cascade.triggers.size > 0
+      and names_the_nearest(cascade, a, b)
+      and every trigger in cascade.triggers { is_real(trigger, a, b) }
   }
+}
+
+// If it's a field, it's the last before `end` whose placing differs.
+spec fn is_nearest(nearest: Size?, a: Placed, b: Placed, end: Int) -> Bool {
+  at = nearest else return true
+  at < end
+    and differs_in_placing(a, b, at)
+    and every later in at + 1..end { not differs_in_placing(a, b, later) }
+}
+
+// If a bit-field's placing started it, that's the nearest whose placing differs, at or before the
+// first thing that moves.
+pub spec fn names_the_nearest(cascade: Cascade, a: Placed, b: Placed) -> Bool {
+  some(:placing(at)) = cascade.triggers.first() else return true
+  is_nearest(
+    at,
+    a,
+    b,
+    if cascade.fields.first() is some(first) { first + 1 } else { a.members.size },
+  )
 }
 
 // Its fields follow one another, and what started it is a difference in the first of them, or the
@@ -239,6 +283,7 @@ spec fn listings(cascades: [Cascade], at: Size) -> Int {
 // bit-field that's placed differently.
 fn add_record_end(edit cascades: List<Cascade>, a: Placed, b: Placed, nearest: Size?) {
   proved require ends_at_its_alignment(a), ends_at_its_alignment(b)
+  proved require is_nearest(nearest, a, b, a.members.size)
   proved require every cascade in cascades {
     starts_at_its_cause(cascade) and not cascade.resizes_record
   }
@@ -271,6 +316,10 @@ fn add_record_end(edit cascades: List<Cascade>, a: Placed, b: Placed, nearest: S
 pub fn find(shape: Shape, a: Placed, b: Placed) -> List<Cascade> {
   require a.members.size == b.members.size
   proved require is_packed(shape, a), is_packed(shape, b)
+  proved require every at, member in a.members {
+    member.bit_field?.width == b.members[at].bit_field?.width
+  }
+
   claim are_explained(result, a, b)
   claim are_complete(result, a, b)
   claim every cascade in result { starts_at_its_cause(cascade) }
@@ -278,6 +327,7 @@ pub fn find(shape: Shape, a: Placed, b: Placed) -> List<Cascade> {
   var cascades = List<Cascade>()
   var nearest: Size? = none  // The latest bit-field that's placed differently.
   for at in 0..a.members.size {
+    invariant is_nearest(nearest, a, b, at) and are_explained(cascades, a, b)
     invariant every cascade in cascades {
       starts_at_its_cause(cascade) and not cascade.resizes_record
     }

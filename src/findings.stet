@@ -6,7 +6,7 @@ import graph
 import ./cascade
 import ./layout { Span }
 import ./measure { Comparison, Measured }
-import ./platform { Scalar }
+import ./platform { ByteOrder, Scalar }
 import ./schema { Field, RecordId, Schema }
 import ./trace { Origin, Traced }
 

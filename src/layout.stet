@@ -74,16 +74,22 @@ pub fn Frontier.at_byte(byte: ByteCount) -> Frontier {
 fn Frontier.has_room_for(self, member: Member) -> Bool {
   bits = member.bit_field else return false
   match bits.rule {
-    :gcc => @end % bits_in(member.align) + bits.width <= bits_in(member.size)
+    :gcc => bits_in(@end / 8 % member.align) + @end % 8 + bits.width <= bits_in(member.size)
     :msvc => @unit == member.unit() and @end + bits.width <= bits_in(@free_byte)
   }
 }
 
 pub fn Frontier.offset_for(self, member: Member) -> BitCount {
+  claim if is_consistent(self) {
+    result >= @end and suits(Span { offset: result, size: member.bit_count() }, member)
+  }
+
   if @has_room_for(member) { @end } else { bits_in(next_multiple(@free_byte, member.align)) }
 }
 
 pub fn Frontier.after(self, member: Member) -> Frontier {
+  claim if is_consistent(self) { is_consistent(result) }
+
   offset = @offset_for(member)
   end = offset + member.bit_count()
   unit = member.unit() else return Frontier { end, free_byte: (end + 7) / 8 }
@@ -132,6 +138,7 @@ proof fn smaller_divides_larger(smaller: Align, larger: Align) {
 }
 
 pub fn place_record(members: [Member], min_align: Align) -> Layout {
+  proved require have_one_rule(members)
   claim if succeeds { covers_each_bit(result, :record) }
   claim if succeeds { is_placed(result, :record, members, min_align) }
 
@@ -139,7 +146,16 @@ pub fn place_record(members: [Member], min_align: Align) -> Layout {
   fields.reserve_exact(members.size)
   free_bytes.reserve_exact(members.size)
   var frontier = Frontier.at_byte(0)
-  for member in members {
+  for at, member in members {
+    invariant fields.size == at and free_bytes.size == at
+    invariant frontier.end == end_before(fields, at)
+      and frontier.free_byte == free_before(free_bytes, at)
+    invariant frontier.free_byte == furthest(free_bytes) and is_consistent(frontier)
+    invariant if at == 0 { frontier.unit is none } else { frontier.unit == members[at - 1].unit() }
+    invariant every done in 0..at {
+      suits(fields[done], members[done]) and is_tight(fields, free_bytes, members, done)
+    }
+
     invariant every bit: Int {
       holders(fields, bit) + holders(padding, bit) == if 0 <= bit < frontier.end { 1 } else { 0 }
     }
@@ -249,6 +265,21 @@ spec fn is_multiple(bit: Int, align: Align) -> Bool { bit % 8 == 0 and bit / 8 %
 // These bits lie within `size` bytes, counted from the last multiple of `align`.
 pub spec fn fits_its_type(first: Int, width: Int, size: Int, align: Align) -> Bool {
   8 * (first / 8 % align) + first % 8 + width <= 8 * size
+}
+
+pub spec fn have_one_rule(members: [Member]) -> Bool {
+  every one in members {
+    every other in members {
+      if one.bit_field is some(a) and other.bit_field is some(b) { a.rule == b.rule }
+    }
+  }
+}
+
+// The last field ends by the free byte, and inside any unit that's open, which is aligned.
+spec fn is_consistent(frontier: Frontier) -> Bool {
+  unit = frontier.unit else return 0 <= 8 * frontier.free_byte - frontier.end < 8
+  start = frontier.free_byte - unit.size
+  start >= 0 and start % unit.align == 0 and 8 * start <= frontier.end <= 8 * frontier.free_byte
 }
 
 spec fn end_before(fields: [Span], at: Int) -> Int {

@@ -41,7 +41,7 @@ pub spec fn is_room_for(
       and member.align == scalar.footprint.align
       and member.bit_field is some(bits)
       and platform.bit_fields == bits.rule
-      and parsed_int(digits) is some(width)
+      and i128.parse(digits) returns width
       and bits.width == width
   } else if field.element is :record(inner) {
     member.bit_field is none

@@ -158,6 +158,7 @@ fn Tracer.add(
 ) {
   proved require Int(id) < comparison.schema.records.size, @is_sound(all, comparison)
   proved require cascade.starts_at_its_cause(found)
+  proved require cascade.names_the_nearest(found, comparison.a.of(id), comparison.b.of(id))
   proved require every trigger in found.triggers {
     cascade.is_real(trigger, comparison.a.of(id), comparison.b.of(id))
   }
@@ -274,6 +275,9 @@ spec fn names_its_starter(traced: Traced, all: [Traced], schema: Schema) -> Bool
 
 pub spec fn is_blamed_fairly(traced: Traced, comparison: Comparison) -> Bool {
   cascade.starts_at_its_cause(traced.cascade)
+    and comparison.a.records.get(Int(traced.record)) is some(on_a)
+    and comparison.b.records.get(Int(traced.record)) is some(on_b)
+    and cascade.names_the_nearest(traced.cascade, on_a, on_b)
     and traced.origins.size > 0
     and every origin in traced.origins { is_suspect(comparison, origin, traced.record) }
 }

@@ -16,17 +16,17 @@ pub proof fn placed_is_packed(shape: Shape, placed: Placed, min_align: Align) {
     placed.layout.size,
   )
   prove every at, member in placed.members {
-    fields[at].offset
-      == 8 * rounded_up(
-        if shape is :record { layout.free_before(placed.layout.free_bytes, at) } else { 0 },
-        member.align,
-      )
+    if member.bit_field is none {
+      fields[at].offset == 8 * rounded_up(free_before_field(shape, placed, at), member.align)
+    }
   } by {
-    only_multiple_in_reach(
-      if shape is :record { layout.free_before(placed.layout.free_bytes, at) } else { 0 },
-      member.align,
-      fields[at].offset / 8,
-    )
+    if member.bit_field is none {
+      only_multiple_in_reach(
+        free_before_field(shape, placed, at),
+        member.align,
+        fields[at].offset / 8,
+      )
+    }
   }
 }
 

@@ -92,3 +92,26 @@ proof fn no_cascade_means_no_shift(comparison: Comparison, cascades: [Traced]) {
     prove not trace.cascades_of(cascades, Int(first.record)).is_empty()
   }
 }
+
+// Where a bit-field keeps the bit that's worth 2^`power`: 8 times its byte, plus its place in that
+// byte from the lowest. A big-endian platform starts from the highest bit of the value and the
+// byte.
+spec fn stored_at(order: ByteOrder, span: Span, power: Int) -> Int {
+  if order is :little { return span.offset + power }
+  position = span.offset + span.size - 1 - power
+  8 * (position / 8) + 7 - position % 8
+}
+
+// If the check passes, both platforms read each bit of a bit-field from the same place.
+pub proof fn bit_fields_keep_their_bits(comparison: Comparison, id: Size, at: Size) {
+  require reads_the_same(comparison)
+  require id < comparison.schema.records.size, at < comparison.schema.records[id].fields.size
+  require comparison.schema.records[id].fields[at].written.width is not none
+
+  spec on_a = comparison.a.records[id].layout.fields[at]
+  spec on_b = comparison.b.records[id].layout.fields[at]
+  claim on_a.size == on_b.size and every power in 0..on_a.size {
+    stored_at(comparison.a.platform.byte_order, on_a, power)
+      == stored_at(comparison.b.platform.byte_order, on_b, power)
+  }
+}

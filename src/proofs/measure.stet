@@ -18,7 +18,8 @@ spec fn size_of(measured: Measured, element: Element) -> Int {
 }
 
 // If the element starts at `start`, each scalar and pointer in it lies at a multiple of the
-// alignment that the platform supplied, however deep in records and arrays it is.
+// alignment that the platform supplied, and each bit-field fits within its type's size from such a
+// multiple, however deep in records and arrays it is.
 spec fn is_aligned_inside(
   measured: Measured,
   schema: Schema,
@@ -36,13 +37,23 @@ spec fn is_aligned_inside(
   every at, field in record.fields {
     rank(field.element) < rank(element)
       and placed.layout.fields.get(at) is some(span)
-      and every item in 0..field.count {
-        is_aligned_inside(
-          measured,
-          schema,
-          field.element,
-          start + span.offset / 8 + item * size_of(measured, field.element),
-        )
+      and if field.written.width is not none {
+        supplied(measured.platform, field.element) is some(scalar)
+          and layout.fits_its_type(
+            8 * start + span.offset,
+            span.size,
+            scalar.footprint.size,
+            scalar.footprint.align,
+          )
+      } else {
+        span.offset % 8 == 0 and every item in 0..field.count {
+          is_aligned_inside(
+            measured,
+            schema,
+            field.element,
+            start + span.offset / 8 + item * size_of(measured, field.element),
+          )
+        }
       }
   }
 }
@@ -62,13 +73,28 @@ pub proof fn nothing_is_misaligned(
     (record, placed) = (schema.records[id], measured.records[Int(id)])
     prove is_laid_out(placed, record, measured.platform, measured.records[..Int(id)])
     prove every at, field in record.fields {
+      (span, member) = (placed.layout.fields[at], placed.members[at])
+      if field.written.width is not none {
+        layout.fits_its_type(8 * start + span.offset, span.size, member.size, member.align)
+      }
+    } by {
+      bit_field_still_fits(
+        start,
+        placed.layout.align,
+        placed.layout.fields[at].offset,
+        placed.members[at].align,
+      )
+    }
+
+    prove every at, field in record.fields {
       every item in 0..field.count {
-        is_aligned_inside(
-          measured,
-          schema,
-          field.element,
-          start + placed.layout.fields[at].offset / 8 + item * size_of(measured, field.element),
-        )
+        field.written.width is not none
+          or is_aligned_inside(
+            measured,
+            schema,
+            field.element,
+            start + placed.layout.fields[at].offset / 8 + item * size_of(measured, field.element),
+          )
       }
     } by {
       (offset, size) = (placed.layout.fields[at].offset / 8, size_of(measured, field.element))
@@ -76,6 +102,15 @@ pub proof fn nothing_is_misaligned(
       nothing_is_misaligned(measured, schema, field.element, start + offset + item * size)
     }
   }
+}
+
+// Moving a record by a multiple of its alignment keeps each bit as far from the last multiple.
+proof fn bit_field_still_fits(start: Int, outer: Int, offset: Int, align: Int) {
+  require start >= 0, outer > 0, offset >= 0, align > 0, start % outer == 0, outer % align == 0
+  claim (8 * start + offset) / 8 % align == offset / 8 % align
+
+  steps = start / outer * (outer / align) + offset / 8 / align
+  division_is_unique(start + offset / 8, align, steps, offset / 8 % align)
 }
 
 proof fn item_is_aligned(start: Int, outer: Int, offset: Int, item: Int, size: Int, align: Int) {
