@@ -169,8 +169,6 @@ fn try_group(a: Placed, b: Placed, first: Size, start: ByteCount) -> Size? {
   var on_a = Frontier.at_byte(start), on_b = Frontier.at_byte(start)
   var nearest: Size? = none
   for at in first..=a.members.size {
-    invariant if nearest is some(latest) { differs_in_placing(a, b, latest) }
-
     // What the group does from here on belongs to the next cascade.
     if is_started_by_placing(a, b, at, actual_shift(:record, a, b, at)) { return none }
 

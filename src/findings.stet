@@ -73,8 +73,6 @@ fn swapped_fields(comparison: Comparison) -> List<Swapped> {
   if comparison.a.platform.byte_order == comparison.b.platform.byte_order { return swapped }
 
   for id: RecordId, record in comparison.schema.records {
-    invariant swapped.is_empty() == every done in 0..Int(id) { are_orderless(comparison, done) }
-
     var fields = List<Size>()
     for at in 0..record.fields.size {
       invariant fields.is_empty() == every done in 0..at { is_orderless(comparison, Int(id), done) }

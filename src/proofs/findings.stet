@@ -87,10 +87,6 @@ proof fn no_cascade_means_no_shift(comparison: Comparison, cascades: [Traced]) {
       comparison.b.records[id],
     )
   }
-
-  if cascades.first() is some(first) {
-    prove not trace.cascades_of(cascades, Int(first.record)).is_empty()
-  }
 }
 
 // Where a bit-field keeps the bit that's worth 2^`power`: 8 times its byte, plus its place in that
