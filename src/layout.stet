@@ -107,7 +107,7 @@ pub fn array_of(item: Footprint, count: Int) -> Footprint {
 }
 
 fn pad(edit padding: List<Span>, from: BitCount, to: BitCount) {
-  claim every bit: Int {
+  claim every bit: i128 {
     holders(padding, bit) == holders(old padding, bit) + if from <= bit < to { 1 } else { 0 }
   }
 
@@ -156,7 +156,7 @@ pub fn place_record(members: [Member], min_align: Align) -> Layout {
       suits(fields[done], members[done]) and is_tight(fields, free_bytes, members, done)
     }
 
-    invariant every bit: Int {
+    invariant every bit: i128 {
       holders(fields, bit) + holders(padding, bit) == if 0 <= bit < frontier.end { 1 } else { 0 }
     }
 
@@ -185,7 +185,7 @@ pub fn place_union(members: [Member], min_align: Align) -> Layout {
     invariant fields.size == at and end == furthest(members[..at].map(done => done.size))
 
     // The alternatives so far cover everything up to the end of the largest.
-    invariant every bit: Int { (holders(fields, bit) > 0) == (0 <= bit < 8 * end) }
+    invariant every bit: i128 { (holders(fields, bit) > 0) == (0 <= bit < 8 * end) }
 
     fields.push(Span { offset: 0, size: bits_in(member.size) })
     end = max(end, member.size)
@@ -200,7 +200,7 @@ pub fn place_union(members: [Member], min_align: Align) -> Layout {
 // Each bit is in exactly one field or one run of padding, and nothing lies outside the record.
 // Only a union's alternatives may share a bit.
 pub spec fn covers_each_bit(layout: Layout, shape: Shape) -> Bool {
-  every bit: Int {
+  every bit: i128 {
     in_fields = holders(layout.fields, bit)
     (if shape is :union { min(in_fields, 1) } else { in_fields }) + holders(layout.padding, bit)
       == if 0 <= bit < 8 * layout.size { 1 } else { 0 }
