@@ -109,6 +109,13 @@ test "a cascade ends at a bit-field that would absorb it on either platform" {
   ]
 }
 
+test "GCC's rule would absorb a shift from the next free bit, whatever unit MSVC has open" {
+  a = placed_by(:gcc, [(8, 4, 59), (4, 2, 8), (4, 2, 32)])
+  b = placed_by(:msvc, [(8, 8, 59), (4, 4, 8), (4, 4, 32)])
+  expect find(:record, a, b).map(cascade => (cascade.triggers[0], cascade.fields))
+    == [(:placing(1), [1]), (:placing(2), [2])]
+}
+
 // The triggers of each cascade from GCC to MSVC, after a first field of these two sizes.
 fn triggers_after(sizes: (Int, Int), rest: [(Int, Int, Int)]) -> List<List<Trigger>> {
   a = placed_by(:gcc, [(sizes.0, 1, 0)] + rest)

@@ -84,7 +84,11 @@ pub fn Frontier.offset_for(self, member: Member) -> BitCount {
     result >= @end and suits(Span { offset: result, size: member.bit_count() }, member)
   }
 
-  if @has_room_for(member) { @end } else { bits_in(next_multiple(@free_byte, member.align)) }
+  if @has_room_for(member) { return @end }
+
+  // GCC knows no units, which matters when its rule is tried after a bit-field of MSVC's.
+  earliest = if member.bit_field?.rule == :gcc { (@end + 7) / 8 } else { @free_byte }
+  bits_in(next_multiple(earliest, member.align))
 }
 
 pub fn Frontier.after(self, member: Member) -> Frontier {
