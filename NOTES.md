@@ -33,7 +33,7 @@
 - Padding that starts inside a byte is one run, written in bits. Any other is written in bytes.
 - A union's padding is the bytes that no alternative covers.
 - These are refused, but only in the records that are being checked or laid out: an unknown type, a record that holds itself, a name that's declared twice or is both a record and a platform's type, a record with no fields, an array with no items, and a size of 2^63 bytes or more. One is reported at a time, with its line, and it needn't be the earliest in the file.
-- So is a bit-field that has no bits or more than its type has on a platform in use, is an array (`u8[2]:3` or `u8:3[2]`), isn't of a `signed` or `unsigned` type, lies directly in a union, or meets a platform with no `bit_fields` line.
+- A bit-field in those records is refused too, with its line, if it has no bits or more than its type has on a platform in use, is an array (`u8[2]:3` or `u8:3[2]`), isn't of a `signed` or `unsigned` type, lies directly in a union, or meets a platform with no `bit_fields` line.
 - An array's length and a bit-field's width are decimal, even with a leading zero, which C would read as octal.
 - Reports list each record after those that it holds.
 - Names are ASCII. Comments may be in any encoding that extends ASCII, and lines may end with LF, CR LF or CR.
