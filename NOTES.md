@@ -2,8 +2,7 @@
 
 ## Open questions about the spec
 
-- **At which byte is a later group of bit-fields tried, and what if the two tries disagree?** Taken as the byte where the field before it ends, on each platform. If the tries first move different things, the earlier one counts, so the order of the platforms doesn't matter. The alternative is the first platform's.
-- **May a group add to one cascade by starting the next?** Taken as no. If a cascade ends inside a group, and the group's placing then starts another, only what the group would move before that point adds to the first. The alternative is to name the bit-field under both.
+- **May `align N` lower a field's alignment, as `stamp: u64 align 4` would on 64-bit Linux?** Taken as no: the field gets the stricter of N and its type's alignment on each platform, as with GCC's `aligned` attribute. Lowering it would break rule 2, and the brief's "every offset obeys that platform's supplied alignment". So that field can still be faulty for `alignment 4 -> 8`. The alternative is a kind of packing, and needs an exception to both.
 
 ## Rules that must always hold
 
@@ -13,6 +12,7 @@
 4. Every shifted field is traced to a declaration of mine that really differs between the platforms.
 5. A faulty nested type is reported once, with the records that it affects.
 6. Types that never reach saved data never fail the check.
+7. A field with `align N` lies at a multiple of N, however deep in records and arrays it is.
 
 ## Other rules that a user would notice
 
@@ -22,10 +22,12 @@
 - There are no packed records.
 - A syntax error in any record, or a bad line in a platform, is refused with exit code 2, even if it's about a type that's never saved.
 - Apart from the placing of bit-fields, a difference in alignment is a fault only if it alone would move a saved field or resize a saved record, with everything else as it is on one of the two platforms. It affects only the records where it would, and those that hold them.
+- Checking, tracing and a faulty field's row go by the alignment that a field has with its `align N`. On a field that holds a record, N neither moves anything inside that record nor changes its size.
 - A field whose size or meaning differs is a fault even if padding or a larger alternative hides it. A bit-field's size is its width, so its rule, its type's size and its alignment are faults only where they move a field or resize a record.
 - A cascade ends where the two layouts meet again, or where the next field's padding would absorb it under either platform's alignment. For a bit-field, that's under either platform's way of placing it. A later difference in the same record starts a new one.
 - A cascade that the placing of bit-fields starts names the nearest bit-field, at or before the first thing that moves, whose rule, type size or alignment differs.
-- A later group of adjacent bit-fields adds to a cascade only if it would still move something when begun at the same byte on both platforms: one of its own bit-fields, the field after it or the record's end. Each platform's byte is tried. It names one bit-field, chosen the same way.
+- A later group of adjacent bit-fields adds to a cascade only if it would still move something when begun at the same byte on both platforms: one of its own bit-fields, the field after it or the record's end. It's tried at the byte where the field before it ends, on each platform. If the tries first move different things, the earlier one counts. It names one bit-field, chosen the same way.
+- A group never adds to one cascade by starting the next. If a cascade ends inside a group whose placing then starts another, only what the group would move before that point adds to the first.
 - When a nested record's size differs, the records that hold it name the declaration that started the cascade that resizes it, even if padding would absorb that one alone. Of a union's equally large alternatives, that's the first one's. The others that add to that cascade are named under the nested record.
 - When several fields give a record its stricter alignment, bit-fields among them, the record's alignment is traced to the first, or to none if that one alone would move nothing. Another may be named once the reported faults are mended.
 - Opposite byte orders fail the check if a saved number is wider than a byte, or a saved bit-field isn't exactly one whole byte on both platforms. That's one finding, which lists the fields and then the records that declare such bit-fields, and it doesn't make their types faulty.
@@ -34,6 +36,8 @@
 - A union's padding is the bytes that no alternative covers.
 - These are refused, but only in the records that are being checked or laid out: an unknown type, a record that holds itself, a name that's declared twice or is both a record and a platform's type, a record with no fields, an array with no items, and a size of 2^63 bytes or more. One is reported at a time, with its line, and it needn't be the earliest in the file.
 - A bit-field in those records is refused too, with its line, if it has no bits or more than its type has on a platform in use, is an array (`u8[2]:3` or `u8:3[2]`), isn't of a `signed` or `unsigned` type, lies directly in a union, or meets a platform with no `bit_fields` line.
-- An array's length and a bit-field's width are decimal, even with a leading zero, which C would read as octal.
+- In those records, `align N` is refused with its field's line if N isn't a power of two below 2^63, or the field is a bit-field. An `align` with no number, or a second one, is a syntax error in any record.
+- After a field's type, `align` begins the next field if a `:` follows it.
+- An array's length, a bit-field's width and the N of `align N` are decimal, even with a leading zero, which C would read as octal. Reports show them as they were written.
 - Reports list each record after those that it holds.
 - Names are ASCII. Comments may be in any encoding that extends ASCII, and lines may end with LF, CR LF or CR.
