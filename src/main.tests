@@ -463,3 +463,133 @@ test "check lists the bit-fields that byte order reverses" with scenarios {
       == CommandResult { exit_code: 1, stdout: expected }
   })
 }
+
+test "layout aligns an array as a whole, and keeps its size" with scenarios {
+  records = `
+    saved record Body {
+      tag:  u8
+      pos:  float[3] align 16
+      mass: float
+      rest: u8:3
+      kind: u8 align 2
+    }
+    `
+  expected = `
+    Layouts on linux32, little-endian
+
+    record Body: 48 bytes, aligned to 16
+      offset     size  field
+           0        1  tag: u8
+           1       15  (padding)
+          16       12  pos: float[3] align 16
+          28        4  mass: float
+        32:0   3 bits  rest: u8:3
+        32:3  13 bits  (padding)
+          34        1  kind: u8 align 2
+          35       13  (padding)
+
+    `
+
+  with_tool(() => {
+    write_file("aligned", records)
+    expect run_command("layout aligned linux32") == CommandResult { stdout: expected }
+  })
+}
+
+test "layout aligns an alternative, a record and a pointer, and no others" with scenarios {
+  records = `
+    record Pair { x: u16, y: u8 }
+    union Slot {
+      code: u8[5] align 8
+      pair: Pair
+    }
+    saved record Bag {
+      count: u8
+      first: Pair align 4
+      other: Pair
+      slots: Slot[2]
+      owner: *Hero align 32
+    }
+    `
+  expected = `
+    Layouts on linux64, little-endian
+
+    record Pair: 4 bytes, aligned to 2
+      offset  size  field
+           0     2  x: u16
+           2     1  y: u8
+           3     1  (padding)
+
+    union Slot: 8 bytes, aligned to 8
+      offset  size  field
+           0     5  code: u8[5] align 8
+           0     4  pair: Pair
+           5     3  (padding)
+
+    record Bag: 64 bytes, aligned to 32
+      offset  size  field
+           0     1  count: u8
+           1     3  (padding)
+           4     4  first: Pair align 4
+           8     4  other: Pair
+          12     4  (padding)
+          16    16  slots: Slot[2]
+          32     8  owner: *Hero align 32
+          40    24  (padding)
+
+    `
+
+  with_tool(() => {
+    write_file("aligned", records)
+    expect run_command("layout aligned linux64") == CommandResult { stdout: expected }
+  })
+}
+
+test "check refuses an alignment that isn't a power of two" with scenarios {
+  with_tool(() => {
+    write_file("body", "saved record Body \{\n  tag: u8\n  pos: float[3] align 12\n}\n")
+    expect run_command("check body linux32 linux64")
+      == refused("body:3: the alignment of `pos` must be a power of two below 2^63, not 12")
+  })
+}
+
+test "layout refuses an alignment on a bit-field" with scenarios {
+  records = `
+    saved record Hero {
+      tag:   u8
+      alive: u32:1
+      level: u32:7 align 8
+    }
+    `
+
+  with_tool(() => {
+    write_file("hero", records)
+    expect run_command("layout hero win64")
+      == refused("hero:4: the bit-field `level` can't have an `align`")
+  })
+}
+
+test "check takes align as a name, and ignores unsaved alignments" with scenarios {
+  records = `
+    record align { x: u8 }
+    saved record Label { size: u8 align: u8 wrap: align align 4 pad: u8[3] }
+    record Unsaved { a: u8 align 3, b: u8:1 align 4 }
+    `
+  expected = `
+    Comparing linux64 -> win64. Sizes are in bytes, and offsets count from a record's start.
+
+    Unused padding
+
+      These bytes are saved with whatever was in memory. That doesn't fail the check.
+        after        linux64       win64
+        Label.align  2 bytes at 2  2 bytes at 2
+
+    PASS: 1 saved record would read the same on both platforms.
+
+    `
+
+  with_tool(() => {
+    write_file("aligned", records)
+    expect run_command("check aligned linux64 win64") == CommandResult { stdout: expected }
+  })
+}

@@ -107,6 +107,7 @@ fn Measured.bit_field(self, field: Field, digits: Str, shape: Shape) -> Member {
   room = @element_footprint(field)
   if shape is :union { fail bad_bit_field(field, "lies directly in a union") }
   if not field.written.lengths.is_empty() { fail bad_bit_field(field, "is an array") }
+  if field.stated_align is not none { fail bad_bit_field(field, "can't have an `align`") }
   if not @is_integer(field.element) {
     fail bad_bit_field(field, "isn't of a signed or unsigned type of {@name()}")
   }
@@ -128,7 +129,9 @@ fn Measured.room_for(self, field: Field, shape: Shape) -> Member {
 
   if field.written.width is some(digits) { return @bit_field(field, digits, shape) }
   room = layout.array_of(@element_footprint(field), field.count)
-  Member { size: room.size, align: room.align }
+
+  // A stated alignment never lowers the type's own, which every offset has to obey.
+  Member { size: room.size, align: max(room.align, field.stated_align else 1) }
 }
 
 fn Measured.place(self, record: Record) -> Placed {

@@ -76,6 +76,7 @@ test "a bad bit-field is refused at its line, unless it isn't saved" {
     ("record", "float:3", not_integer),
     ("record", "*u8:3", not_integer),
     ("record", "Inner:3", not_integer),
+    ("record", "u8:3 align 1", "can't have an `align`"),
     ("union", "u8:3", "lies directly in a union"),
   )
 
@@ -98,4 +99,28 @@ test "a bit-field may be as wide as its type, however large that is" {
 
   huge = platform.parse(linux64_file.utf8_lossy() + "type huge signed size {1 << 62} align 1")
   expect layout_of(`saved record A { n: huge:36893488147419103232 }`, huge).size == 1 << 62
+}
+
+test "a stated alignment never lowers the type's own" {
+  text = `
+    record Time { seconds: double }
+    saved record A { tag: u8, n: u64 align 2, m: u8, time: Time align 1 }
+    `
+  expect layout_of(text, linux32()).fields.map(field => field.offset) == [0, 8 * 4, 8 * 12, 8 * 16]
+  expect layout_of(text, linux64()).fields.map(field => field.offset) == [0, 8 * 8, 8 * 16, 8 * 24]
+}
+
+test "a bad alignment is refused at its line, unless it isn't saved" {
+  number = each("0", "12", "010", "9223372036854775807", "9223372036854775808", "9".repeat(50))
+  text = "record B \{\n n: u8 align {number} }\n"
+  expect mistake_in(text + `saved record A { b: B }`)
+    == "2: the alignment of `n` must be a power of two below 2^63, not {number}"
+  expect layout_of(text + `saved record A { b: *B }`, linux32()).size == 4
+}
+
+test "an alignment is decimal, and may be as large as its record's size allows" {
+  expect layout_of("saved record A \{ n: u8 align {"0".repeat(50)}16 }", linux32()).size == 16
+  expect layout_of("saved record A \{ n: u8 align {1 << 62}, m: u8 }", linux32()).size == 1 << 62
+  expect mistake_in("saved record A \{ m: u8, n: u8 align {1 << 62} }")
+    == "1: `A` takes 2^63 bytes or more on linux32"
 }

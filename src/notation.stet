@@ -6,8 +6,14 @@ import ./input { BadInput }
 import ./layout { Shape }
 
 // A field's type as it's written, such as `*Item[4][2]`, which is an array of pointers. Only a
-// bit-field, such as `u32:7`, has a width.
-pub data WrittenType { stars: Size, name: Text, lengths: List<Text>, width: Text? = none }
+// bit-field, such as `u32:7`, has a width. `align` is the N of an `align N` that follows it.
+pub data WrittenType {
+  stars: Size,
+  name: Text,
+  lengths: List<Text>,
+  width: Text? = none,
+  align: Text? = none,
+}
 
 pub data Field { name: Text, line: Int, written: WrittenType }
 
@@ -19,6 +25,7 @@ pub WrittenType is Shown {
     text.add(@name)
     for length in @lengths { text.add("[{length}]") }
     if @width is some(width) { text.add(":{width}") }
+    if @align is some(align) { text.add(" align {align}") }
     text
   }
 }
@@ -72,16 +79,35 @@ fn Parser.lengths(edit self) -> List<Text> {
   lengths
 }
 
+// Commas are optional, so an `align` that has a `:` after it is the next field's name.
+fn Parser.is_at_align(self) -> Bool {
+  var ahead = @scanner
+  ahead.eat_keyword("align", input.name_bytes) and not ahead.eat_token(":")
+}
+
+fn Parser.align(edit self) -> Text? {
+  if not @is_at_align() { return none }
+  line = @line()
+  _ = @eat_keyword("align")
+  number: Text = @scanner.eat_word(digits)
+  if number.is_empty() {
+    fail BadInput { line, message: "expected a number or `:` after `align`, as in `align 8`" }
+  }
+
+  if @is_at_align() { fail @expected("only one `align` on a field") }
+  number
+}
+
 fn Parser.written_type(edit self) -> WrittenType {
   var stars = 0
   while @scanner.eat_token("*") { stars += 1 }
   name = @name("a type")
   lengths = @lengths()
-  if not @scanner.eat_token(":") { return WrittenType { stars, name, lengths } }
+  if not @scanner.eat_token(":") { return WrittenType { stars, name, lengths, align: @align() } }
 
   // An array of bit-fields is a mistake only in saved data, whichever way round it's written.
   width = @number("a bit-field's width")
-  WrittenType { stars, name, lengths: lengths + @lengths(), width }
+  WrittenType { stars, name, lengths: lengths + @lengths(), width, align: @align() }
 }
 
 fn Parser.field(edit self) -> Field {

@@ -27,6 +27,37 @@ test "a bit-field is read with its width" {
   expect fields.map(field => "{field.written}") == ["u32:7", "u8:03", "u8"]
 }
 
+fn fields_in(body: Str) -> List<Text> {
+  parse("record A \{ {body} }")[0].fields.map(field => "{field.name}: {field.written}")
+}
+
+test "a field may end with its alignment" {
+  expect fields_in("a: u64 align 8 b: *B[3]align 016, c: u8:1\n align # Why.\n 3 d: u8")
+    == ["a: u64 align 8", "b: *B[3] align 016", "c: u8:1 align 3", "d: u8"]
+}
+
+test "a field or a type may be named align" {
+  expect fields_in("a: u8 align: align align 4") == ["a: u8", "align: align align 4"]
+  expect fields_in("a: u8 align 4 align: u8") == ["a: u8 align 4", "align: u8"]
+  expect fields_in("a: u8:1 align # Why.\n : u8 align8: u8")
+    == ["a: u8:1", "align: u8", "align8: u8"]
+}
+
+test "an align with no number, or a second one, is a syntax error at its own line" {
+  no_number = "2: expected a number or `:` after `align`, as in `align 8`"
+  expect mistake_in("record A \{ a: u8\n align" + each("", "\n}", ", }", "\n b: u8 }", " -8 }"))
+    == no_number
+  expect mistake_in("record A \{ a: u8 align 4\n align 4 }")
+    == "2: expected only one `align` on a field"
+}
+
+test "an alignment comes last in its field, and is decimal" {
+  expect mistake_in(`record A { a: u8 align 4[2] }`) == "1: expected a field or `}`"
+  expect mistake_in(`record A { a: u8 align 4:2 }`) == "1: expected a field or `}`"
+  expect mistake_in(`record A { a: u8, align 4 }`).starts_with("1: expected `:` after `align`")
+  expect mistake_in(`record A { a: u8 align 0x10 }`).starts_with("1: expected `:` after `x10`")
+}
+
 test "an empty file and a file from Windows are read" {
   expect parse("").is_empty()
   expect parse("\u{feff}record A \{\r\n a: int\r\n}\r\n")[0].fields[0].line == 2
@@ -50,7 +81,7 @@ test "a syntax error gives its line and what was expected" {
 }
 
 test "damaged text is read or refused, and never crashes" (at: u8, inserted: Text) {
-  text = `saved record A { a: *B[2], b: int } union B { c: u8 }`
+  text = `saved record A { a: *B[2], b: int } union B { c: u8 align 2 }`
   cut = Int(at) % text.size
   _ = parse(text[..cut] + inserted + text[cut + 1..]) catch e { expect e.line is not none }
 }

@@ -5,7 +5,7 @@ part proofs/schema
 
 import graph
 import ./input { BadInput }
-import ./layout { Shape }
+import ./layout { Align, Shape }
 import ./notation { Declaration, WrittenType }
 
 pub type RecordId = index of Schema.records
@@ -16,7 +16,14 @@ pub type Element = pointer | scalar(Text) | record(RecordId)
 pub type Count = Int where it >= 1
 
 // `count` is the number of elements, over all of an array's dimensions.
-pub data Field { name: Text, line: Int, written: WrittenType, element: Element, count: Count }
+pub data Field {
+  name: Text,
+  line: Int,
+  written: WrittenType,
+  element: Element,
+  count: Count,
+  stated_align: Align?,
+}
 
 pub data Record { name: Text, line: Int, shape: Shape, is_saved: Bool, fields: List<Field> }
 
@@ -116,6 +123,13 @@ fn element_count(field: notation.Field) -> Count {
     else fail BadInput { line: field.line, message: "the array `{field.name}` has no items" }
 }
 
+fn stated_align(field: notation.Field) -> Align? {
+  digits = try field.written.align
+  if digits.parse_digits(10) is some(number) and Align.of(number) is some(align) { return align }
+  message = "the alignment of `{field.name}` must be a power of two below 2^63, not {digits}"
+  fail BadInput { line: field.line, message }
+}
+
 fn link_field(field: notation.Field, ids: Map<Text, RecordId>) -> Field {
   claim if succeeds { is_field_of(result, field) and has_its_id(result, ids) }
 
@@ -130,6 +144,7 @@ fn link_field(field: notation.Field, ids: Map<Text, RecordId>) -> Field {
     written: field.written,
     element,
     count: element_count(field),
+    stated_align: stated_align(field),
   }
 }
 
