@@ -1,4 +1,5 @@
 import ./fixtures { compared, console, linux32, linux32_with, win64 }
+import ./layout { Footprint }
 import ./platform { Meaning, Platform }
 
 fn report(text: Str, take other: Platform, take first: Platform = linux32()) -> Text {
@@ -125,4 +126,11 @@ test "eight bits escape byte order only as a whole byte on both platforms" {
   (first, second) = each((linux32(), big), (big, linux32()))
   text = `saved record Save { whole: u8:8, low: u8:4, split: u32:8 }`
   expect report(text, second, first).contains("    Save  low, split\n")
+}
+
+test "a row gives the alignments that a field has with its stated one" {
+  var other = linux32()
+  other.types["long_double"].footprint = Footprint { size: 16, align: 16 }
+  expect report(`saved record Save { x: long_double[2] align 8 }`, other)
+    .contains("x: long_double[2] align 8  size 24 -> 32, alignment 8 -> 16\n")
 }

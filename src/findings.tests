@@ -113,3 +113,18 @@ test "a bit-field's meaning is a fault though nothing moves" {
   unsigned = linux32_with("char", Meaning { kind: :unsigned })
   expect faults(`saved record Save { mark: char:4 }`, unsigned) == ["Save(mark) -> "]
 }
+
+test "a stated alignment mends only its own field, and only if it's strict enough" {
+  expect faults(`saved record Save { lap: int, a: u64 align 8, level: int, b: u64 }`)
+    == ["Save(b) -> "]
+  expect faults(`saved record Save { lap: int, a: u64 align 4 }`) == ["Save(a) -> "]
+}
+
+test "aligning a field doesn't mend the inside of the record that it holds" {
+  text = `record Lap { number: int, time: double } saved record Save { lap: Lap align 16 }`
+  expect faults(text) == ["Lap(time) -> Save"]
+}
+
+test "an alignment isn't a fault where a stated one would bring the same padding" {
+  expect faults(`saved record Save { time: double, level: int align 8 }`).is_empty()
+}

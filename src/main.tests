@@ -593,3 +593,129 @@ test "check takes align as a name, and ignores unsaved alignments" with scenario
     expect run_command("check aligned linux64 win64") == CommandResult { stdout: expected }
   })
 }
+
+test "check passes fields that state the stricter alignment" with scenarios {
+  records = `
+    record Hero {
+      id:     u32
+      seed:   u64 align 8
+      level:  u8
+      played: double align 8
+    }
+    saved record Save {
+      version: u32
+      party:   Hero[4]
+      crc:     u32
+    }
+    `
+  expected = `
+    Comparing linux32 -> linux64. Sizes are in bytes, and offsets count from a record's start.
+
+    Unused padding
+
+      These bytes are saved with whatever was in memory. That doesn't fail the check.
+        after         linux32         linux64
+        Hero.id       4 bytes at 4    4 bytes at 4
+        Hero.level    7 bytes at 17   7 bytes at 17
+        Save.version  4 bytes at 4    4 bytes at 4
+        Save.crc      4 bytes at 140  4 bytes at 140
+
+    PASS: 1 saved record would read the same on both platforms.
+
+    `
+
+  with_tool(() => {
+    write_file("aligned", records)
+    expect run_command("check aligned linux32 linux64") == CommandResult { stdout: expected }
+  })
+}
+
+test "check gives only the size of a field whose alignment is mended" with scenarios {
+  records = `
+    saved record Item {
+      kind:  u32
+      id:    long align 8
+      count: u16
+      stamp: u64 align 8
+    }
+    `
+  expected = `
+    Comparing linux32 -> linux64. Sizes are in bytes, and offsets count from a record's start.
+
+    Faulty types
+
+      record Item (saved)
+        line 3  id: long align 8  size 4 -> 8
+
+    Shifted and resized fields
+
+      In Item, started by Item.id (line 3)
+        field           offset    size
+        id              8         4 -> 8
+        count           12 -> 16  2
+        stamp           16 -> 24  8
+        (whole record)            24 -> 32
+
+    Unused padding
+
+      These bytes are saved with whatever was in memory. That doesn't fail the check.
+        after       linux32        linux64
+        Item.kind   4 bytes at 4   4 bytes at 4
+        Item.count  2 bytes at 14  6 bytes at 18
+
+    FAIL: 1 faulty type.
+
+    `
+
+  with_tool(() => {
+    write_file("aligned", records)
+    expect run_command("check aligned linux32 linux64")
+      == CommandResult { exit_code: 1, stdout: expected }
+  })
+}
+
+test "check leaves out a holder that mends a record's alignment" with scenarios {
+  records = `
+    record Clock { ticks: u64 }
+    saved record Mended {
+      version: u32
+      clock:   Clock align 8
+    }
+    saved record Unmended {
+      version: u32
+      clock:   Clock
+    }
+    `
+  expected = `
+    Comparing linux32 -> linux64. Sizes are in bytes, and offsets count from a record's start.
+
+    Faulty types
+
+      record Clock
+        line 1  ticks: u64  alignment 4 -> 8
+        affects Unmended (saved)
+
+    Shifted and resized fields
+
+      In Unmended, started by Clock.ticks (line 1)
+        field           offset  size
+        clock           4 -> 8  8
+        (whole record)          12 -> 16
+
+    Unused padding
+
+      These bytes are saved with whatever was in memory. That doesn't fail the check.
+        after             linux32       linux64
+        Mended.version    4 bytes at 4  4 bytes at 4
+        Unmended.version  none          4 bytes at 4
+
+    FAIL: 1 faulty type.
+
+    `
+
+  with_tool(() => {
+    write_file("aligned", records)
+    expect run_command("check aligned linux32 linux64")
+      == CommandResult { exit_code: 1, stdout: expected }
+  })
+}

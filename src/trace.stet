@@ -63,8 +63,10 @@ fn Tracer.align_origin(self, comparison: Comparison, record: RecordId) -> Origin
 // The alignment that a field would have on the stricter platform, if the declaration that it's
 // traced to were aligned as on the looser one.
 fn Tracer.field_fallback(self, comparison: Comparison, record: RecordId, at: Size) -> Align {
-  if comparison.schema.records[record].fields[at].element is :record(inner) {
-    return @fallback_aligns.get(inner) else panic("a record is traced before those that hold it")
+  field = comparison.schema.records[record].fields[at]
+  if field.element is :record(inner) {
+    held = @fallback_aligns.get(inner) else panic("a record is traced before those that hold it")
+    return max(held, field.stated_align else 1)
   }
 
   min(comparison.a.of(record).members[at].align, comparison.b.of(record).members[at].align)

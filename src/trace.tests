@@ -77,3 +77,12 @@ test "a union's size is traced to the first of its largest alternatives" {
     `
   expect traces(text) == ["Slot: Slot.id", "Slot: Slot.weight", "Save: Slot.id"]
 }
+
+test "an alignment is traced only to a field whose stated one leaves it different" {
+  text = `
+    record Lap { seconds: double align 8, ticks: u64 }
+    record Time { seconds: double align 4 }
+    saved record Save { number: int, lap: Lap, best: Time, level: int, last: Time }
+    `
+  expect traces(text) == ["Save: Time.seconds"]
+}
