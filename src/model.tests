@@ -21,7 +21,14 @@ data Machine {
   exceptions: Map<Cause, Int> = Map(),
 }
 
-data Member { is_record: Bool, target: Int, lengths: List<Int>, width: Int? = none }
+data Member {
+  is_record: Bool,
+  target: Int,
+  lengths: List<Int>,
+  width: Int? = none,
+  align: Int? = none,
+}
+
 data Struct { is_union: Bool, is_saved: Bool, members: List<Member> }
 data World { structs: List<Struct>, a: Machine, b: Machine }
 
@@ -135,6 +142,23 @@ fn bit_field_world(edit rng: random.Rng) -> World {
   world
 }
 
+// Some members state an alignment, which may be below, between or above their type's two.
+fn stated_align_world(edit rng: random.Rng) -> World {
+  var world = match rng.below(4) {
+    0 => random_world(edit rng)
+    1 => bit_field_world(edit rng)
+    else => realigned_world(edit rng)
+  }
+
+  for edit each in world.structs {
+    for edit member in each.members {
+      if member.width is none and rng.below(3) == 0 { member.align = 1 << rng.below(6) }
+    }
+  }
+
+  world
+}
+
 fn Machine.byte_order(self) -> Str {
   if @is_big { "big" } else { "little" }
 }
@@ -159,7 +183,8 @@ fn Machine.source(self, name: Str) -> Text {
 fn Member.written(self) -> Text {
   prefix = if @is_record { "R" } else if @target == 0 { "*R" } else { "t" }
   if @width is some(width) { return "{prefix}{@target}:{width}" }
-  "{prefix}{@target}" + @lengths.map(length => "[{length}]").join("")
+  suffix = if @align is some(align) { " align {align}" } else { "" }
+  "{prefix}{@target}" + @lengths.map(length => "[{length}]").join("") + suffix
 }
 
 fn Member.count(self) -> Int {
@@ -208,7 +233,16 @@ fn World.declared_align(self, machine: Machine, cause: Cause) -> Int {
   machine.types[@structs[cause.number].members[at].target].align
 }
 
+// One of a member's items, with the alignment of the whole member. That's the least that keeps it
+// at a multiple both of its type's and of the one that it states.
 fn World.item(self, machine: Machine, number: Int, at: Int) -> Image {
+  var item = @type_image(machine, number, at)
+  stated = @structs[number].members[at].align else return item
+  while item.align % stated != 0 { item.align *= 2 }
+  item
+}
+
+fn World.type_image(self, machine: Machine, number: Int, at: Int) -> Image {
   member = @structs[number].members[at]
   if member.is_record { return @image(machine, member.target) }
   scalar = machine.types[member.target]
@@ -545,6 +579,7 @@ fn for_each_world(check: fn(World)) {
   for _ in 0..3000 { check(random_world(edit rng)) }
   for _ in 0..2000 { check(realigned_world(edit rng)) }
   for _ in 0..3000 { check(bit_field_world(edit rng)) }
+  for _ in 0..3000 { check(stated_align_world(edit rng)) }
 }
 
 test "the worlds save each kind of type, and change each part of its meaning" {
@@ -593,6 +628,31 @@ test "the worlds have bit-fields that pass, that start cascades and that add to 
 
   expect seen.keys().sorted()
     == ["adds", "moves a later field", "moves itself", "moves the end", "passes under two rules"]
+}
+
+test "the worlds state alignments that mend a difference, narrow it and leave it" {
+  var seen = Set<Text>()
+  for_each_world(world => {
+    for number, each in world.structs {
+      for at, member in each.members {
+        if not each.is_saved or member.align is none { continue }
+        own = [world.a, world.b].map(on => world.type_image(on, number, at).align)
+        raised = [world.a, world.b].map(on => world.item(on, number, at).align)
+        if own[0] == own[1] { continue }
+        effect = if raised[0] == raised[1] {
+          "mends"
+        } else if raised == own {
+          "leaves"
+        } else {
+          "narrows"
+        }
+
+        seen.add("{effect} a {if member.is_record { "record" } else { "scalar" }}")
+      }
+    }
+  })
+
+  expect seen.size == 6
 }
 
 fn expect_layout(measured: Measured, id: RecordId, image: Image) {
@@ -665,7 +725,9 @@ test "a cascade is traced to reported declarations inside its record that really
           expect faulty.fields.has(at) and not member.is_record
           (a, b) = (world.a.types[member.target], world.b.types[member.target])
           is_ruled_apart = member.width is not none and world.a.rule != world.b.rule
-          expect a.size != b.size or a.align != b.align or is_ruled_apart
+          is_realigned =
+            world.item(world.a, number, at).align != world.item(world.b, number, at).align
+          expect a.size != b.size or (a.align != b.align and is_realigned) or is_ruled_apart
         } else {
           expect faulty.has_raised_align and world.a.record_align != world.b.record_align
         }
@@ -749,6 +811,7 @@ test "the cascades and their origins are the model's, in its order" {
 }
 
 test "the faulty types, their fields and the records that they affect are the model's" {
+  set_time_limit(120s)
   for_each_world(world => {
     comparison = world.comparison()
     faults = findings.examine(comparison).faulty.map(faulty => {
@@ -763,6 +826,24 @@ test "the faulty types, their fields and the records that they affect are the mo
 
     expect faults == numbers_in(comparison).filter_map(number => (number, try world.fault(number)))
   })
+}
+
+test "stating the strictest alignment on every field mends all that alignment moves" {
+  var rng = random.new(2), mended = 0
+  for _ in 0..2000 {
+    var world = realigned_world(edit rng)
+    if world.a.types.map(each => each.size) != world.b.types.map(each => each.size) { continue }
+    if findings.examine(world.comparison()).cascades.is_empty() { continue }
+
+    for edit each in world.structs {
+      for edit member in each.members { member.align = 32 }
+    }
+
+    expect findings.examine(world.comparison()).cascades.is_empty()
+    mended += 1
+  }
+
+  expect mended > 100
 }
 
 test "the same declarations are at fault whichever platform comes first" {
@@ -865,7 +946,8 @@ fn World.faulty_lines(self, number: Int, order: [Int]) -> Text {
       if a.size != b.size { faults.push("unit {a.size} -> {b.size}") }
     }
 
-    if a.align != b.align { faults.push("alignment {a.align} -> {b.align}") }
+    (on_a, on_b) = (@item(@a, number, at).align, @item(@b, number, at).align)
+    if on_a != on_b { faults.push("alignment {on_a} -> {on_b}") }
     text += "{@line(number, at)} f{at}: {member.written()} {faults.join(", ")}\n"
   }
 
