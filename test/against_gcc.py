@@ -35,13 +35,15 @@ def gcc(flags, source):
 def random_records(count):
     """Returns the same records in the notation and in C, and how many fields they have.
 
-    The second half of them have bit-fields.
+    The second third of them have bit-fields. The last third state alignments, and half of those
+    have bit-fields too.
     """
     rng = random.Random(1)
     notation, c, field_count = [], [], 0
     for number in range(count):
         ours, theirs = [], []
-        has_bit_fields = number >= count // 2
+        has_aligns = number >= 2 * count // 3
+        has_bit_fields = rng.random() < 0.5 if has_aligns else number >= count // 3
         for field in range(rng.randint(1, 10 if has_bit_fields else 6)):
             if has_bit_fields and rng.random() < 0.7:
                 name = rng.choice(list(WIDTHS))
@@ -52,8 +54,12 @@ def random_records(count):
             is_nested = number > 0 and rng.random() < 0.2
             name = f"R{rng.randrange(number)}" if is_nested else rng.choice(list(C_TYPES))
             lengths = "".join(f"[{rng.randint(1, 3)}]" for _ in range(rng.choice([0, 0, 0, 1, 2])))
-            ours.append(f"f{field}: {name}{lengths}")
-            theirs.append(f"{C_TYPES.get(name, name)} f{field}{lengths};")
+            stated = attribute = ""
+            if has_aligns and rng.random() < 0.4:
+                align = 1 << rng.randrange(7)
+                stated, attribute = f" align {align}", f" __attribute__((aligned({align})))"
+            ours.append(f"f{field}: {name}{lengths}{stated}")
+            theirs.append(f"{C_TYPES.get(name, name)} f{field}{lengths}{attribute};")
         is_union = not has_bit_fields and rng.random() < 0.25
         shape, c_shape = ("union", "union") if is_union else ("record", "struct")
         notation.append(f"saved {shape} R{number} {{ {', '.join(ours)} }}")
@@ -102,7 +108,7 @@ if not shutil.which("gcc") or any(gcc(flags, "").returncode for flags in TARGETS
     pathlib.Path(os.environ["SKIP_FILE"]).write_text("needs GCC for x86\n")
     sys.exit(0)
 
-RECORD_COUNT = 2000
+RECORD_COUNT = 3000
 notation, c, field_count = random_records(RECORD_COUNT)
 pathlib.Path("random.records").write_text(notation)
 for platform, flags in TARGETS.items():

@@ -68,3 +68,18 @@ grep -q 'Many.flag99999 (line 150003)$' out
 echo 'saved record Save { data: u8[9223372036854775806], low: u8:3, mark: char:5 }' > far
 expect_verdict far 'FAIL: 1 faulty type, and 2 fields in the opposite byte order.' console
 grep -q '9223372036854775806:3 *5 bits  mark: char:5' layout
+
+# Of two fields that hold one alignment from 100,000 levels down, only the second is mended.
+awk 'BEGIN {
+  print "saved record Unmended { tag: u32, inner: R100000 align 4 }"
+  print "saved record Mended { tag: u32, inner: R100000 align 8 }"
+  for (n = 100000; n > 0; n--) print "record R" n " { inner: R" n - 1 " align " 2 ^ (n % 3) " }"
+  print "record R0 { stamp: u64 }"
+}' > aligned
+expect_verdict aligned 'FAIL: 1 faulty type.'
+grep -q 'affects Unmended (saved)$' out
+
+# The largest alignment that a field may state.
+echo 'saved record Save { id: long align 4611686018427387904, tag: u8 }' > strictest
+expect_verdict strictest 'FAIL: 1 faulty type.'
+grep -q 'Save: 4611686018427387904 bytes, aligned to 4611686018427387904' layout
