@@ -136,7 +136,7 @@ fn strictest_align(members: [Member], min_align: Align) -> Align {
   strictest
 }
 
-proof fn smaller_divides_larger(smaller: Align, larger: Align) {
+pub proof fn smaller_divides_larger(smaller: Align, larger: Align) {
   require smaller <= larger
   claim larger % smaller == 0
 }

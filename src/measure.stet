@@ -3,7 +3,7 @@
 part proofs/measure
 
 import ./input { BadInput }
-import ./layout { BitField, Footprint, Layout, Member, Shape }
+import ./layout { Align, BitField, Footprint, Layout, Member, Shape }
 import ./platform { Platform, Scalar }
 import ./schema { Element, Field, Record, RecordId, Schema }
 
@@ -24,8 +24,13 @@ pub spec fn supplied(platform: Platform, element: Element) -> Scalar? {
   }
 }
 
-// The member has the alignment of the field's element, and its size times their number. Those come
-// from the platform, or from the layout of the record that's held, which is one of `earlier`.
+// A field is aligned as its element is, unless it states a stricter alignment.
+pub spec fn align_of(field: Field, element_align: Align) -> Int {
+  if field.stated_align is some(stated) and stated > element_align { stated } else { element_align }
+}
+
+// The member has the field's alignment, and its element's size times their number. An element's
+// come from the platform, or from the layout of the record that's held, which is one of `earlier`.
 // A bit-field is one integer, with the width that was written and the platform's rule.
 pub spec fn is_room_for(
   member: Member,
@@ -37,6 +42,7 @@ pub spec fn is_room_for(
     supplied(platform, field.element) is some(scalar)
       and scalar.meaning.kind is :signed | :unsigned
       and field.written.lengths.is_empty()
+      and field.stated_align is none
       and member.size == scalar.footprint.size
       and member.align == scalar.footprint.align
       and member.bit_field is some(bits)
@@ -47,12 +53,12 @@ pub spec fn is_room_for(
     member.bit_field is none
       and earlier.get(Int(inner)) is some(held)
       and member.size == held.layout.size * field.count
-      and member.align == held.layout.align
+      and member.align == align_of(field, held.layout.align)
   } else {
     member.bit_field is none
       and supplied(platform, field.element) is some(scalar)
       and member.size == scalar.footprint.size * field.count
-      and member.align == scalar.footprint.align
+      and member.align == align_of(field, scalar.footprint.align)
   }
 }
 

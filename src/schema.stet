@@ -298,6 +298,10 @@ spec fn is_field_of(field: Field, declared: notation.Field) -> Bool {
     and field.line == declared.line
     and field.written == written
     and field.count == product(written.lengths)
+    and match written.align {
+      some(digits) => field.stated_align is some(align) and digits.parse_digits(10) == align
+      none => field.stated_align is none
+    }
     and (field.element is :pointer) == (written.stars > 0)
     and if field.element is :scalar(name) { name == written.name }
 }

@@ -226,7 +226,8 @@ pub fn trace(comparison: Comparison) -> List<Traced> {
 }
 
 // The origin is a declaration in this record, at any depth, and the two platforms supply different
-// rules for it. If it's a whole record, that record's own alignment differs too.
+// rules for it, which an alignment that it states doesn't make up for. If it's a whole record, that
+// record's own alignment differs too.
 pub spec fn is_suspect(comparison: Comparison, origin: Origin, id: RecordId) -> Bool {
   (a, b) = (comparison.a.platform, comparison.b.platform)
   record = comparison.schema.records.get(Int(origin.record)) else return false
@@ -234,7 +235,9 @@ pub spec fn is_suspect(comparison: Comparison, origin: Origin, id: RecordId) -> 
     some(at) => record.fields.get(at) is some(field)
       and measure.supplied(a, field.element) is some(on_a)
       and measure.supplied(b, field.element) is some(on_b)
-      and (on_a.footprint != on_b.footprint
+      and (on_a.footprint.size != on_b.footprint.size
+        or measure.align_of(field, on_a.footprint.align)
+          != measure.align_of(field, on_b.footprint.align)
         or (field.written.width is not none and a.bit_fields != b.bit_fields))
     none => a.record_align != b.record_align
       and comparison.a.records.get(Int(origin.record)) is some(on_a)

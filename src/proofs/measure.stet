@@ -18,8 +18,9 @@ spec fn size_of(measured: Measured, element: Element) -> Int {
 }
 
 // If the element starts at `start`, each scalar and pointer in it lies at a multiple of the
-// alignment that the platform supplied, and each bit-field fits within its type's size from such a
-// multiple, however deep in records and arrays it is.
+// alignment that the platform supplied, each bit-field fits within its type's size from such a
+// multiple, and each field lies at a multiple of any alignment that it states, however deep in
+// records and arrays it is.
 spec fn is_aligned_inside(
   measured: Measured,
   schema: Schema,
@@ -37,6 +38,9 @@ spec fn is_aligned_inside(
   every at, field in record.fields {
     rank(field.element) < rank(element)
       and placed.layout.fields.get(at) is some(span)
+      and (if field.stated_align is some(stated) {
+        span.offset % 8 == 0 and (start + span.offset / 8) % stated == 0
+      })
       and if field.written.width is not none {
         supplied(measured.platform, field.element) is some(scalar)
           and layout.fits_its_type(
@@ -87,6 +91,17 @@ pub proof fn nothing_is_misaligned(
     }
 
     prove every at, field in record.fields {
+      if field.stated_align is some(stated) {
+        (start + placed.layout.fields[at].offset / 8) % stated == 0
+      }
+    } by {
+      if field.stated_align is some(stated) {
+        offset = placed.layout.fields[at].offset / 8
+        item_is_aligned(start, placed.layout.align, offset, placed.members[at].align, 0, 0, stated)
+      }
+    }
+
+    prove every at, field in record.fields {
       every item in 0..field.count {
         field.written.width is not none
           or is_aligned_inside(
@@ -98,7 +113,18 @@ pub proof fn nothing_is_misaligned(
       }
     } by {
       (offset, size) = (placed.layout.fields[at].offset / 8, size_of(measured, field.element))
-      item_is_aligned(start, placed.layout.align, offset, item, size, placed.members[at].align)
+      if room_of(measured, field.element) is some(inner) {
+        item_is_aligned(
+          start,
+          placed.layout.align,
+          offset,
+          placed.members[at].align,
+          item,
+          size,
+          inner.align,
+        )
+      }
+
       nothing_is_misaligned(measured, schema, field.element, start + offset + item * size)
     }
   }
@@ -113,12 +139,25 @@ proof fn bit_field_still_fits(start: Int, outer: Int, offset: Int, align: Int) {
   division_is_unique(start + offset / 8, align, steps, offset / 8 % align)
 }
 
-proof fn item_is_aligned(start: Int, outer: Int, offset: Int, item: Int, size: Int, align: Int) {
-  require start >= 0, outer > 0, offset >= 0, item >= 0, size >= 0, align > 0
-  require start % outer == 0, outer % align == 0, offset % align == 0, size % align == 0
+// A field that's aligned to `strict` has its items at multiples of any looser alignment that
+// divides their size.
+proof fn item_is_aligned(
+  start: Int,
+  outer: Int,
+  offset: Int,
+  strict: Align,
+  item: Int,
+  size: Int,
+  align: Align,
+) {
+  require start >= 0, outer > 0, offset >= 0, item >= 0, size >= 0, align <= strict
+  require start % outer == 0, outer % strict == 0, offset % strict == 0, size % align == 0
   claim start + offset + item * size >= 0 and (start + offset + item * size) % align == 0
 
   // Each of the three terms is a whole number of steps of `align`.
-  steps = start / outer * (outer / align) + offset / align + item * (size / align)
+  layout.smaller_divides_larger(align, strict)
+  strict_steps = start / outer * (outer / strict) + offset / strict
+  prove start + offset == strict_steps * strict
+  steps = strict_steps * (strict / align) + item * (size / align)
   division_is_unique(start + offset + item * size, align, steps, 0)
 }
