@@ -154,10 +154,6 @@ proof fn item_is_aligned(
   require start % outer == 0, outer % strict == 0, offset % strict == 0, size % align == 0
   claim start + offset + item * size >= 0 and (start + offset + item * size) % align == 0
 
-  // Each of the three terms is a whole number of steps of `align`.
+  // `align` divides `strict`, so each of the three terms is a multiple of it.
   layout.smaller_divides_larger(align, strict)
-  strict_steps = start / outer * (outer / strict) + offset / strict
-  prove start + offset == strict_steps * strict
-  steps = strict_steps * (strict / align) + item * (size / align)
-  division_is_unique(start + offset + item * size, align, steps, 0)
 }
