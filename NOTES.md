@@ -2,7 +2,7 @@
 
 ## Open questions about the spec
 
-- **May `align N` lower a field's alignment, as `stamp: u64 align 4` would on 64-bit Linux?** Taken as no: the field gets the stricter of N and its type's alignment on each platform, as with GCC's `aligned` attribute. Lowering it would break rule 2, and the brief's "every offset obeys that platform's supplied alignment". So that field can still be faulty for `alignment 4 -> 8`. The alternative is a kind of packing, and needs an exception to both.
+None.
 
 ## Rules that must always hold
 
@@ -12,7 +12,7 @@
 4. Every shifted field is traced to a declaration of mine that really differs between the platforms.
 5. A faulty nested type is reported once, with the records that it affects.
 6. Types that never reach saved data never fail the check.
-7. A field with `align N` lies at a multiple of N, however deep in records and arrays it is.
+7. A field with `align N` lies at a multiple of N, however deep in records and arrays it is. N never lowers an alignment: on each platform, the field gets the stricter of N and its type's.
 
 ## Other rules that a user would notice
 
