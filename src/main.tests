@@ -719,3 +719,63 @@ test "check leaves out a holder that mends a record's alignment" with scenarios 
       == CommandResult { exit_code: 1, stdout: expected }
   })
 }
+
+test "check refuses a packed record" with scenarios {
+  records = `
+    #pragma pack(1)
+    saved record S { flags: u32:4, gold: u32 }
+    `
+
+  with_tool(() => {
+    write_file("packed", records)
+    expect run_command("check packed linux64 win64")
+      == refused("packed:1: directives aren't supported, and `#pragma` is one")
+  })
+}
+
+test "layout refuses a directive in a record that isn't saved" with scenarios {
+  records = `
+    saved record S { gold: u32 }
+    record Unused {
+      id: u32
+      #ifdef _WIN32
+      handle: u64
+      #endif
+    }
+    `
+
+  with_tool(() => {
+    write_file("copied", records)
+    expect run_command("layout copied linux64")
+      == refused("copied:4: directives aren't supported, and `#ifdef` is one")
+  })
+}
+
+test "check passes comments that look like directives, and an unsaved 010" with scenarios {
+  records = `
+    # if the hero dies, this stays
+    #iffy, but a comment
+    saved record S {
+      gold: u32  #pragma once had a use
+      name: u8[10]
+    }
+    record Unused { n: u8[010] }
+    `
+  expected = `
+    Comparing linux32 -> linux64. Sizes are in bytes, and offsets count from a record's start.
+
+    Unused padding
+
+      These bytes are saved with whatever was in memory. That doesn't fail the check.
+        after   linux32        linux64
+        S.name  2 bytes at 14  2 bytes at 14
+
+    PASS: 1 saved record would read the same on both platforms.
+
+    `
+
+  with_tool(() => {
+    write_file("comments", records)
+    expect run_command("check comments linux32 linux64") == CommandResult { stdout: expected }
+  })
+}
