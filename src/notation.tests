@@ -85,3 +85,40 @@ test "damaged text is read or refused, and never crashes" (at: u8, inserted: Tex
   cut = Int(at) % text.size
   _ = parse(text[..cut] + inserted + text[cut + 1..]) catch e { expect e.line is not none }
 }
+
+const directive_words: List<Text> = [
+  "pragma", "include", "define", "if", "ifdef", "ifndef", "elif", "else", "endif",
+]
+
+// Each is a place where a line may begin: at the top, between records, between fields, inside a
+// field, in a record that isn't saved, and at the end.
+fn file_with(line: Str, at: Int) -> Text {
+  var lines: List<Text> = ["saved record A \{", "a:", "u8", "}", "record B \{ b: u8", "}"]
+  lines.insert(at, line)
+  each("", "\u{feff}") + lines.join(each("\n", "\r\n", "\r"))
+}
+
+test "every directive is a syntax error at its line, wherever it is" {
+  word = each(directive_words)
+  line = each("", " \t ") + "#{word}" + each("", " X", "\t1", "(X)", "<x.h>", "\u{a0}X")
+  at = each(0..7)
+  expect mistake_in(file_with(line, at))
+    == "{at + 1}: directives aren't supported, and `#{word}` is one"
+}
+
+test "any other # starts a comment" {
+  word = each(directive_words)
+  line = each(
+    "# {word}",
+    "#\t{word}",
+    "##{word}",
+    "#{word}s",
+    "#{word}_",
+    "#{word}0",
+    "#{word.upper_ascii()}",
+    "#{word[..word.size - 1]}",
+    "# Not #{word}",
+  )
+  expect mistake_in(file_with(line, each(0..7))) == "none"
+  expect mistake_in("record A \{ a: u8 #{word}\n} #{word}") == "none"
+}
