@@ -13,6 +13,7 @@ None.
 5. A faulty nested type is reported once, with the records that it affects.
 6. Types that never reach saved data never fail the check.
 7. A field with `align N` lies at a multiple of N, however deep in records and arrays it is. N never lowers an alignment: on each platform, the field gets the stricter of N and its type's.
+8. No records pass if a line of them begins with one of the directives that README.md lists.
 
 ## Other rules that a user would notice
 
@@ -20,6 +21,7 @@ None.
 - Padding is reported, but it only fails the check by moving a field or resizing a record.
 - If no record is marked as saved, as in an empty file, the check passes and says that it checked nothing.
 - There are no packed records.
+- The first directive is reported before any other mistake in the records. Its word ends at anything but an ASCII letter, a digit or `_`. In a platform, every `#` starts a comment.
 - A syntax error in any record, or a bad line in a platform, is refused with exit code 2, even if it's about a type that's never saved.
 - Apart from the placing of bit-fields, a difference in alignment is a fault only if it alone would move a saved field or resize a saved record, with everything else as it is on one of the two platforms. It affects only the records where it would, and those that hold them.
 - Checking, tracing and a faulty field's row go by the alignment that a field has with its `align N`. On a field that holds a record, N neither moves anything inside that record nor changes its size.

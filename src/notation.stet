@@ -31,6 +31,11 @@ pub WrittenType is Shown {
 }
 
 const digits = ascii_set("0123456789")
+const indentation = ascii_set(" \t")
+
+const directives: List<Text> = [
+  "pragma", "include", "define", "if", "ifdef", "ifndef", "elif", "else", "endif",
+]
 
 type Parser { scanner: scan.Scanner, lines: scan.LineIndex }
 
@@ -142,8 +147,23 @@ fn Parser.declaration(edit self) -> Declaration {
   Declaration { name, line, shape, is_saved, fields }
 }
 
+// A directive that's copied from C may change a layout, so it mustn't pass for a comment.
+fn refuse_directives(source: Str) {
+  for index, line in source.lines() {
+    rest = line.trim_chars(indentation).strip_prefix("#") else continue
+    word = rest[..rest.bytes.skip(0, input.name_bytes)]
+    if directives.has(word) {
+      fail BadInput {
+        line: index + 1,
+        message: "directives aren't supported, and `#{word}` is one",
+      }
+    }
+  }
+}
+
 pub fn parse(text: Str) -> List<Declaration> {
   source = input.normalized(text)
+  refuse_directives(source)
   var parser = Parser {
     scanner: scan.new(source, scan.Comments { line: "#" }),
     lines: scan.LineIndex.new(source),
