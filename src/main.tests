@@ -779,3 +779,11 @@ test "check passes comments that look like directives, and an unsaved 010" with 
     expect run_command("check comments linux32 linux64") == CommandResult { stdout: expected }
   })
 }
+
+test "check refuses a length with a leading zero" with scenarios {
+  with_tool(() => {
+    write_file("octal", "saved record S \{\n  name: u8[014]\n  stamp: u64\n}\n")
+    expect run_command("check octal linux32 linux64")
+      == refused("octal:2: the 014 in `name` has a leading zero, which C would read as octal")
+  })
+}
