@@ -292,11 +292,22 @@ spec fn product(lengths: [Text]) -> Int {
   product(lengths[..lengths.size - 1]) * (last.parse_digits(10) else 0)
 }
 
+// C would read it as octal if it had more digits after a first 0.
+spec fn is_decimal_in_c(digits: Text) -> Bool { digits.size <= 1 or digits[0] != '0' }
+
+// The game's compiler reads each of its numbers in the base that they're read in here.
+spec fn is_read_as_in_c(written: WrittenType) -> Bool {
+  (every length in written.lengths { is_decimal_in_c(length) })
+    and (if written.width is some(width) { is_decimal_in_c(width) })
+    and if written.align is some(align) { is_decimal_in_c(align) }
+}
+
 spec fn is_field_of(field: Field, declared: notation.Field) -> Bool {
   written = declared.written
   field.name == declared.name
     and field.line == declared.line
     and field.written == written
+    and is_read_as_in_c(written)
     and field.count == product(written.lengths)
     and match written.align {
       some(digits) => field.stated_align is some(align) and digits.parse_digits(10) == align

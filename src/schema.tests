@@ -50,3 +50,18 @@ test "roots can be chosen by name" {
   expect names(of_roots(declarations, ["B"])) == ["C", "B"]
   expect of_roots(declarations, ["int"]) fails BadInput { message: "no record is named `int`", .. }
 }
+
+test "a number with a leading zero is refused at its field's line, unless it isn't saved" {
+  number = each("01", "08", "010", "016", "00", "0".repeat(50) + "16")
+  written = each("u8[N]", "u8[2][N]", "*u8[N][2]", "u32:N", "u8 align N", "u8[2] align N")
+  text = "record B \{\n n:\n {written.replace("N", number)} }\n"
+  expect saved_in(text + `saved record A { b: B }`) fails BadInput { line: 2, .. }
+  expect mistake_in(text + `saved record A { b: B }`)
+    == "the {number} in `n` has a leading zero, which C would read as octal"
+  expect of_roots(notation.parse(text), ["B"]) fails BadInput { line: 2, .. }
+  expect mistake_in(text + `saved record A { b: *B }`) == "none"
+}
+
+test "a zero may be anywhere else in a number" {
+  expect mistake_in(`saved record A { a: u8[10][100] align 1024, b: u32:20 }`) == "none"
+}
