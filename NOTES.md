@@ -13,7 +13,7 @@ None.
 5. A faulty nested type is reported once, with the records that it affects.
 6. Types that never reach saved data never fail the check.
 7. A field with `align N` lies at a multiple of N, however deep in records and arrays it is. N never lowers an alignment: on each platform, the field gets the stricter of N and its type's.
-8. No records pass if a line of them begins with one of the directives that README.md lists.
+8. No records pass if a line of them begins with one of the directives that README.md lists, or if a length, a width or the N of `align N` in a checked record has a leading zero.
 
 ## Other rules that a user would notice
 
@@ -40,6 +40,6 @@ None.
 - A bit-field in those records is refused too, with its line, if it has no bits or more than its type has on a platform in use, is an array (`u8[2]:3` or `u8:3[2]`), isn't of a `signed` or `unsigned` type, lies directly in a union, or meets a platform with no `bit_fields` line.
 - In those records, `align N` is refused with its field's line if N isn't a power of two below 2^63, or the field is a bit-field. An `align` with no number, or a second one, is a syntax error in any record.
 - After a field's type, `align` begins the next field if a `:` follows it.
-- An array's length, a bit-field's width and the N of `align N` are decimal, even with a leading zero, which C would read as octal. Reports show them as they were written.
+- A platform's numbers are decimal, even with a leading zero.
 - Reports list each record after those that it holds.
 - Names are ASCII. Comments may be in any encoding that extends ASCII, and lines may end with LF, CR LF or CR.

@@ -111,7 +111,7 @@ test "a stated alignment never lowers the type's own" {
 }
 
 test "a bad alignment is refused at its line, unless it isn't saved" {
-  number = each("0", "12", "010", "9223372036854775807", "9223372036854775808", "9".repeat(50))
+  number = each("0", "12", "10", "9223372036854775807", "9223372036854775808", "9".repeat(50))
   text = "record B \{\n n: u8 align {number} }\n"
   expect mistake_in(text + `saved record A { b: B }`)
     == "2: the alignment of `n` must be a power of two below 2^63, not {number}"
@@ -119,7 +119,7 @@ test "a bad alignment is refused at its line, unless it isn't saved" {
 }
 
 test "an alignment is decimal, and may be as large as its record's size allows" {
-  expect layout_of("saved record A \{ n: u8 align {"0".repeat(50)}16 }", linux32()).size == 16
+  expect layout_of(`saved record A { n: u8 align 16 }`, linux32()).size == 16
   expect layout_of("saved record A \{ n: u8 align {1 << 62}, m: u8 }", linux32()).size == 1 << 62
   expect mistake_in("saved record A \{ m: u8, n: u8 align {1 << 62} }")
     == "1: `A` takes 2^63 bytes or more on linux32"

@@ -109,6 +109,13 @@ fn inner_first(declarations: [Declaration]) -> List<u32> {
   }
 }
 
+fn refuse_octal(field: notation.Field, digits: Str) {
+  if digits.size > 1 and digits.starts_with("0") {
+    message = "the {digits} in `{field.name}` has a leading zero, which C would read as octal"
+    fail BadInput { line: field.line, message }
+  }
+}
+
 fn element_count(field: notation.Field) -> Count {
   claim if succeeds { result == product(field.written.lengths) }
 
@@ -132,6 +139,10 @@ fn stated_align(field: notation.Field) -> Align? {
 
 fn link_field(field: notation.Field, ids: Map<Text, RecordId>) -> Field {
   claim if succeeds { is_field_of(result, field) and has_its_id(result, ids) }
+
+  for length in field.written.lengths { refuse_octal(field, length) }
+  if field.written.width is some(width) { refuse_octal(field, width) }
+  if field.written.align is some(align) { refuse_octal(field, align) }
 
   element: Element = match held_name(field) {
     none => :pointer
