@@ -787,3 +787,102 @@ test "check refuses a length with a leading zero" with scenarios {
       == refused("octal:2: the 014 in `name` has a leading zero, which C would read as octal")
   })
 }
+
+test "check says that a type affects a record where its alignment only ties" with scenarios {
+  records = `
+    record Time { t: u64 }
+    saved record A { tag: u32, t: Time }
+    saved record B { id: u64, t: Time, flag: u8 }
+    `
+  expected = `
+    Comparing linux32 -> linux64. Sizes are in bytes, and offsets count from a record's start.
+
+    Faulty types
+
+      record Time
+        line 1  t: u64  alignment 4 -> 8
+        affects A (saved), B (saved)
+
+      record B (saved)
+        line 3  id: u64  alignment 4 -> 8
+
+    Shifted and resized fields
+
+      In A, started by Time.t (line 1)
+        field           offset  size
+        t               4 -> 8  8
+        (whole record)          12 -> 16
+
+      In B, started by B.id (line 3)
+        field           offset  size
+        (whole record)          20 -> 24
+
+    Unused padding
+
+      These bytes are saved with whatever was in memory. That doesn't fail the check.
+        after   linux32        linux64
+        A.tag   none           4 bytes at 4
+        B.flag  3 bytes at 17  7 bytes at 17
+
+    FAIL: 2 faulty types.
+
+    `
+
+  with_tool(() => {
+    write_file("tied", records)
+    expect run_command("check tied linux32 linux64")
+      == CommandResult { exit_code: 1, stdout: expected }
+  })
+}
+
+test "check reports each declaration that ties for an alignment, at any depth" with scenarios {
+  records = `
+    record A { x: u64 }
+    record B { y: double, z: u64, fixed: u32[2] }
+    record M { a: A, b: B }
+    record S { t: u32, m: M }
+    saved record Game { s: S }
+    saved record Even { b: B, a: A }
+    `
+  expected = `
+    Comparing linux32 -> linux64. Sizes are in bytes, and offsets count from a record's start.
+
+    Faulty types
+
+      record A
+        line 1  x: u64  alignment 4 -> 8
+        affects S, Game (saved)
+
+      record B
+        line 2  y: double  alignment 4 -> 8
+        line 2  z: u64     alignment 4 -> 8
+        affects S, Game (saved)
+
+    Shifted and resized fields
+
+      In S, started by A.x (line 1)
+        field           offset  size
+        m               4 -> 8  32
+        (whole record)          36 -> 40
+
+      In Game, started by A.x (line 1)
+        field           offset  size
+        s               0       36 -> 40
+        (whole record)          36 -> 40
+
+    Unused padding
+
+      These bytes are saved with whatever was in memory. That doesn't fail the check.
+        after  linux32  linux64
+        S.t    none     4 bytes at 4
+
+    FAIL: 2 faulty types.
+
+    `
+
+  with_tool(() => {
+    write_file("tied", records)
+    expect run_command("check tied linux32 linux64")
+      == CommandResult { exit_code: 1, stdout: expected }
+  })
+}
