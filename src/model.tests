@@ -159,6 +159,21 @@ fn stated_align_world(edit rng: random.Rng) -> World {
   world
 }
 
+// The machines differ only in that two types are aligned to 4 on the first and to 8 on the second,
+// so ties are common and nothing cancels. Each type has a twin, `type_count` places later, that's
+// aligned on both as it is on the first.
+fn tied_world(edit rng: random.Rng) -> World {
+  var world = random_world(edit rng)
+  for at, (size, align) in [(4, 4), (8, 4), (16, 4), (4, 4), (1, 1)] {
+    world.a.types[at] = Type { ..world.a.types[at], size, align }
+  }
+
+  world.a.types = world.a.types + world.a.types
+  world.b = world.a
+  for at in 1..=2 { world.b.types[at].align = 8 }
+  world
+}
+
 fn Machine.byte_order(self) -> Str {
   if @is_big { "big" } else { "little" }
 }
@@ -372,8 +387,14 @@ fn World.crossed(self, cause: Cause) -> List<(Machine, Machine)> {
   })
 }
 
-// A cascade. Its first cause started it.
-data Run { members: List<Int> = [], resizes: Bool = false, causes: List<Cause> = [] }
+// A cascade. Its first cause started it. `realigned` has the members, or the record's end, whose
+// alignment starts it or adds to it.
+data Run {
+  members: List<Int> = [],
+  resizes: Bool = false,
+  causes: List<Cause> = [],
+  realigned: List<Int> = [],
+}
 
 fn World.size_cause(self, number: Int, at: Int) -> Cause {
   member = @structs[number].members[at]
@@ -489,6 +510,7 @@ fn World.runs(self, number: Int) -> List<Run> {
 
     if by_aligns and @moves_alone(@align_cause(number, at), number, at) {
       run.causes.push_unique(@align_cause(number, at))
+      run.realigned.push(at)
     }
 
     if a.image.fields[at].1 != b.image.fields[at].1 {
@@ -513,6 +535,7 @@ fn World.runs(self, number: Int) -> List<Run> {
 
   if by_aligns and @moves_alone(@own_align_cause(number), number, end) {
     run.causes.push_unique(@own_align_cause(number))
+    run.realigned.push(end)
   }
 
   runs
@@ -524,9 +547,30 @@ fn World.checked(self) -> List<Int> {
   numbers.filter(inner => numbers.any(outer => @structs[outer].is_saved and @holds(outer, inner)))
 }
 
-// Whether this declaration starts or adds to a cascade in that record, or is misread there.
+// Whether this declaration alone would raise a member, or the record's end, to its stricter
+// alignment. `record_align` counts only in a record where no member has that alignment.
+fn World.gives_align(self, cause: Cause, number: Int, at: Int) -> Bool {
+  if cause.member is some(member) {
+    if @structs[cause.number].members[member].is_record { return false }
+  } else if @own_align_cause(cause.number) != cause {
+    return false
+  }
+
+  stricter = max(@pieces(@a, number)[at].align, @pieces(@b, number)[at].align)
+  @crossed(cause).any(((machine, changed)) => {
+    @pieces(machine, number)[at].align < stricter and @pieces(changed, number)[at].align == stricter
+  })
+}
+
+// Whether this declaration starts or adds to a cascade in that record, gives an alignment that
+// does, or is misread there.
 fn World.harms(self, cause: Cause, number: Int) -> Bool {
-  if @runs(number).any(run => run.causes.has(cause)) { return true }
+  if not @holds(number, cause.number) { return false }
+  for run in @runs(number) {
+    if run.causes.has(cause) { return true }
+    if run.realigned.any(at => @gives_align(cause, number, at)) { return true }
+  }
+
   member = @structs[cause.number].members[cause.member else return false]
   number == cause.number and @is_always_harmful(member)
 }
@@ -580,6 +624,7 @@ fn for_each_world(check: fn(World)) {
   for _ in 0..2000 { check(realigned_world(edit rng)) }
   for _ in 0..3000 { check(bit_field_world(edit rng)) }
   for _ in 0..3000 { check(stated_align_world(edit rng)) }
+  for _ in 0..1000 { check(tied_world(edit rng)) }
 }
 
 test "the worlds save each kind of type, and change each part of its meaning" {
@@ -806,7 +851,8 @@ test "the cascades and their origins are the model's, in its order" {
       }),
     })
 
-    expect runs == numbers_in(comparison).flat_map(number => world.runs(number))
+    modeled = numbers_in(comparison).flat_map(number => world.runs(number))
+    expect runs == modeled.map(run => Run { ..run, realigned: [] })
   })
 }
 
@@ -844,6 +890,51 @@ test "stating the strictest alignment on every field mends all that alignment mo
   }
 
   expect mended > 100
+}
+
+test "where nothing cancels, mending what one run reports leaves nothing for the next" {
+  var rng = random.new(3), mended = 0
+  for _ in 0..2000 {
+    var world = tied_world(edit rng)
+    comparison = world.comparison()
+    found = findings.examine(comparison)
+    if found.cascades.is_empty() { continue }
+
+    for faulty in found.faulty {
+      for at in faulty.fields {
+        edit member = world.structs[number_of(comparison, faulty.record)].members[at]
+        if member.target > 0 { member.target += type_count }
+      }
+    }
+
+    expect findings.examine(world.comparison()).cascades.is_empty()
+    mended += 1
+  }
+
+  expect mended > 500
+}
+
+test "where nothing cancels, a field affects each record that it alone would change" {
+  var rng = random.new(4)
+  for _ in 0..2000 {
+    world = tied_world(edit rng)
+    comparison = world.comparison()
+    faulty = findings.examine(comparison).faulty
+    for id: RecordId, _ in comparison.schema.records {
+      number = number_of(comparison, id)
+      for at, member in world.structs[number].members {
+        if member.is_record { continue }
+        (machine, changed) = world.crossed(Cause { number, member: at })[0]
+        for site: RecordId, _ in comparison.schema.records {
+          outer = number_of(comparison, site)
+          if world.image(machine, outer).values == world.image(changed, outer).values { continue }
+          expect faulty.any(each => {
+            each.record == id and each.fields.has(at) and (site == id or each.affects.has(site))
+          })
+        }
+      }
+    }
+  }
 }
 
 test "the same declarations are at fault whichever platform comes first" {
