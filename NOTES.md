@@ -2,7 +2,7 @@
 
 ## Open questions about the spec
 
-None.
+- **Is an alignment harmful if several declarations tie for it, and none of them alone would move anything?** Between linux32 and linux64, `saved record S { a: u64, b: u64, id: long, n: u32 }` has 4 bytes at its end only because `id` grew. Taken as no, because the cascade doesn't name the first of them, and its heading mustn't change. So only `id` is faulty, and `a` and `b` are reported if mending it leaves them doing harm.
 
 ## Rules that must always hold
 
@@ -14,6 +14,7 @@ None.
 6. Types that never reach saved data never fail the check.
 7. A field with `align N` lies at a multiple of N, however deep in records and arrays it is. N never lowers an alignment: on each platform, the field gets the stricter of N and its type's.
 8. No records pass if a line of them begins with one of the directives that README.md lists, or if a length, a width or the N of `align N` in a checked record has a leading zero.
+9. Of the declarations that tie for a harmful alignment, all are reported, and each type once.
 
 ## Other rules that a user would notice
 
@@ -31,7 +32,8 @@ None.
 - A later group of adjacent bit-fields adds to a cascade only if it would still move something when begun at the same byte on both platforms: one of its own bit-fields, the field after it or the record's end. It's tried at the byte where the field before it ends, on each platform. If the tries first move different things, the earlier one counts. It names one bit-field, chosen the same way.
 - A group never adds to one cascade by starting the next. If a cascade ends inside a group whose placing then starts another, only what the group would move before that point adds to the first.
 - When a nested record's size differs, the records that hold it name the declaration that started the cascade that resizes it, even if padding would absorb that one alone. Of a union's equally large alternatives, that's the first one's. The others that add to that cascade are named under the nested record.
-- When several fields give a record its stricter alignment, bit-fields among them, the record's alignment is traced to the first, or to none if that one alone would move nothing. Another may be named once the reported faults are mended.
+- When several fields give a record its stricter alignment, bit-fields among them, a cascade names the first, or none if that one alone would move nothing.
+- If it names the first, every declaration that gives that same alignment, at any depth, is faulty, and affects the cascade's record and all that hold it. A `record_align` counts only in a record where no field gives that alignment.
 - Opposite byte orders fail the check if a saved number is wider than a byte, or a saved bit-field isn't exactly one whole byte on both platforms. That's one finding, which lists the fields and then the records that declare such bit-fields, and it doesn't make their types faulty.
 - A faulty bit-field's row gives whichever of these differ, in order: its meaning, its rule, its type's size (as `unit`) and its alignment.
 - Padding that starts inside a byte is one run, written in bits. Any other is written in bytes.

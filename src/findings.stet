@@ -8,6 +8,7 @@ import ./layout { Span }
 import ./measure { Comparison, Measured }
 import ./platform { ByteOrder, Scalar }
 import ./schema { Field, RecordId, Schema }
+import ./ties
 import ./trace { Origin, Traced }
 
 // A record with declarations of its own that need attention. One that only holds such a record
@@ -187,11 +188,14 @@ fn harm_sites(comparison: Comparison, blame: Blame, origin: Origin) -> List<Reco
   sites
 }
 
+// `tied` has the records with a cascade that's due to an alignment that this one's declarations
+// give.
 fn faulty_type(
   comparison: Comparison,
   blame: Blame,
   holders: Holders,
   id: RecordId,
+  tied: [RecordId],
 ) -> FaultyType? {
   proved require identical(holders.schema, comparison.schema)
   proved require every traced in blame.cascades { trace.is_blamed_fairly(traced, comparison) }
@@ -202,8 +206,10 @@ fn faulty_type(
 
   spec cascades = blame.cascades
   var fields = List<Size>()
-  var sites = harm_sites(comparison, blame, Origin { record: id, field: none })
-  has_raised_align = not sites.is_empty()
+  whole = Origin { record: id, field: none }
+  var sites = harm_sites(comparison, blame, whole)
+  has_raised_align =
+    not sites.is_empty() or (not tied.is_empty() and ties.is_giver(comparison, whole))
   prove has_raised_align == is_at_fault(comparison, cascades, Origin { record: id, field: none })
   for at in 0..comparison.schema.records[id].fields.size {
     invariant every field: Size {
@@ -219,11 +225,16 @@ fn faulty_type(
       }
     }
 
-    harmed = harm_sites(comparison, blame, Origin { record: id, field: at })
-    if not harmed.is_empty() { fields.push(at) }
+    origin = Origin { record: id, field: at }
+    harmed = harm_sites(comparison, blame, origin)
+    if not harmed.is_empty() or (not tied.is_empty() and ties.is_giver(comparison, origin)) {
+      fields.push(at)
+    }
+
     sites.extend(harmed)
   }
 
+  sites.extend(tied)
   prove every site: RecordId {
     sites.has(site) == is_harmed_by(comparison, cascades, id, site)
   }
@@ -239,6 +250,7 @@ fn faulty_types(comparison: Comparison, cascades: [Traced], holders: Holders) ->
   claim are_reported_once(result, comparison, cascades)
 
   blame = Blame.new(cascades)
+  tied_sites = ties.sites_by_source(comparison, cascades)
   var faulty = List<FaultyType>()
   for id: RecordId, _ in comparison.schema.records {
     invariant every each in faulty { is_described(each, comparison, cascades) }
@@ -247,7 +259,8 @@ fn faulty_types(comparison: Comparison, cascades: [Traced], holders: Holders) ->
         == if Int(other) < Int(id) and is_faulty(comparison, cascades, other) { 1 } else { 0 }
     }
 
-    if faulty_type(comparison, blame, holders, id) is some(found) { faulty.push(found) }
+    tied = tied_sites.get(id) else []
+    if faulty_type(comparison, blame, holders, id, tied) is some(found) { faulty.push(found) }
   }
 
   faulty

@@ -128,3 +128,37 @@ test "aligning a field doesn't mend the inside of the record that it holds" {
 test "an alignment isn't a fault where a stated one would bring the same padding" {
   expect faults(`saved record Save { time: double, level: int align 8 }`).is_empty()
 }
+
+test "bit-fields, alternatives and arrays all tie for an alignment" {
+  text = `
+    record Luck { seed: u64, roll: u64:32, bonus: u32:32 }
+    union Slot { times: double[2], luck: Luck, code: u32 }
+    saved record Save { turn: u32, slot: Slot }
+    `
+  expect faults(text) == ["Luck(seed roll) -> Save", "Slot(times) -> Save"]
+}
+
+test "a declaration doesn't tie with a stricter one" {
+  text = `
+    record Lap { ticks: u64, best: long_double }
+    record Time { seconds: double }
+    saved record Save { turn: u32, lap: Lap }
+    saved record Race { time: Time, save: Save align 32 }
+    `
+  expect faults(text) == ["Lap(best) -> Save Race"]
+}
+
+test "record_align ties only in a record where no field gives that alignment" {
+  text = `
+    record Tag { a: u8[8] }
+    record Key { b: u8[8] }
+    record Time { seconds: double }
+    record Lap { tag: Tag, key: Key, time: Time }
+    saved record Save { turn: u32, lap: Lap }
+    `
+  raised = Platform { ..linux64(), record_align: 8 }
+  expect faults(text, raised).sorted()
+    == ["Key() -> Save", "Tag() -> Save", "Time(seconds) -> Save"]
+  expect examine(compared(text, linux32(), raised)).faulty
+    .all(faulty => faulty.has_raised_align == faulty.fields.is_empty())
+}

@@ -9,8 +9,14 @@ import ./schema { RecordId, Schema }
 // alignment a platform's `record_align` has raised.
 pub data Origin { record: RecordId, field: Size? }
 
-// A cascade in `record`. Its first origin started it, and the others add to it.
-pub data Traced { record: RecordId, cascade: Cascade, origins: List<Origin> }
+// A cascade in `record`. Its first origin started it, and the others add to it. `realigned` has the
+// records whose stricter alignment does either: this one, or those that its fields hold.
+pub data Traced {
+  record: RecordId,
+  cascade: Cascade,
+  origins: List<Origin>,
+  realigned: List<RecordId>,
+}
 
 // Records are traced from the inside out, and each leaves behind why its own size and alignment
 // differ, if they do, for the records that hold it.
@@ -137,6 +143,15 @@ fn Tracer.origin_of(self, comparison: Comparison, record: RecordId, trigger: Tri
   }
 }
 
+// The record whose alignment a trigger is, if it's a record's.
+fn realigned_by(schema: Schema, record: RecordId, trigger: Trigger) -> RecordId? {
+  match trigger {
+    :own_align => record
+    :field_align(at) if schema.records[record].fields[at].element is :record(inner) => inner
+    else => none
+  }
+}
+
 fn cascades_in(comparison: Comparison, id: RecordId) -> List<Cascade> {
   proved require Int(id) < comparison.schema.records.size
   claim cascade.are_explained(result, comparison.a.of(id), comparison.b.of(id))
@@ -172,16 +187,16 @@ fn Tracer.add(
   }
 
   // Nothing is carried into a cascade's start, so what starts it does that by itself.
-  var causes: List<Origin> = [@origin_of(comparison, id, found.triggers[0])]
-  for trigger in found.triggers[1..] {
-    invariant causes.size > 0 and causes[0] == @origin_of(comparison, id, found.triggers[0])
-    invariant every cause in causes { is_suspect(comparison, cause, id) }
-
-    if @is_harmful(comparison, id, trigger) { causes.push(@origin_of(comparison, id, trigger)) }
-  }
-
+  adders = found.triggers[1..].filter(trigger => @is_harmful(comparison, id, trigger))
+  harmful = [found.triggers[0]] + adders
+  causes = harmful.map(trigger => @origin_of(comparison, id, trigger))
   if found.resizes_record { @size_origins[id] = causes[0] }
-  all.push(Traced { record: id, cascade: found, origins: Set.of(causes).keys() })
+  all.push(Traced {
+    record: id,
+    cascade: found,
+    origins: Set.of(causes).keys(),
+    realigned: harmful.filter_map(trigger => realigned_by(comparison.schema, id, trigger)),
+  })
 }
 
 // Returns every cascade, in the order of the schema's records.

@@ -83,3 +83,23 @@ grep -q 'affects Unmended (saved)$' out
 echo 'saved record Save { id: long align 4611686018427387904, tag: u8 }' > strictest
 expect_verdict strictest 'FAIL: 1 faulty type.'
 grep -q 'Save: 4611686018427387904 bytes, aligned to 4611686018427387904' layout
+
+# 100,000 levels that each tie for an alignment, which does harm only at the top.
+awk 'BEGIN {
+  print "saved record Save { tag: u32, inner: R100000 }"
+  for (n = 100000; n > 0; n--) print "record R" n " { inner: R" n - 1 ", stamp: u64 }"
+  print "record R0 { stamp: u64 }"
+}' > tied_deep
+expect_verdict tied_deep 'FAIL: 100,001 faulty types.'
+[ "$(grep -c 'affects Save (saved)$' out)" = 100001 ]
+
+# 50,000 saves that each get their alignment from 50,000 tied fields, 50,000 levels down.
+awk 'BEGIN {
+  for (n = 0; n < 50000; n++) print "saved record S" n " { tag: u32, inner: R50000 }"
+  for (n = 50000; n > 0; n--) print "union R" n " { a: R" n - 1 ", b: R" n - 1 " }"
+  print "record R0 {"
+  for (n = 0; n < 50000; n++) print "stamp" n ": u64"
+  print "}"
+}' > tied_wide
+expect_verdict tied_wide 'FAIL: 1 faulty type.'
+[ "$(grep -c 'u64 *alignment 4 -> 8$' out)" = 50000 ]
