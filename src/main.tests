@@ -7,12 +7,25 @@ const game = `
   record Window { handle: *void }
   `
 
+// Like win64, with every alignment capped at 2.
+const zp2 = `
+  platform zp2
+  byte_order little
+  pointer size 8 align 2
+  bit_fields msvc
+  type u16 unsigned size 2 align 2
+  type u32 unsigned size 4 align 2
+  type long signed size 4 align 2
+  type double float size 8 align 2
+  `
+
 fn with_tool(scene: fn()) {
   files: [(Str, [u8])] = [
     ("game", game),
     ("linux32", fixtures.linux32_file),
     ("linux64", fixtures.linux64_file),
     ("win64", fixtures.win64_file),
+    ("zp2", zp2),
   ]
 
   scenarios.run(main, autostart: false, files: files, scene)
@@ -884,5 +897,90 @@ test "check reports each declaration that ties for an alignment, at any depth" w
     write_file("tied", records)
     expect run_command("check tied linux32 linux64")
       == CommandResult { exit_code: 1, stdout: expected }
+  })
+}
+
+test "check puts a resize down to alignment if the last bit-field is harmless" with scenarios {
+  records = `
+    saved record S { t: double, flag: u32:1 }
+    `
+  expected = `
+    Comparing zp2 -> linux64. Sizes are in bytes, and offsets count from a record's start.
+
+    Faulty types
+
+      record S (saved)
+        line 1  t: double  alignment 2 -> 8
+
+    Shifted and resized fields
+
+      In S, started by S.t (line 1)
+        field           offset  size
+        (whole record)          12 -> 16
+
+    Unused padding
+
+      These bytes are saved with whatever was in memory. That doesn't fail the check.
+        after   zp2             linux64
+        S.flag  31 bits at 8:1  63 bits at 8:1
+
+    FAIL: 1 faulty type.
+
+    `
+
+  with_tool(() => {
+    write_file("last", records)
+    expect run_command("check last zp2 linux64") == CommandResult { exit_code: 1, stdout: expected }
+  })
+}
+
+test "check blames a last bit-field only where its placing matters" with scenarios {
+  records = `
+    saved record Quiet {
+      id: long
+      flag: u32:1
+    }
+    saved record Loud {
+      tag: u16
+      flag: u32:1
+    }
+    `
+  expected = `
+    Comparing zp2 -> linux64. Sizes are in bytes, and offsets count from a record's start.
+
+    Faulty types
+
+      record Quiet (saved)
+        line 2  id: long  size 4 -> 8, alignment 2 -> 8
+
+      record Loud (saved)
+        line 7  flag: u32:1  bit_fields msvc -> gcc, alignment 2 -> 4
+
+    Shifted and resized fields
+
+      In Quiet, started by Quiet.id (line 2)
+        field           offset      size
+        id              0           4 -> 8
+        flag            4:0 -> 8:0  1 bit
+        (whole record)              8 -> 16
+
+      In Loud, started by Loud.flag (line 7)
+        field           offset  size
+        (whole record)          6 -> 4
+
+    Unused padding
+
+      These bytes are saved with whatever was in memory. That doesn't fail the check.
+        after       zp2             linux64
+        Quiet.flag  31 bits at 4:1  63 bits at 8:1
+        Loud.flag   31 bits at 2:1  15 bits at 2:1
+
+    FAIL: 2 faulty types.
+
+    `
+
+  with_tool(() => {
+    write_file("last", records)
+    expect run_command("check last zp2 linux64") == CommandResult { exit_code: 1, stdout: expected }
   })
 }
