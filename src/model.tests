@@ -142,6 +142,31 @@ fn bit_field_world(edit rng: random.Rng) -> World {
   world
 }
 
+// One machine caps its alignments, as `/Zp2` does, and each record ends with a few bit-fields.
+fn capped_world(edit rng: random.Rng) -> World {
+  var world = random_world(edit rng)
+  world.a.rule = rules[rng.below(2)]
+  world.b.rule = rules[rng.below(2)]
+  cap = 1 << rng.below(3)
+  for at in 1..type_count {
+    size = [1, 2, 4, 4, 8, 8][rng.below(6)]
+    world.a.types[at] = Type { size, align: size, kind: "unsigned" }
+    world.b.types[at] = Type { size, align: min(size, cap), kind: "unsigned" }
+    if rng.below(4) == 0 { world.b.types[at].size *= 2 }
+  }
+
+  for edit each in world.structs {
+    if each.is_union { continue }
+    for _ in 0..1 + rng.below(3) {
+      target = 1 + rng.below(type_count - 1)
+      width = 1 + rng.below([8, 8 * world.a.types[target].size][rng.below(2)])
+      each.members.push(Member { is_record: false, target, lengths: [], width })
+    }
+  }
+
+  if rng.below(2) == 0 { world } else { World { ..world, a: world.b, b: world.a } }
+}
+
 // Some members state an alignment, which may be below, between or above their type's two.
 fn stated_align_world(edit rng: random.Rng) -> World {
   var world = match rng.below(4) {
@@ -484,6 +509,28 @@ fn first_moved_by_group(a: Side, b: Side, first: Int) -> Int? {
   earliest
 }
 
+// Whether this member is in the group of bit-fields that ends its record, and each machine would
+// keep that group's offsets and the record's size if it placed the group as the other does.
+fn World.is_in_harmless_ending(self, number: Int, member: Int) -> Bool {
+  members = @structs[number].members
+  if members[member..].any(each => each.width is none) { return false }
+  [(@a, @b), (@b, @a)].all(((machine, other)) => {
+    (own, borrowed) = (@pieces(machine, number), @pieces(other, number))
+    var cursor = Cursor { bit: 0 }, align = machine.record_align, offsets = List<Int>()
+    for at in 0..members.size {
+      piece = if members[at..].all(each => each.width is not none) { borrowed[at] } else { own[at] }
+      (offset, after) = cursor.put(piece)
+      offsets.push(offset)
+      cursor = after
+      align = max(align, piece.align)
+    }
+
+    image = @image(machine, number)
+    offsets == image.fields.map(field => field.0)
+      and aligned(cursor.free_byte(), align) == image.size
+  })
+}
+
 fn World.runs(self, number: Int) -> List<Run> {
   [a, b] = [@a, @b].map(on => Side { image: @image(on, number), pieces: @pieces(on, number) })
     else panic("there are two machines")
@@ -501,7 +548,9 @@ fn World.runs(self, number: Int) -> List<Run> {
     edit run = runs[runs.size - 1]
     run.members.push(at)
     if member.width is not none {
-      if members[at - 1].width is none and first_moved_by_group(a, b, at) is some(moved) {
+      if members[at - 1].width is none
+          and first_moved_by_group(a, b, at) is some(moved)
+          and not @is_in_harmless_ending(number, at) {
         run.causes.push_unique(Cause { number, member: nearest_differing(a, b, moved) })
       }
 
@@ -529,7 +578,7 @@ fn World.runs(self, number: Int) -> List<Run> {
   edit run = runs.last_where(each => is_new or each.members.has(furthest))
     else panic("the furthest member differs")
   run.resizes = true
-  if placing_starts_at(a, b, end) {
+  if placing_starts_at(a, b, end) and not @is_in_harmless_ending(number, end - 1) {
     run.causes.push(Cause { number, member: nearest_differing(a, b, end) })
   }
 
@@ -625,6 +674,7 @@ fn for_each_world(check: fn(World)) {
   for _ in 0..3000 { check(bit_field_world(edit rng)) }
   for _ in 0..3000 { check(stated_align_world(edit rng)) }
   for _ in 0..1000 { check(tied_world(edit rng)) }
+  for _ in 0..1000 { check(capped_world(edit rng)) }
 }
 
 test "the worlds save each kind of type, and change each part of its meaning" {
@@ -802,6 +852,27 @@ test "an ordinary field of one size is blamed only where its alignment alone mov
       }
     }
   })
+}
+
+test "a record's last bit-fields are blamed for their placing only if the other would matter" {
+  var rng = random.new(5), spared = 0
+  for _ in 0..5000 {
+    world = if rng.below(2) == 0 { capped_world(edit rng) } else { bit_field_world(edit rng) }
+    comparison = world.comparison()
+    for traced in findings.examine(comparison).cascades {
+      number = number_of(comparison, traced.record)
+      for trigger in traced.cascade.triggers {
+        if trigger is :placing(at) { expect not world.is_in_harmless_ending(number, at) }
+      }
+
+      last = world.structs[number].members.size - 1
+      if traced.cascade.fields.is_empty() and world.is_in_harmless_ending(number, last) {
+        spared += 1
+      }
+    }
+  }
+
+  expect spared > 20
 }
 
 test "a faulty type is reported once, with the records that it affects" {
