@@ -3,6 +3,7 @@
 ## Open questions about the spec
 
 - **Is an alignment harmful if several declarations tie for it, and none of them alone would move anything?** Between linux32 and linux64, `saved record S { a: u64, b: u64, id: long, n: u32 }` has 4 bytes at its end only because `id` grew. Taken as no, because the cascade doesn't name the first of them, and its heading mustn't change. So only `id` is faulty, and `a` and `b` are reported if mending it leaves them doing harm.
+- **May a harmless last bit-field still be blamed for its record's alignment?** Between linux64 and win64 with its alignments capped at 2, `saved record S { name: wchar_t[4], flag: u64:1 }` is "started by S.name and added to by S.flag". Taken as yes: only the group's placing is let off, and `flag` gives S an alignment that adds to the cascade, so rule 9 has it reported. Yet mending `name` alone would pass.
 
 ## Rules that must always hold
 
@@ -30,6 +31,7 @@
 - A cascade ends where the two layouts meet again, or where the next field's padding would absorb it under either platform's alignment. For a bit-field, that's under either platform's way of placing it. A later difference in the same record starts a new one.
 - A cascade that the placing of bit-fields starts names the nearest bit-field, at or before the first thing that moves, whose rule, type size or alignment differs.
 - A later group of adjacent bit-fields adds to a cascade only if it would still move something when begun at the same byte on both platforms: one of its own bit-fields, the field after it or the record's end. It's tried at the byte where the field before it ends, on each platform. If the tries first move different things, the earlier one counts. It names one bit-field, chosen the same way.
+- The group of bit-fields that ends a record is tried on each platform wholly as the other would place it: by that one's rule, type sizes and alignments, which count towards the record's, with the earlier fields left as they are. If that moves none of the group, and changes the record's size on neither, the group's placing neither starts a resize nor adds to a cascade. A resize that it would have started is put down to the record's alignment.
 - A group never adds to one cascade by starting the next. If a cascade ends inside a group whose placing then starts another, only what the group would move before that point adds to the first.
 - When a nested record's size differs, the records that hold it name the declaration that started the cascade that resizes it, even if padding would absorb that one alone. Of a union's equally large alternatives, that's the first one's. The others that add to that cascade are named under the nested record.
 - When several fields give a record its stricter alignment, bit-fields among them, a cascade names the first, or none if that one alone would move nothing.

@@ -161,6 +161,30 @@ fn is_started_by_placing(a: Placed, b: Placed, at: Size, shift: Shift) -> Bool {
     }
 }
 
+// Whether the record would keep its offsets and its size, if its fields from `first` on were placed
+// wholly as in `other`.
+fn is_kept_under(placed: Placed, other: Placed, first: Size) -> Bool {
+  var frontier = before_field(:record, placed, first).earlier, align = placed.min_align
+  for member in placed.members[..first] { align = max(align, member.align) }
+  for at in first..placed.members.size {
+    member = other.members[at]
+    if next_offset(frontier, member) != placed.layout.fields[at].offset { return false }
+    frontier = frontier.after(member)
+    align = max(align, member.align)
+  }
+
+  next_offset(frontier, marker(align)) == layout.bits_in(placed.layout.size)
+}
+
+// If the record ends with a group of bit-fields that either platform could place as the other does,
+// and nothing would change, returns the group's first.
+fn harmless_last_group(a: Placed, b: Placed) -> Size? {
+  var first = a.members.size
+  while first > 0 and is_bit_field(a, first - 1) { first -= 1 }
+  if first == a.members.size { return none }
+  if is_kept_under(a, b, first) and is_kept_under(b, a, first) { first } else { none }
+}
+
 // Begins the group of bit-fields that starts at `first` at one byte on both platforms. If that
 // would move one of them or what follows them, returns the nearest to it that's placed differently.
 fn try_group(a: Placed, b: Placed, first: Size, start: ByteCount) -> Size? {
@@ -278,7 +302,8 @@ spec fn listings(cascades: [Cascade], at: Size) -> Int {
 }
 
 // Adds a difference in the record's own size to the cascade that causes it. `nearest` is the last
-// bit-field that's placed differently.
+// bit-field that's placed differently. If its group is harmless, the record's alignment is the
+// cause.
 fn add_record_end(edit cascades: List<Cascade>, a: Placed, b: Placed, nearest: Size?) {
   proved require ends_at_its_alignment(a), ends_at_its_alignment(b)
   proved require is_nearest(nearest, a, b, a.members.size)
@@ -301,6 +326,8 @@ fn add_record_end(edit cascades: List<Cascade>, a: Placed, b: Placed, nearest: S
     furthest = furthest_field(if is_a_longer { a } else { b })
     match cascades.find_where(cascade => cascade.fields.has(furthest)) {
       some(found) => position = found
+      none if shift.is_realigned and harmless_last_group(a, b) is not none =>
+        cascades.push(Cascade {})
       none => cascades.push(Cascade { triggers: [blame_placing(nearest)] })
     }
   } else {
@@ -322,6 +349,7 @@ pub fn find(shape: Shape, a: Placed, b: Placed) -> List<Cascade> {
   claim are_complete(result, a, b)
   claim every cascade in result { starts_at_its_cause(cascade) }
 
+  harmless = harmless_last_group(a, b)
   var cascades = List<Cascade>()
   var nearest: Size? = none  // The latest bit-field that's placed differently.
   for at in 0..a.members.size {
@@ -351,7 +379,9 @@ pub fn find(shape: Shape, a: Placed, b: Placed) -> List<Cascade> {
 
     edit cascade = cascades[cascades.size - 1]
     if is_bit_field(a, at) {
-      if added_by_group(a, b, at) is some(adder) { cascade.triggers.push(:placing(adder)) }
+      if harmless != at and added_by_group(a, b, at) is some(adder) {
+        cascade.triggers.push(:placing(adder))
+      }
     } else {
       if shift.is_realigned { cascade.triggers.push(:field_align(at)) }
       if a.members[at].size != b.members[at].size { cascade.triggers.push(:field_size(at)) }

@@ -5,6 +5,7 @@ fn placed(shape: Shape, pairs: [(Int, Int)]) -> Placed {
   members = pairs.map(((size, align)) => Member { size, align })
   Placed {
     members,
+    min_align: 1,
     layout: match shape {
       :record => layout.place_record(members, 1)
       :union => layout.place_union(members, 1)
@@ -66,7 +67,7 @@ fn placed_by(rule: BitFieldRule, fields: [(Int, Int, Int)]) -> Placed {
     bit_field: if width > 0 { BitField { width, rule } } else { none },
   })
 
-  Placed { members, layout: layout.place_record(members, 1) }
+  Placed { members, min_align: 1, layout: layout.place_record(members, 1) }
 }
 
 fn gcc_to_msvc(fields: [(Int, Int, Int)]) -> List<Cascade> {
@@ -153,4 +154,19 @@ test "a group isn't blamed for the alignment of the field after it" {
 test "a group doesn't add to one cascade by starting the next" {
   expect triggers_after((1, 2), [(1, 1, 1), (4, 4, 32), (1, 1, 1), (4, 4, 1)])
     == [[:field_size(0)], [:placing(4)]]
+}
+
+test "a resize is put down to the record's alignment if its last group is harmless" {
+  a = placed_by(:msvc, [(8, 2, 0), (4, 2, 1), (4, 2, 2)])
+  b = placed_by(:gcc, [(8, 8, 0), (4, 4, 1), (4, 4, 2)])
+  expect find(:record, a, b) == [Cascade { triggers: [:own_align], resizes_record: true }]
+  expect find(:record, b, a) == find(:record, a, b)
+}
+
+test "a last group is harmless only if it changes the record's size on neither platform" {
+  // The unit would fit in GCC's padding, but without it MSVC's record would shrink.
+  a = placed_by(:msvc, [(8, 2, 0), (4, 2, 1)])
+  b = placed_by(:gcc, [(8, 8, 0), (4, 2, 1)])
+  expect find(:record, a, b)[0].triggers == [:placing(1), :own_align]
+  expect find(:record, b, a) == find(:record, a, b)
 }

@@ -7,8 +7,8 @@ import ./layout { Align, BitField, Footprint, Layout, Member, Shape }
 import ./platform { Platform, Scalar }
 import ./schema { Element, Field, Record, RecordId, Schema }
 
-// `members` has the room that each field needs.
-pub data Placed { members: List<Member>, layout: Layout }
+// `members` has the room that each field needs, and `min_align` is the platform's `record_align`.
+pub data Placed { members: List<Member>, min_align: Align, layout: Layout }
 
 // `records` is in the schema's order.
 pub data Measured { platform: Platform, records: List<Placed> }
@@ -154,7 +154,7 @@ fn Measured.place(self, record: Record) -> Placed {
     :union => layout.place_union(members, @platform.record_align)
   }
 
-  Placed { members, layout: placed }
+  Placed { members, min_align: @platform.record_align, layout: placed }
 }
 
 pub fn measure(schema: Schema, take platform: Platform) -> Measured {
