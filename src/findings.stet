@@ -168,13 +168,15 @@ fn Blame.new(cascades: [Traced]) -> Blame {
   Blame { cascades: proof_only(cascades), sites }
 }
 
-// Returns the records in which a declaration's harm first shows.
+// Returns the records in which a declaration's harm first shows, apart from those where it only
+// ties.
 fn harm_sites(comparison: Comparison, blame: Blame, origin: Origin) -> List<RecordId> {
   claim every site: RecordId {
-    result.has(site) == harms(comparison, blame.cascades, origin, site)
+    result.has(site) == harms_directly(comparison, blame.cascades, origin, site)
   }
 
-  claim result.is_empty() != is_at_fault(comparison, blame.cascades, origin)
+  claim result.is_empty()
+    != any site: RecordId { harms_directly(comparison, blame.cascades, origin, site) }
 
   var sites: List<RecordId> = blame.sites.get(origin) else []
   if origin.field is some(at) {
@@ -184,7 +186,7 @@ fn harm_sites(comparison: Comparison, blame: Blame, origin: Origin) -> List<Reco
     }
   }
 
-  prove if sites.size > 0 { harms(comparison, blame.cascades, origin, sites[0]) }
+  prove if sites.size > 0 { harms_directly(comparison, blame.cascades, origin, sites[0]) }
   sites
 }
 
@@ -199,12 +201,17 @@ fn faulty_type(
 ) -> FaultyType? {
   proved require identical(holders.schema, comparison.schema)
   proved require every traced in blame.cascades { trace.is_blamed_fairly(traced, comparison) }
+  proved require every site: RecordId {
+    tied.has(site) == ties.is_source_at(comparison, blame.cascades, id, site)
+  }
+
   claim (result is not none) == is_faulty(comparison, blame.cascades, id)
   claim if result is some(faulty) {
     faulty.record == id and is_described(faulty, comparison, blame.cascades)
   }
 
   spec cascades = blame.cascades
+  prove if tied.size > 0 { ties.is_source_at(comparison, cascades, id, tied[0]) }
   var fields = List<Size>()
   whole = Origin { record: id, field: none }
   var sites = harm_sites(comparison, blame, whole)
@@ -221,7 +228,7 @@ fn faulty_type(
     invariant every site: RecordId {
       sites.has(site) == any field: Size? {
         (field is none or (field is some(n) and n < at))
-          and harms(comparison, cascades, Origin { record: id, field }, site)
+          and harms_directly(comparison, cascades, Origin { record: id, field }, site)
       }
     }
 
@@ -359,13 +366,25 @@ spec fn is_noted(sites: Map<Origin, List<RecordId>>, origin: Origin, site: Recor
 }
 
 // The declaration is blamed for a cascade in `site`, or it's a field of `site` that's misread.
-spec fn harms(comparison: Comparison, cascades: [Traced], origin: Origin, site: RecordId) -> Bool {
+spec fn harms_directly(
+  comparison: Comparison,
+  cascades: [Traced],
+  origin: Origin,
+  site: RecordId,
+) -> Bool {
   is_blamed(cascades, origin, site)
     or (site == origin.record
       and comparison.schema.records.get(Int(site)) is some(record)
       and origin.field is some(at)
       and record.fields.get(at) is some(field)
       and not keeps_its_values(comparison, field))
+}
+
+// It does so directly, or gives an alignment that starts or adds to a cascade in `site`.
+spec fn harms(comparison: Comparison, cascades: [Traced], origin: Origin, site: RecordId) -> Bool {
+  harms_directly(comparison, cascades, origin, site)
+    or (ties.gives_align(comparison, origin)
+      and ties.is_source_at(comparison, cascades, origin.record, site))
 }
 
 spec fn is_at_fault(comparison: Comparison, cascades: [Traced], origin: Origin) -> Bool {

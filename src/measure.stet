@@ -70,6 +70,7 @@ pub spec fn is_laid_out(
   earlier: [Placed],
 ) -> Bool {
   not platform.types.has(record.name)
+    and placed.min_align == platform.record_align
     and layout.covers_each_bit(placed.layout, record.shape)
     and layout.is_placed(placed.layout, record.shape, placed.members, platform.record_align)
     and placed.members.size == record.fields.size

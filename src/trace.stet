@@ -144,10 +144,17 @@ fn Tracer.origin_of(self, comparison: Comparison, record: RecordId, trigger: Tri
 }
 
 // The record whose alignment a trigger is, if it's a record's.
-fn realigned_by(schema: Schema, record: RecordId, trigger: Trigger) -> RecordId? {
+fn realigned_by(comparison: Comparison, record: RecordId, trigger: Trigger) -> RecordId? {
+  proved require Int(record) < comparison.schema.records.size
+  proved require cascade.is_real(trigger, comparison.a.of(record), comparison.b.of(record))
+  claim if result is some(inner) { is_realigned_in(comparison, inner, record) }
+  claim if trigger is :own_align { result == record }
+  claim if trigger is :field_align(at) { result == held_at(comparison.schema, record, at) }
+
   match trigger {
     :own_align => record
-    :field_align(at) if schema.records[record].fields[at].element is :record(inner) => inner
+    :field_align(at) if comparison.schema.records[record].fields[at].element is :record(inner) =>
+      inner
     else => none
   }
 }
@@ -186,17 +193,25 @@ fn Tracer.add(
       == cascades_of(old all, other) + if other == Int(id) { [found] } else { [] }
   }
 
-  // Nothing is carried into a cascade's start, so what starts it does that by itself.
-  adders = found.triggers[1..].filter(trigger => @is_harmful(comparison, id, trigger))
-  harmful = [found.triggers[0]] + adders
-  causes = harmful.map(trigger => @origin_of(comparison, id, trigger))
+  spec starter = found.triggers[0]
+  var causes = List<Origin>(), realigned = List<RecordId>()
+  for at, trigger in found.triggers {
+    invariant every cause in causes { is_suspect(comparison, cause, id) }
+    invariant every inner in realigned { is_realigned_in(comparison, inner, id) }
+    invariant causes.is_empty() == (at == 0)
+    invariant if at > 0 {
+      causes[0] == @origin_of(comparison, id, starter)
+        and if realigned_by(comparison, id, starter) is some(inner) { realigned.has(inner) }
+    }
+
+    // Nothing is carried into a cascade's start, so what starts it does that by itself.
+    if at > 0 and not @is_harmful(comparison, id, trigger) { continue }
+    causes.push(@origin_of(comparison, id, trigger))
+    if realigned_by(comparison, id, trigger) is some(inner) { realigned.push(inner) }
+  }
+
   if found.resizes_record { @size_origins[id] = causes[0] }
-  all.push(Traced {
-    record: id,
-    cascade: found,
-    origins: Set.of(causes).keys(),
-    realigned: harmful.filter_map(trigger => realigned_by(comparison.schema, id, trigger)),
-  })
+  all.push(Traced { record: id, cascade: found, origins: Set.of(causes).keys(), realigned })
 }
 
 // Returns every cascade, in the order of the schema's records.
@@ -279,7 +294,8 @@ spec fn starts_resizing(all: [Traced], origin: Origin, id: RecordId) -> Bool {
 }
 
 // The first origin is in the field that started the cascade. If that's a record whose size started
-// it, it's the declaration that started resizing that record.
+// it, it's the declaration that started resizing that record. If a record's alignment started it,
+// that record is among the realigned.
 spec fn names_its_starter(traced: Traced, all: [Traced], schema: Schema) -> Bool {
   starter = traced.origins.first() else return false
   match traced.cascade.triggers.first() {
@@ -287,8 +303,10 @@ spec fn names_its_starter(traced: Traced, all: [Traced], schema: Schema) -> Bool
       and if held_at(schema, traced.record, at) is some(inner) {
         starts_resizing(all, starter, inner)
       }
-    some(:field_align(at) | :placing(at)) => is_in_field(schema, starter, traced.record, at)
-    some(:own_align) => true
+    some(:field_align(at)) => is_in_field(schema, starter, traced.record, at)
+      and if held_at(schema, traced.record, at) is some(inner) { traced.realigned.has(inner) }
+    some(:placing(at)) => is_in_field(schema, starter, traced.record, at)
+    some(:own_align) => traced.realigned.has(traced.record)
     none => false
   }
 }
@@ -299,7 +317,16 @@ pub spec fn is_blamed_fairly(traced: Traced, comparison: Comparison) -> Bool {
     and comparison.b.records.get(Int(traced.record)) is some(on_b)
     and cascade.names_the_nearest(traced.cascade, on_a, on_b)
     and traced.origins.size > 0
-    and every origin in traced.origins { is_suspect(comparison, origin, traced.record) }
+    and (every origin in traced.origins { is_suspect(comparison, origin, traced.record) })
+    and every inner in traced.realigned { is_realigned_in(comparison, inner, traced.record) }
+}
+
+// It's this record or one inside it, and the platforms align it differently.
+pub spec fn is_realigned_in(comparison: Comparison, inner: RecordId, id: RecordId) -> Bool {
+  comparison.schema.contains(id, inner)
+    and comparison.a.records.get(Int(inner)) is some(on_a)
+    and comparison.b.records.get(Int(inner)) is some(on_b)
+    and on_a.layout.align != on_b.layout.align
 }
 
 pub spec fn cascades_of(all: [Traced], id: Int) -> [Cascade] {

@@ -61,6 +61,7 @@ proof fn no_fault_means_no_change(
     prove is_faulty(comparison, cascades, first.record)
   } else {
     if cascades.first() is some(traced) {
+      prove harms(comparison, cascades, traced.origins[0], traced.record)
       prove is_harmed_by(comparison, cascades, traced.origins[0].record, traced.record)
     }
 
