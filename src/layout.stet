@@ -129,6 +129,8 @@ fn strictest_align(members: [Member], min_align: Align) -> Align {
 
   // Alignments are powers of two, so the largest is a multiple of all the others.
   proof smaller_divides_larger(min_align, strictest)
+
+  // The same goes for each member's.
   prove every member in members { strictest % member.align == 0 } by {
     smaller_divides_larger(member.align, strictest)
   }

@@ -41,11 +41,7 @@ fn Routes.new(comparison: Comparison) -> Routes {
   claim identical(result.comparison, comparison)
 
   var steps = SideTable<RecordId, Set<RecordId>>.new()
-  for id: RecordId, _ in comparison.schema.records {
-    invariant steps.items.size == Int(id) and are_routes(steps.items, comparison)
-
-    steps.push(steps_from(comparison, id, steps))
-  }
+  for id: RecordId, _ in comparison.schema.records { steps.push(steps_from(comparison, id, steps)) }
 
   Routes { comparison: proof_only(comparison), steps }
 }

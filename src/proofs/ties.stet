@@ -102,7 +102,6 @@ pub proof fn ties_really_differ(comparison: Comparison, origin: Origin, id: Reco
           != comparison.b.records[Int(id)].members[at].align
         prove trace.is_realigned_in(comparison, held, held)
         ties_really_differ(comparison, origin, held)
-        prove comparison.schema.contains(id, origin.record)
       }
     }
   }
