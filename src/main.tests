@@ -1,5 +1,7 @@
-import server/scenarios { CommandResult, run_command, write_file }
+import server/scenarios { CommandResult, run_command }
 import ./fixtures
+
+with scenarios
 
 const game = `
   saved record Save { version: u8, item: Item }
@@ -19,23 +21,32 @@ const zp2 = `
   type double float size 8 align 2
   `
 
-fn with_tool(scene: fn()) {
+// Runs the program with these records in the file `game`. Each example platform is in a file of its
+// own name, as is zp2, and `custom` is for any other.
+fn savecheck(arguments: Str, records: [u8], custom: Str = "") -> CommandResult {
   files: [(Str, [u8])] = [
-    ("game", game),
+    ("game", records),
     ("linux32", fixtures.linux32_file),
     ("linux64", fixtures.linux64_file),
     ("win64", fixtures.win64_file),
+    ("console", fixtures.console_file),
     ("zp2", zp2),
+    ("custom", custom),
   ]
 
-  scenarios.run(main, autostart: false, files: files, scene)
+  var ended: CommandResult? = none
+  scenarios.run(main, autostart: false, files: files, () => { ended = run_command(arguments) })
+  ended else panic("the command was run")
 }
+
+fn passed(output: Str) -> CommandResult { CommandResult { stdout: output } }
+fn failed(report: Str) -> CommandResult { CommandResult { exit_code: 1, stdout: report } }
 
 fn refused(message: Str) -> CommandResult {
   CommandResult { exit_code: 2, stderr: "savecheck: {message}\n" }
 }
 
-test "layout prints the saved records, with their padding" with scenarios {
+test "layout prints the saved records, with their padding" {
   expected = `
     Layouts on linux32, little-endian
 
@@ -53,47 +64,37 @@ test "layout prints the saved records, with their padding" with scenarios {
 
     `
 
-  with_tool(() => {
-    expect run_command("layout game linux32") == CommandResult { stdout: expected }
-  })
+  expect savecheck("layout game linux32", game) == passed(expected)
 }
 
-test "layout prints a record that's named, saved or not" with scenarios {
-  with_tool(() => {
-    output = run_command("layout game linux64 Window").stdout
-    expect output.contains("record Window: 8 bytes") and not output.contains("Save")
-    expect run_command("layout game linux64 Door") == refused("game: no record is named `Door`")
-  })
+test "layout prints a record that's named, saved or not" {
+  output = savecheck("layout game linux64 Window", game).stdout
+  expect output.contains("record Window: 8 bytes") and not output.contains("Save")
+  expect savecheck("layout game linux64 Door", game) == refused("game: no record is named `Door`")
 }
 
-test "layout says so when nothing is saved" with scenarios {
-  with_tool(() => {
-    write_file("unsaved", `record Live { id: long }`)
-    expect run_command("layout unsaved linux32")
-      == CommandResult { stdout: "No record is marked `saved`. Name those to lay out.\n" }
-  })
+test "layout says so when nothing is saved" {
+  records = `record Live { id: long }`
+  expect savecheck("layout game linux32", records)
+    == passed("No record is marked `saved`. Name those to lay out.\n")
 }
 
-test "a mistake is reported with its file and line" with scenarios {
-  with_tool(() => {
-    write_file("bad", "\nsaved record A \{ n: quad }")
-    expect run_command("layout bad linux32")
-      == refused("bad:2: `quad` is neither a declared record nor a type of linux32")
-    expect run_command("layout game bad").stderr
-      .starts_with("savecheck: bad:2: expected `platform`")
-    expect run_command("layout gone linux32") == refused("gone: no such file or folder")
-    expect run_command("layout game").exit_code == 2
-  })
+test "a mistake is reported with its file and line" {
+  bad = "\nsaved record A \{ n: quad }"
+  expect savecheck("layout custom linux32", game, custom: bad)
+    == refused("custom:2: `quad` is neither a declared record nor a type of linux32")
+  expect savecheck("layout game custom", game, custom: bad).stderr
+    .starts_with("savecheck: custom:2: expected `platform`")
+  expect savecheck("layout gone linux32", game) == refused("gone: no such file or folder")
+  expect savecheck("layout game", game).exit_code == 2
 }
 
-test "a comment needn't be UTF-8" with scenarios {
-  with_tool(() => {
-    write_file("old", concat(["# ", [u8(0x83), 0x5a], "\n", game]))
-    expect run_command("layout old linux32") == run_command("layout game linux32")
-  })
+test "a comment needn't be UTF-8" {
+  records = concat(["# ", [u8(0x83), 0x5a], "\n", game])
+  expect savecheck("layout game linux32", records) == savecheck("layout game linux32", game)
 }
 
-test "check reports a faulty type once, and the cascades that it starts" with scenarios {
+test "check reports a faulty type once, and the cascades that it starts" {
   expected = `
     Comparing linux32 -> linux64. Sizes are in bytes, and offsets count from a record's start.
 
@@ -129,53 +130,39 @@ test "check reports a faulty type once, and the cascades that it starts" with sc
 
     `
 
-  with_tool(() => {
-    expect run_command("check game linux32 linux64")
-      == CommandResult { exit_code: 1, stdout: expected }
-  })
+  expect savecheck("check game linux32 linux64", game) == failed(expected)
 }
 
-test "check passes when only unsaved types differ" with scenarios {
-  with_tool(() => {
-    write_file("safe", `saved record Save { level: int } record Live { id: long, window: HWND }`)
-    result = run_command("check safe linux32 linux64")
-    expect result.exit_code == 0
-    expect result.stdout.ends_with("PASS: 1 saved record would read the same on both platforms.\n")
-  })
+test "check passes when only unsaved types differ" {
+  records = `saved record Save { level: int } record Live { id: long, window: HWND }`
+  result = savecheck("check game linux32 linux64", records)
+  expect result.exit_code == 0
+  expect result.stdout.ends_with("PASS: 1 saved record would read the same on both platforms.\n")
 }
 
-test "check fails when only the byte order differs" with scenarios {
-  with_tool(() => {
-    write_file("level", `saved record Save { level: int }`)
-    write_file("console", fixtures.console_file)
-    result = run_command("check level linux32 console")
-    expect result.exit_code == 1
-    expect result.stdout.ends_with("FAIL: 1 field in the opposite byte order.\n")
-  })
+test "check fails when only the byte order differs" {
+  records = `saved record Save { level: int }`
+  result = savecheck("check game linux32 console", records)
+  expect result.exit_code == 1
+  expect result.stdout.ends_with("FAIL: 1 field in the opposite byte order.\n")
 }
 
-test "check says so when nothing is saved" with scenarios {
-  with_tool(() => {
-    write_file("unsaved", `record Live { id: long }`)
-    result = run_command("check unsaved linux32 linux64")
-    expect result.exit_code == 0 and result.stdout.ends_with("so nothing was checked.\n")
-  })
+test "check says so when nothing is saved" {
+  records = `record Live { id: long }`
+  result = savecheck("check game linux32 linux64", records)
+  expect result.exit_code == 0 and result.stdout.ends_with("so nothing was checked.\n")
 }
 
-test "check refuses a saved type that only one platform has" with scenarios {
-  with_tool(() => {
-    write_file("bare", "platform bare\nbyte_order little\npointer size 4 align 4")
-    expect run_command("check game linux32 bare")
-      == refused("game:2: `long` is neither a declared record nor a type of bare")
-  })
+test "check refuses a saved type that only one platform has" {
+  bare = "platform bare\nbyte_order little\npointer size 4 align 4"
+  expect savecheck("check game linux32 custom", game, custom: bare)
+    == refused("game:2: `long` is neither a declared record nor a type of bare")
 }
 
-test "check refuses a saved record that's also a platform's type" with scenarios {
-  with_tool(() => {
-    write_file("clash", `saved record size_t { low: u32 }`)
-    expect run_command("check clash linux32 linux64")
-      == refused("clash:1: `size_t` is both a declared record and a type of linux32")
-  })
+test "check refuses a saved record that's also a platform's type" {
+  records = `saved record size_t { low: u32 }`
+  expect savecheck("check game linux32 linux64", records)
+    == refused("game:1: `size_t` is both a declared record and a type of linux32")
 }
 
 const hero = `
@@ -190,7 +177,7 @@ const hero = `
   }
   `
 
-test "layout prints bit-fields as GCC places them" with scenarios {
+test "layout prints bit-fields as GCC places them" {
   expected = `
     Layouts on linux64, little-endian
 
@@ -210,13 +197,10 @@ test "layout prints bit-fields as GCC places them" with scenarios {
 
     `
 
-  with_tool(() => {
-    write_file("hero", hero)
-    expect run_command("layout hero linux64") == CommandResult { stdout: expected }
-  })
+  expect savecheck("layout game linux64", hero) == passed(expected)
 }
 
-test "layout prints bit-fields as MSVC places them" with scenarios {
+test "layout prints bit-fields as MSVC places them" {
   expected = `
     Layouts on win64, little-endian
 
@@ -237,22 +221,16 @@ test "layout prints bit-fields as MSVC places them" with scenarios {
 
     `
 
-  with_tool(() => {
-    write_file("hero", hero)
-    expect run_command("layout hero win64") == CommandResult { stdout: expected }
-  })
+  expect savecheck("layout game win64", hero) == passed(expected)
 }
 
-test "check refuses a bit-field that's too wide for one platform" with scenarios {
-  with_tool(() => {
-    write_file("clock", "saved record Clock \{\n  day:   long:32\n  ticks: long:33\n}\n")
-    expect run_command("check clock linux64 win64") == refused(
-      "clock:3: the bit-field `ticks` is wider than the 32 bits that `long` has on win64"
-    )
-  })
+test "check refuses a bit-field that's too wide for one platform" {
+  records = "saved record Clock \{\n  day:   long:32\n  ticks: long:33\n}\n"
+  expect savecheck("check game linux64 win64", records)
+    == refused("game:3: the bit-field `ticks` is wider than the 32 bits that `long` has on win64")
 }
 
-test "check traces a holder's cascade to the bit-field that moves" with scenarios {
+test "check traces a holder's cascade to the bit-field that moves" {
   records = `
     record Flags {
       alive: u8:1
@@ -298,14 +276,10 @@ test "check traces a holder's cascade to the bit-field that moves" with scenario
 
     `
 
-  with_tool(() => {
-    write_file("bits", records)
-    expect run_command("check bits linux64 win64")
-      == CommandResult { exit_code: 1, stdout: expected }
-  })
+  expect savecheck("check game linux64 win64", records) == failed(expected)
 }
 
-test "check names one bit-field of each group that moves something" with scenarios {
+test "check names one bit-field of each group that moves something" {
   records = `
     saved record Door {
       open:  u32:1
@@ -356,14 +330,10 @@ test "check names one bit-field of each group that moves something" with scenari
 
     `
 
-  with_tool(() => {
-    write_file("bits", records)
-    expect run_command("check bits linux64 win64")
-      == CommandResult { exit_code: 1, stdout: expected }
-  })
+  expect savecheck("check game linux64 win64", records) == failed(expected)
 }
 
-test "check passes bit-fields whose rule and type differ, if nothing moves" with scenarios {
+test "check passes bit-fields whose rule and type differ, if nothing moves" {
   records = `
     record Flags { alive: u32:1, level: u32:7, gold: u32:24 }
     union Word { raw: u32, flags: Flags }
@@ -378,13 +348,10 @@ test "check passes bit-fields whose rule and type differ, if nothing moves" with
 
     `
 
-  with_tool(() => {
-    write_file("bits", records)
-    expect run_command("check bits linux64 win64") == CommandResult { stdout: expected }
-  })
+  expect savecheck("check game linux64 win64", records) == passed(expected)
 }
 
-test "check names a bit-field's unit and its meaning" with scenarios {
+test "check names a bit-field's unit and its meaning" {
   records = `
     saved record Quest {
       stage: long:5
@@ -433,15 +400,10 @@ test "check names a bit-field's unit and its meaning" with scenarios {
 
     `
 
-  with_tool(() => {
-    write_file("bits", records)
-    write_file("handheld", handheld)
-    expect run_command("check bits win64 handheld")
-      == CommandResult { exit_code: 1, stdout: expected }
-  })
+  expect savecheck("check game win64 custom", records, custom: handheld) == failed(expected)
 }
 
-test "check lists the bit-fields that byte order reverses" with scenarios {
+test "check lists the bit-fields that byte order reverses" {
   records = `
     record Flags { alive: u8:1, mood: u8:7 }
     record Colour { red: u32:8, green: u32:8, blue: u32:8, alpha: u32:8 }
@@ -469,15 +431,10 @@ test "check lists the bit-fields that byte order reverses" with scenarios {
 
     `
 
-  with_tool(() => {
-    write_file("bits", records)
-    write_file("console", fixtures.console_file)
-    expect run_command("check bits linux32 console")
-      == CommandResult { exit_code: 1, stdout: expected }
-  })
+  expect savecheck("check game linux32 console", records) == failed(expected)
 }
 
-test "layout aligns an array as a whole, and keeps its size" with scenarios {
+test "layout aligns an array as a whole, and keeps its size" {
   records = `
     saved record Body {
       tag:  u8
@@ -503,13 +460,10 @@ test "layout aligns an array as a whole, and keeps its size" with scenarios {
 
     `
 
-  with_tool(() => {
-    write_file("aligned", records)
-    expect run_command("layout aligned linux32") == CommandResult { stdout: expected }
-  })
+  expect savecheck("layout game linux32", records) == passed(expected)
 }
 
-test "layout aligns an alternative, a record and a pointer, and no others" with scenarios {
+test "layout aligns an alternative, a record and a pointer, and no others" {
   records = `
     record Pair { x: u16, y: u8 }
     union Slot {
@@ -552,21 +506,16 @@ test "layout aligns an alternative, a record and a pointer, and no others" with 
 
     `
 
-  with_tool(() => {
-    write_file("aligned", records)
-    expect run_command("layout aligned linux64") == CommandResult { stdout: expected }
-  })
+  expect savecheck("layout game linux64", records) == passed(expected)
 }
 
-test "check refuses an alignment that isn't a power of two" with scenarios {
-  with_tool(() => {
-    write_file("body", "saved record Body \{\n  tag: u8\n  pos: float[3] align 12\n}\n")
-    expect run_command("check body linux32 linux64")
-      == refused("body:3: the alignment of `pos` must be a power of two below 2^63, not 12")
-  })
+test "check refuses an alignment that isn't a power of two" {
+  records = "saved record Body \{\n  tag: u8\n  pos: float[3] align 12\n}\n"
+  expect savecheck("check game linux32 linux64", records)
+    == refused("game:3: the alignment of `pos` must be a power of two below 2^63, not 12")
 }
 
-test "layout refuses an alignment on a bit-field" with scenarios {
+test "layout refuses an alignment on a bit-field" {
   records = `
     saved record Hero {
       tag:   u8
@@ -575,14 +524,11 @@ test "layout refuses an alignment on a bit-field" with scenarios {
     }
     `
 
-  with_tool(() => {
-    write_file("hero", records)
-    expect run_command("layout hero win64")
-      == refused("hero:4: the bit-field `level` can't have an `align`")
-  })
+  expect savecheck("layout game win64", records)
+    == refused("game:4: the bit-field `level` can't have an `align`")
 }
 
-test "check takes align as a name, and ignores unsaved alignments" with scenarios {
+test "check takes align as a name, and ignores unsaved alignments" {
   records = `
     record align { x: u8 }
     saved record Label { size: u8 align: u8 wrap: align align 4 pad: u8[3] }
@@ -601,13 +547,10 @@ test "check takes align as a name, and ignores unsaved alignments" with scenario
 
     `
 
-  with_tool(() => {
-    write_file("aligned", records)
-    expect run_command("check aligned linux64 win64") == CommandResult { stdout: expected }
-  })
+  expect savecheck("check game linux64 win64", records) == passed(expected)
 }
 
-test "check passes fields that state the stricter alignment" with scenarios {
+test "check passes fields that state the stricter alignment" {
   records = `
     record Hero {
       id:     u32
@@ -637,13 +580,10 @@ test "check passes fields that state the stricter alignment" with scenarios {
 
     `
 
-  with_tool(() => {
-    write_file("aligned", records)
-    expect run_command("check aligned linux32 linux64") == CommandResult { stdout: expected }
-  })
+  expect savecheck("check game linux32 linux64", records) == passed(expected)
 }
 
-test "check gives only the size of a field whose alignment is mended" with scenarios {
+test "check gives only the size of a field whose alignment is mended" {
   records = `
     saved record Item {
       kind:  u32
@@ -680,14 +620,10 @@ test "check gives only the size of a field whose alignment is mended" with scena
 
     `
 
-  with_tool(() => {
-    write_file("aligned", records)
-    expect run_command("check aligned linux32 linux64")
-      == CommandResult { exit_code: 1, stdout: expected }
-  })
+  expect savecheck("check game linux32 linux64", records) == failed(expected)
 }
 
-test "check leaves out a holder that mends a record's alignment" with scenarios {
+test "check leaves out a holder that mends a record's alignment" {
   records = `
     record Clock { ticks: u64 }
     saved record Mended {
@@ -726,27 +662,20 @@ test "check leaves out a holder that mends a record's alignment" with scenarios 
 
     `
 
-  with_tool(() => {
-    write_file("aligned", records)
-    expect run_command("check aligned linux32 linux64")
-      == CommandResult { exit_code: 1, stdout: expected }
-  })
+  expect savecheck("check game linux32 linux64", records) == failed(expected)
 }
 
-test "check refuses a packed record" with scenarios {
+test "check refuses a packed record" {
   records = `
     #pragma pack(1)
     saved record S { flags: u32:4, gold: u32 }
     `
 
-  with_tool(() => {
-    write_file("packed", records)
-    expect run_command("check packed linux64 win64")
-      == refused("packed:1: directives aren't supported, and `#pragma` is one")
-  })
+  expect savecheck("check game linux64 win64", records)
+    == refused("game:1: directives aren't supported, and `#pragma` is one")
 }
 
-test "layout refuses a directive in a record that isn't saved" with scenarios {
+test "layout refuses a directive in a record that isn't saved" {
   records = `
     saved record S { gold: u32 }
     record Unused {
@@ -757,14 +686,11 @@ test "layout refuses a directive in a record that isn't saved" with scenarios {
     }
     `
 
-  with_tool(() => {
-    write_file("copied", records)
-    expect run_command("layout copied linux64")
-      == refused("copied:4: directives aren't supported, and `#ifdef` is one")
-  })
+  expect savecheck("layout game linux64", records)
+    == refused("game:4: directives aren't supported, and `#ifdef` is one")
 }
 
-test "check passes comments that look like directives, and an unsaved 010" with scenarios {
+test "check passes comments that look like directives, and an unsaved 010" {
   records = `
     # if the hero dies, this stays
     #iffy, but a comment
@@ -787,21 +713,16 @@ test "check passes comments that look like directives, and an unsaved 010" with 
 
     `
 
-  with_tool(() => {
-    write_file("comments", records)
-    expect run_command("check comments linux32 linux64") == CommandResult { stdout: expected }
-  })
+  expect savecheck("check game linux32 linux64", records) == passed(expected)
 }
 
-test "check refuses a length with a leading zero" with scenarios {
-  with_tool(() => {
-    write_file("octal", "saved record S \{\n  name: u8[014]\n  stamp: u64\n}\n")
-    expect run_command("check octal linux32 linux64")
-      == refused("octal:2: the 014 in `name` has a leading zero, which C would read as octal")
-  })
+test "check refuses a length with a leading zero" {
+  records = "saved record S \{\n  name: u8[014]\n  stamp: u64\n}\n"
+  expect savecheck("check game linux32 linux64", records)
+    == refused("game:2: the 014 in `name` has a leading zero, which C would read as octal")
 }
 
-test "check says that a type affects a record where its alignment only ties" with scenarios {
+test "check says that a type affects a record where its alignment only ties" {
   records = `
     record Time { t: u64 }
     saved record A { tag: u32, t: Time }
@@ -841,14 +762,10 @@ test "check says that a type affects a record where its alignment only ties" wit
 
     `
 
-  with_tool(() => {
-    write_file("tied", records)
-    expect run_command("check tied linux32 linux64")
-      == CommandResult { exit_code: 1, stdout: expected }
-  })
+  expect savecheck("check game linux32 linux64", records) == failed(expected)
 }
 
-test "check reports each declaration that ties for an alignment, at any depth" with scenarios {
+test "check reports each declaration that ties for an alignment, at any depth" {
   records = `
     record A { x: u64 }
     record B { y: double, z: u64, fixed: u32[2] }
@@ -893,14 +810,10 @@ test "check reports each declaration that ties for an alignment, at any depth" w
 
     `
 
-  with_tool(() => {
-    write_file("tied", records)
-    expect run_command("check tied linux32 linux64")
-      == CommandResult { exit_code: 1, stdout: expected }
-  })
+  expect savecheck("check game linux32 linux64", records) == failed(expected)
 }
 
-test "check puts a resize down to alignment if the last bit-field is harmless" with scenarios {
+test "check puts a resize down to alignment if the last bit-field is harmless" {
   records = `
     saved record S { t: double, flag: u32:1 }
     `
@@ -928,13 +841,10 @@ test "check puts a resize down to alignment if the last bit-field is harmless" w
 
     `
 
-  with_tool(() => {
-    write_file("last", records)
-    expect run_command("check last zp2 linux64") == CommandResult { exit_code: 1, stdout: expected }
-  })
+  expect savecheck("check game zp2 linux64", records) == failed(expected)
 }
 
-test "check blames a last bit-field only where its placing matters" with scenarios {
+test "check blames a last bit-field only where its placing matters" {
   records = `
     saved record Quiet {
       id: long
@@ -979,8 +889,5 @@ test "check blames a last bit-field only where its placing matters" with scenari
 
     `
 
-  with_tool(() => {
-    write_file("last", records)
-    expect run_command("check last zp2 linux64") == CommandResult { exit_code: 1, stdout: expected }
-  })
+  expect savecheck("check game zp2 linux64", records) == failed(expected)
 }
