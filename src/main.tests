@@ -15,8 +15,10 @@ const zp2 = `
   byte_order little
   pointer size 8 align 2
   bit_fields msvc
+  type wchar_t unsigned size 2 align 2
   type u16 unsigned size 2 align 2
   type u32 unsigned size 4 align 2
+  type u64 unsigned size 8 align 2
   type long signed size 4 align 2
   type double float size 8 align 2
   `

@@ -1,6 +1,7 @@
 // What `savecheck check` prints for alignments: those that are stated, and those that tie.
 
 import server/scenarios
+import ../fixtures
 import ../main { failed, passed, savecheck }
 
 with scenarios
@@ -227,6 +228,85 @@ test "check reports each declaration that ties for an alignment, at any depth" {
         S.t    none     4 bytes at 4
 
     FAIL: 2 faulty types.
+
+    `
+
+  expect savecheck("check game linux32 linux64", records) == failed(expected)
+}
+
+test "check blames each record_align and each field that ties for an alignment" {
+  records = `
+    record Tag { a: u8[8] }
+    record Key { b: u8[8] }
+    record Time { seconds: double }
+    record Lap { tag: Tag, key: Key, time: Time }
+    saved record Save { turn: u32, lap: Lap }
+    `
+  raised = fixtures.linux64_file.utf8_lossy().replace("linux64", "raised\nrecord_align 8")
+  expected = `
+    Comparing linux32 -> raised. Sizes are in bytes, and offsets count from a record's start.
+
+    Faulty types
+
+      record Tag
+        line 1  (whole record)  record_align 1 -> 8
+        affects Save (saved)
+
+      record Key
+        line 2  (whole record)  record_align 1 -> 8
+        affects Save (saved)
+
+      record Time
+        line 3  seconds: double  alignment 4 -> 8
+        affects Save (saved)
+
+    Shifted and resized fields
+
+      In Save, started by the alignment of Tag (line 1)
+        field           offset  size
+        lap             4 -> 8  24
+        (whole record)          28 -> 32
+
+    Unused padding
+
+      These bytes are saved with whatever was in memory. That doesn't fail the check.
+        after      linux32  raised
+        Save.turn  none     4 bytes at 4
+
+    FAIL: 3 faulty types.
+
+    `
+
+  expect savecheck("check game linux32 custom", records, custom: raised) == failed(expected)
+}
+
+test "check blames none of the fields that tie, if none alone would move anything" {
+  records = `
+    saved record S { a: u64, b: u64, id: long, n: u32 }
+    `
+  expected = `
+    Comparing linux32 -> linux64. Sizes are in bytes, and offsets count from a record's start.
+
+    Faulty types
+
+      record S (saved)
+        line 1  id: long  size 4 -> 8, alignment 4 -> 8
+
+    Shifted and resized fields
+
+      In S, started by S.id (line 1)
+        field           offset    size
+        id              16        4 -> 8
+        n               20 -> 24  4
+        (whole record)            24 -> 32
+
+    Unused padding
+
+      These bytes are saved with whatever was in memory. That doesn't fail the check.
+        after  linux32  linux64
+        S.n    none     4 bytes at 28
+
+    FAIL: 1 faulty type.
 
     `
 

@@ -287,3 +287,38 @@ test "check blames a last bit-field only where its placing matters" {
 
   expect savecheck("check game zp2 linux64", records) == failed(expected)
 }
+
+test "check may name a harmless last bit-field for the alignment that it gives" {
+  records = `
+    saved record S { name: wchar_t[4], flag: u64:1 }
+    `
+  expected = `
+    Comparing zp2 -> linux64. Sizes are in bytes, and offsets count from a record's start.
+
+    Faulty types
+
+      record S (saved)
+        line 1  name: wchar_t[4]  unsigned -> signed, size 8 -> 16, alignment 2 -> 4
+        line 1  flag: u64:1       bit_fields msvc -> gcc, alignment 2 -> 8
+
+    Shifted and resized fields
+
+      In S, started by S.name (line 1)
+      and added to by S.flag (line 1)
+        field           offset       size
+        name            0            8 -> 16
+        flag            8:0 -> 16:0  1 bit
+        (whole record)               16 -> 24
+
+    Unused padding
+
+      These bytes are saved with whatever was in memory. That doesn't fail the check.
+        after   zp2             linux64
+        S.flag  63 bits at 8:1  63 bits at 16:1
+
+    FAIL: 1 faulty type.
+
+    `
+
+  expect savecheck("check game zp2 linux64", records) == failed(expected)
+}

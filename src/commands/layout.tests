@@ -175,3 +175,31 @@ test "layout aligns an alternative, a record and a pointer, and no others" {
 
   expect savecheck("layout game linux64", records) == passed(expected)
 }
+
+test "layout prints arrays of arrays and of pointers, and only what the named record holds" {
+  records = `
+    saved record Save { level: int }
+    record Cell { kind: u8, height: u16 }
+    record Map { tag: u8, cells: Cell[2][3], rows: **Cell[2] }
+    `
+  expected = `
+    Layouts on linux32, little-endian
+
+    record Cell: 4 bytes, aligned to 2
+      offset  size  field
+           0     1  kind: u8
+           1     1  (padding)
+           2     2  height: u16
+
+    record Map: 36 bytes, aligned to 4
+      offset  size  field
+           0     1  tag: u8
+           1     1  (padding)
+           2    24  cells: Cell[2][3]
+          26     2  (padding)
+          28     8  rows: **Cell[2]
+
+    `
+
+  expect savecheck("layout game linux32 Map", records) == passed(expected)
+}

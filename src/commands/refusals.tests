@@ -86,3 +86,14 @@ test "layout refuses a directive in a record that isn't saved" {
   expect savecheck("layout game linux64", records)
     == refused("game:4: directives aren't supported, and `#ifdef` is one")
 }
+
+test "check refuses records that hold each other" {
+  records = `
+    record Bag { pocket: Pocket }
+    record Pocket { bags: Bag[2] }
+    saved record Save { bag: Bag }
+    `
+
+  expect savecheck("check game linux32 linux64", records)
+    == refused("game:1: `Bag` holds itself: Bag -> Pocket -> Bag")
+}
