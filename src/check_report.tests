@@ -2,24 +2,25 @@ import ./fixtures { compared, console, linux32, linux32_with, win64 }
 import ./layout { Footprint }
 import ./platform { Meaning, Platform }
 
-fn report(text: Str, take other: Platform, take first: Platform = linux32()) -> Text {
-  comparison = compared(text, first, other)
+fn report(text: Str, take a: Platform, take b: Platform) -> Text {
+  comparison = compared(text, a, b)
   render(comparison, findings.examine(comparison))
 }
 
 test "a pointer and a change of meaning are named" {
-  text = report(`saved record Save { next: *Save, grade: char }`, console())
+  text = report(`saved record Save { next: *Save, grade: char }`, linux32(), console())
   expect text.contains("line 1  next: *Save  stored pointer\n")
   expect text.contains("line 1  grade: char  signed -> unsigned\n")
 }
 
 test "a cascade names each declaration that adds to it" {
-  text = report("saved record Save \{\n a: wchar_t\n b: wchar_t\n}", console())
+  text = report("saved record Save \{\n a: wchar_t\n b: wchar_t\n}", linux32(), console())
   expect text.contains("In Save, started by Save.a (line 2)\n  and added to by Save.b (line 3)\n")
 }
 
 test "record_align is named as a cause" {
-  text = report(`saved record Color { rgb: u8[3] }`, Platform { ..linux32(), record_align: 4 })
+  raised = Platform { ..linux32(), record_align: 4 }
+  text = report(`saved record Color { rgb: u8[3] }`, linux32(), raised)
   expect text.contains("line 1  (whole record)  record_align 1 -> 4\n")
   expect text.contains("In Color, started by the alignment of Color (line 1)\n")
 }
@@ -44,7 +45,7 @@ test "byte order is one finding, with every field that it reverses" {
     FAIL: 3 fields in the opposite byte order.
 
     `
-  expect report(text, console()).ends_with(expected)
+  expect report(text, linux32(), console()).ends_with(expected)
 }
 
 test "padding is reported, and passes if it moves nothing" {
@@ -56,51 +57,53 @@ test "padding is reported, and passes if it moves nothing" {
     PASS: 1 saved record would read the same on both platforms.
 
     `
-  expect report(`saved record Save { kind: u8, count: u16, gold: u32, last: u8 }`, linux32())
-    .ends_with(expected)
+  text = `saved record Save { kind: u8, count: u16, gold: u32, last: u8 }`
+  expect report(text, linux32(), linux32()).ends_with(expected)
 }
 
 test "padding that only one platform has is reported" {
-  expect report(`saved record Save { level: int, time: double }`, console())
+  expect report(`saved record Save { level: int, time: double }`, linux32(), console())
     .contains("Save.level  none     4 bytes at 4\n")
 }
 
 test "padding that only the first platform has is reported" {
-  expect report(`saved record Save { level: int, time: double }`, linux32(), first: console())
+  expect report(`saved record Save { level: int, time: double }`, console(), linux32())
     .contains("Save.level  4 bytes at 4  none\n")
 }
 
 test "a union's padding is reported whichever platform has it" {
   text = `saved union Value { name: u8[12], time: double }`
-  expect report(text, console()).contains("alternative of Value  none     4 bytes at 12\n")
-  expect report(text, linux32(), first: console())
-    .contains("alternative of Value  4 bytes at 12  none\n")
+  expect report(text, linux32(), console())
+    .contains("alternative of Value  none     4 bytes at 12\n")
+  expect report(text, console(), linux32()).contains("alternative of Value  4 bytes at 12  none\n")
 }
 
 test "a type that's a pointer on either platform is named as one" {
   text = `saved record Save { window: u32 }`
   handles = linux32_with("u32", Meaning { kind: :pointer })
-  expect report(text, handles).contains("window: u32  stored pointer, unsigned -> pointer\n")
-  expect report(text, linux32(), first: handles)
+  expect report(text, linux32(), handles)
+    .contains("window: u32  stored pointer, unsigned -> pointer\n")
+  expect report(text, handles, linux32())
     .contains("window: u32  stored pointer, pointer -> unsigned\n")
 }
 
 test "a field that's a number on either platform is among those that byte order reverses" {
   raw = Platform { ..linux32_with("u32", Meaning { kind: :bytes }), byte_order: :big }
   (first, second) = each((linux32(), raw), (raw, linux32()))
-  expect report(`saved record Save { tag: u32 }`, second, first)
+  expect report(`saved record Save { tag: u32 }`, first, second)
     .ends_with("FAIL: 1 faulty type, and 1 field in the opposite byte order.\n")
 }
 
 test "a change of format is named" {
   other = linux32_with("float", Meaning { kind: :float, format: "vax" })
-  expect report(`saved record Save { speed: float }`, other).contains(" -> float (vax)\n")
+  expect report(`saved record Save { speed: float }`, linux32(), other)
+    .contains(" -> float (vax)\n")
 }
 
 test "a faulty bit-field's row gives each thing that differs, in order" {
   var other = win64()
   other.types["long"] = other.types.get("u64") else panic("win64 has this type")
-  expect report(`saved record Save { n: long:5 }`, other).contains(
+  expect report(`saved record Save { n: long:5 }`, linux32(), other).contains(
     "n: long:5  signed -> unsigned, bit_fields gcc -> msvc, unit 4 -> 8, alignment 4 -> 8\n"
   )
 }
@@ -118,19 +121,19 @@ test "the records whose bit-fields are reversed come last under byte order" {
 
     Unused padding
     `
-  expect report(text, console()).contains(expected)
+  expect report(text, linux32(), console()).contains(expected)
 }
 
 test "eight bits escape byte order only as a whole byte on both platforms" {
   big = Platform { ..win64(), byte_order: :big }
   (first, second) = each((linux32(), big), (big, linux32()))
   text = `saved record Save { whole: u8:8, low: u8:4, split: u32:8 }`
-  expect report(text, second, first).contains("    Save  low, split\n")
+  expect report(text, first, second).contains("    Save  low, split\n")
 }
 
 test "a row gives the alignments that a field has with its stated one" {
   var other = linux32()
   other.types["long_double"].footprint = Footprint { size: 16, align: 16 }
-  expect report(`saved record Save { x: long_double[2] align 8 }`, other)
+  expect report(`saved record Save { x: long_double[2] align 8 }`, linux32(), other)
     .contains("x: long_double[2] align 8  size 24 -> 32, alignment 8 -> 16\n")
 }
