@@ -1,5 +1,6 @@
 // The example platforms, and helpers for every module's tests.
 
+import ./input { BadInput }
 import ./measure { Comparison }
 import ./notation
 import ./platform { Meaning, Platform }
@@ -24,4 +25,10 @@ pub fn linux32_with(name: Str, take meaning: Meaning) -> Platform {
 
 pub fn compared(text: Str, take a: Platform, take b: Platform) -> Comparison {
   measure.compare(schema.of_saved(notation.parse(text)), a, b)
+}
+
+// Returns the line and the message with which `read` refuses the text, or "none" if it doesn't.
+pub fn mistake_in<T>(read: fn(Str) -> T fails BadInput, text: Str) -> Text {
+  _ = read(text) catch e { return "{e.line else 0}: {e.message}" }
+  "none"
 }

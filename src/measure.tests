@@ -1,4 +1,4 @@
-import ./fixtures { linux32, linux64, linux64_file, win64 }
+import ./fixtures { linux32, linux64, linux64_file, mistake_in, win64 }
 import ./notation
 import ./platform
 
@@ -59,10 +59,7 @@ test "a record that's too large for one platform is refused there" {
   }
 }
 
-fn mistake_in(text: Str) -> Text {
-  _ = layout_of(text, linux32()) catch e { return "{e.line else 0}: {e.message}" }
-  "none"
-}
+fn on_linux32(text: Str) -> Layout { layout_of(text, linux32()) }
 
 test "a bad bit-field is refused at its line, unless it isn't saved" {
   not_integer = "isn't of a signed or unsigned type of linux32"
@@ -81,7 +78,8 @@ test "a bad bit-field is refused at its line, unless it isn't saved" {
   )
 
   text = "record Inner \{ n: u8 } {shape} B \{\n n: {written} }\n"
-  expect mistake_in(text + `saved record A { b: B }`) == "2: the bit-field `n` {problem}"
+  expect mistake_in(on_linux32, text + `saved record A { b: B }`)
+    == "2: the bit-field `n` {problem}"
   expect layout_of(text + `saved record A { b: *B }`, linux32()).size == 4
 }
 
@@ -113,7 +111,7 @@ test "a stated alignment never lowers the type's own" {
 test "a bad alignment is refused at its line, unless it isn't saved" {
   number = each("0", "12", "10", "9223372036854775807", "9223372036854775808", "9".repeat(50))
   text = "record B \{\n n: u8 align {number} }\n"
-  expect mistake_in(text + `saved record A { b: B }`)
+  expect mistake_in(on_linux32, text + `saved record A { b: B }`)
     == "2: the alignment of `n` must be a power of two below 2^63, not {number}"
   expect layout_of(text + `saved record A { b: *B }`, linux32()).size == 4
 }
@@ -121,6 +119,6 @@ test "a bad alignment is refused at its line, unless it isn't saved" {
 test "an alignment is decimal, and may be as large as its record's size allows" {
   expect layout_of(`saved record A { n: u8 align 16 }`, linux32()).size == 16
   expect layout_of("saved record A \{ n: u8 align {1 << 62}, m: u8 }", linux32()).size == 1 << 62
-  expect mistake_in("saved record A \{ m: u8, n: u8 align {1 << 62} }")
+  expect mistake_in(on_linux32, "saved record A \{ m: u8, n: u8 align {1 << 62} }")
     == "1: `A` takes 2^63 bytes or more on linux32"
 }

@@ -1,7 +1,4 @@
-fn mistake_in(text: Str) -> Text {
-  _ = parse(text) catch e { return "{e.line else 0}: {e.message}" }
-  "none"
-}
+import ./fixtures { mistake_in }
 
 test "records and unions are read with their lines" {
   text = `
@@ -45,17 +42,21 @@ test "a field or a type may be named align" {
 
 test "an align with no number, or a second one, is a syntax error at its own line" {
   no_number = "2: expected a number or `:` after `align`, as in `align 8`"
-  expect mistake_in("record A \{ a: u8\n align" + each("", "\n}", ", }", "\n b: u8 }", " -8 }"))
-    == no_number
-  expect mistake_in("record A \{ a: u8 align 4\n align 4 }")
+  expect mistake_in(
+    parse,
+    "record A \{ a: u8\n align" + each("", "\n}", ", }", "\n b: u8 }", " -8 }"),
+  ) == no_number
+  expect mistake_in(parse, "record A \{ a: u8 align 4\n align 4 }")
     == "2: expected only one `align` on a field"
 }
 
 test "an alignment comes last in its field, and is decimal" {
-  expect mistake_in(`record A { a: u8 align 4[2] }`) == "1: expected a field or `}`"
-  expect mistake_in(`record A { a: u8 align 4:2 }`) == "1: expected a field or `}`"
-  expect mistake_in(`record A { a: u8, align 4 }`).starts_with("1: expected `:` after `align`")
-  expect mistake_in(`record A { a: u8 align 0x10 }`).starts_with("1: expected `:` after `x10`")
+  expect mistake_in(parse, `record A { a: u8 align 4[2] }`) == "1: expected a field or `}`"
+  expect mistake_in(parse, `record A { a: u8 align 4:2 }`) == "1: expected a field or `}`"
+  expect mistake_in(parse, `record A { a: u8, align 4 }`)
+    .starts_with("1: expected `:` after `align`")
+  expect mistake_in(parse, `record A { a: u8 align 0x10 }`)
+    .starts_with("1: expected `:` after `x10`")
 }
 
 test "an empty file and a file from Windows are read" {
@@ -68,16 +69,18 @@ test "a comment ends at a lone carriage return" {
 }
 
 test "a syntax error gives its line and what was expected" {
-  expect mistake_in(`struct A {}`) == "1: expected `record` or `union`"
-  expect mistake_in(`saved union {}`) == "1: expected the union's name"
-  expect mistake_in("record A \{\n int a;\n}") == "2: expected `:` after `int`, as in `health: int`"
-  expect mistake_in("record A \{\n a: int\n") == "3: expected a field or `}`"
-  expect mistake_in(`record A { a: 3 }`) == "1: expected a type, not `3`"
-  expect mistake_in(`record A { a: int[-1] }`) == "1: expected an array's length, in digits"
-  expect mistake_in(`record A { a: int[0x10] }`) == "1: expected `]`"
-  expect mistake_in(`record A { bits: int:-3 }`) == "1: expected a bit-field's width, in digits"
-  expect mistake_in(`record A { bits: int:3:3 }`) == "1: expected a field or `}`"
-  expect mistake_in(`record A { int:3 }`) == "1: expected a type, not `3`"
+  expect mistake_in(parse, `struct A {}`) == "1: expected `record` or `union`"
+  expect mistake_in(parse, `saved union {}`) == "1: expected the union's name"
+  expect mistake_in(parse, "record A \{\n int a;\n}")
+    == "2: expected `:` after `int`, as in `health: int`"
+  expect mistake_in(parse, "record A \{\n a: int\n") == "3: expected a field or `}`"
+  expect mistake_in(parse, `record A { a: 3 }`) == "1: expected a type, not `3`"
+  expect mistake_in(parse, `record A { a: int[-1] }`) == "1: expected an array's length, in digits"
+  expect mistake_in(parse, `record A { a: int[0x10] }`) == "1: expected `]`"
+  expect mistake_in(parse, `record A { bits: int:-3 }`)
+    == "1: expected a bit-field's width, in digits"
+  expect mistake_in(parse, `record A { bits: int:3:3 }`) == "1: expected a field or `}`"
+  expect mistake_in(parse, `record A { int:3 }`) == "1: expected a type, not `3`"
 }
 
 test "damaged text is read or refused, and never crashes" (at: u8, inserted: Text) {
@@ -102,7 +105,7 @@ test "every directive is a syntax error at its line, wherever it is" {
   word = each(directive_words)
   line = each("", " \t ") + "#{word}" + each("", " X", "\t1", "(X)", "<x.h>", "\u{a0}X")
   at = each(0..7)
-  expect mistake_in(file_with(line, at))
+  expect mistake_in(parse, file_with(line, at))
     == "{at + 1}: directives aren't supported, and `#{word}` is one"
 }
 
@@ -119,6 +122,6 @@ test "any other # starts a comment" {
     "#{word[..word.size - 1]}",
     "# Not #{word}",
   )
-  expect mistake_in(file_with(line, each(0..7))) == "none"
-  expect mistake_in("record A \{ a: u8 #{word}\n} #{word}") == "none"
+  expect mistake_in(parse, file_with(line, each(0..7))) == "none"
+  expect mistake_in(parse, "record A \{ a: u8 #{word}\n} #{word}") == "none"
 }

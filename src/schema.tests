@@ -1,11 +1,8 @@
+import ./fixtures { mistake_in }
+
 fn saved_in(text: Str) -> Schema { of_saved(notation.parse(text)) }
 
 fn names(schema: Schema) -> List<Text> { schema.records.map(record => record.name) }
-
-fn mistake_in(text: Str) -> Text {
-  _ = saved_in(text) catch BadInput(e) { return e.message }
-  "none"
-}
 
 test "a record comes after those it holds, wherever they're declared" {
   schema = saved_in(`saved record A { b: B[2][3], c: C } record B { c: C } union C { n: int }`)
@@ -40,9 +37,10 @@ test "a mistake counts only if it reaches saved data" {
     (`record B { n: int[4294967296][4294967296] }`, "the array `n` is too long"),
   )
 
-  expect mistake_in(bad + `saved record A { b: B }`) == message
-  expect mistake_in(bad + `saved record A { b: *B }`) == "none"
-  expect mistake_in(bad + `record Live { a: A, b: B } saved record A { n: int }`) == "none"
+  expect mistake_in(saved_in, bad + `saved record A { b: B }`) == "1: {message}"
+  expect mistake_in(saved_in, bad + `saved record A { b: *B }`) == "none"
+  expect mistake_in(saved_in, bad + `record Live { a: A, b: B } saved record A { n: int }`)
+    == "none"
 }
 
 test "roots can be chosen by name" {
@@ -55,13 +53,12 @@ test "a number with a leading zero is refused at its field's line, unless it isn
   number = each("01", "08", "010", "016", "00", "0".repeat(50) + "16")
   written = each("u8[N]", "u8[2][N]", "*u8[N][2]", "u32:N", "u8 align N", "u8[2] align N")
   text = "record B \{\n n:\n {written.replace("N", number)} }\n"
-  expect saved_in(text + `saved record A { b: B }`) fails BadInput { line: 2, .. }
-  expect mistake_in(text + `saved record A { b: B }`)
-    == "the {number} in `n` has a leading zero, which C would read as octal"
+  expect mistake_in(saved_in, text + `saved record A { b: B }`)
+    == "2: the {number} in `n` has a leading zero, which C would read as octal"
   expect of_roots(notation.parse(text), ["B"]) fails BadInput { line: 2, .. }
-  expect mistake_in(text + `saved record A { b: *B }`) == "none"
+  expect mistake_in(saved_in, text + `saved record A { b: *B }`) == "none"
 }
 
 test "a zero may be anywhere else in a number" {
-  expect mistake_in(`saved record A { a: u8[10][100] align 1024, b: u32:20 }`) == "none"
+  expect mistake_in(saved_in, `saved record A { a: u8[10][100] align 1024, b: u32:20 }`) == "none"
 }
