@@ -7,402 +7,14 @@ import ./findings
 import ./fixtures { compared }
 import ./layout_report
 import ./measure { Comparison, Measured }
+import ./model/random_worlds {
+  bit_field_world, capped_world, for_each_world, realigned_world, tied_world, type_count,
+}
+import ./model/world {
+  Cause, Cursor, Image, Machine, Member, Piece, Type, World, aligned, is_wide_number,
+}
 import ./platform
 import ./schema { RecordId }
-
-data Type { size: Int, align: Int, kind: Text, format: Text? = none }
-
-// The first type is the pointer. `exceptions` gives single declarations an alignment of their own.
-data Machine {
-  is_big: Bool,
-  record_align: Int,
-  rule: Text? = none,
-  types: List<Type>,
-  exceptions: Map<Cause, Int> = Map(),
-}
-
-data Member {
-  is_record: Bool,
-  target: Int,
-  lengths: List<Int>,
-  width: Int? = none,
-  align: Int? = none,
-}
-
-data Struct { is_union: Bool, is_saved: Bool, members: List<Member> }
-data World { structs: List<Struct>, a: Machine, b: Machine }
-
-const type_count = 5
-const kinds: List<Text> = ["signed", "unsigned", "float", "bytes"]
-const rules: List<Text> = ["gcc", "msvc"]
-const formats: List<Text?> = [none, none, "ieee", "vax"]
-const array_shapes: List<List<Int>> = [[], [], [], [], [], [1], [3], [2, 3]]
-
-// A pointer always fails the check, so it's rare.
-fn random_kind(edit rng: random.Rng) -> Text {
-  if rng.below(16) == 0 { "pointer" } else { kinds[rng.below(kinds.size)] }
-}
-
-fn random_type(edit rng: random.Rng, kind: Str, take format: Text?) -> Type {
-  align = 1 << rng.below(4)
-  Type { size: align * (1 + rng.below(3)), align, kind, format }
-}
-
-// The second machine differs in only a few rules, so that many worlds pass or nearly do.
-fn random_machines(edit rng: random.Rng) -> (Machine, Machine) {
-  var types: List<Type> = [random_type(edit rng, "pointer", none)]
-  for _ in 1..type_count {
-    kind = random_kind(edit rng)
-    format = formats[rng.below(formats.size)]
-    types.push(random_type(edit rng, kind, format))
-  }
-
-  a = Machine {
-    is_big: rng.below(2) == 0,
-    record_align: if rng.below(5) == 0 { 4 } else { 1 },
-    types,
-  }
-
-  var b = a
-  for _ in 0..1 + rng.below(3) {
-    at = rng.below(type_count)
-    match rng.below(10) {
-      0 => b.is_big = not b.is_big
-      1 => b.record_align = 1 << rng.below(3)
-      2 if at > 0 => b.types[at].kind = random_kind(edit rng)
-      3 if at > 0 => b.types[at].format = formats[rng.below(formats.size)]
-      4..=6 => b.types[at] = random_type(edit rng, b.types[at].kind, b.types[at].format)
-      else => b.types[at].align = (1 << rng.below(4)).gcd(b.types[at].size)
-    }
-  }
-
-  if rng.below(2) == 0 { (a, b) } else { (b, a) }
-}
-
-fn random_world(edit rng: random.Rng) -> World {
-  var structs = List<Struct>()
-  for number in 0..1 + rng.below(5) {
-    var members = List<Member>()
-    for _ in 0..1 + rng.below(4) {
-      is_record = number > 0 and rng.below(3) == 0
-      target = if is_record {
-        rng.below(number)
-      } else if rng.below(20) == 0 {
-        0
-      } else {
-        1 + rng.below(type_count - 1)
-      }
-
-      lengths = array_shapes[rng.below(array_shapes.size)]
-      members.push(Member { is_record, target, lengths })
-    }
-
-    structs.push(Struct { is_union: rng.below(4) == 0, is_saved: rng.below(2) == 0, members })
-  }
-
-  (a, b) = random_machines(edit rng)
-  World { structs, a, b }
-}
-
-// Most types keep their size and differ in alignment, so that several often compete for the blame.
-fn realigned_world(edit rng: random.Rng) -> World {
-  var world = random_world(edit rng)
-  for at in 0..type_count {
-    size = [2, 4, 4, 8, 8, 16][rng.below(6)]
-    align = max(size >> rng.below(3), 1)
-    world.a.types[at] = Type { ..world.a.types[at], size, align }
-    world.b.types[at] = Type { ..world.a.types[at], align: size }
-    if rng.below(4) == 0 { world.b.types[at].size *= 2 }
-  }
-
-  if rng.below(2) == 0 { world } else { World { ..world, a: world.b, b: world.a } }
-}
-
-// Its types are integers, and its records have runs of bit-fields among their other members.
-fn bit_field_world(edit rng: random.Rng) -> World {
-  var world = if rng.below(3) == 0 { realigned_world(edit rng) } else { random_world(edit rng) }
-  world.a.rule = rules[rng.below(2)]
-  world.b.rule = rules[rng.below(2)]
-  for at in 1..type_count {
-    if world.a.types[at].kind is not "signed" | "unsigned" { world.a.types[at].kind = "signed" }
-    if world.b.types[at].kind is not "signed" | "unsigned" { world.b.types[at].kind = "signed" }
-  }
-
-  for edit each in world.structs {
-    if each.is_union { continue }
-    for _ in 0..rng.below(8) {
-      target = 1 + rng.below(type_count - 1)
-      most = 8 * min(world.a.types[target].size, world.b.types[target].size)
-      width = [1, 8, most, 1 + rng.below(8), 1 + rng.below(most)][rng.below(5)]
-      member = Member { is_record: false, target, lengths: [], width }
-      each.members.insert(rng.below(each.members.size + 1), member)
-    }
-  }
-
-  world
-}
-
-// One machine caps its alignments, as `/Zp2` does, and each record ends with a few bit-fields.
-fn capped_world(edit rng: random.Rng) -> World {
-  var world = random_world(edit rng)
-  world.a.rule = rules[rng.below(2)]
-  world.b.rule = rules[rng.below(2)]
-  cap = 1 << rng.below(3)
-  for at in 1..type_count {
-    size = [1, 2, 4, 4, 8, 8][rng.below(6)]
-    world.a.types[at] = Type { size, align: size, kind: "unsigned" }
-    world.b.types[at] = Type { size, align: min(size, cap), kind: "unsigned" }
-    if rng.below(4) == 0 { world.b.types[at].size *= 2 }
-  }
-
-  for edit each in world.structs {
-    if each.is_union { continue }
-    for _ in 0..1 + rng.below(3) {
-      target = 1 + rng.below(type_count - 1)
-      width = 1 + rng.below([8, 8 * world.a.types[target].size][rng.below(2)])
-      each.members.push(Member { is_record: false, target, lengths: [], width })
-    }
-  }
-
-  if rng.below(2) == 0 { world } else { World { ..world, a: world.b, b: world.a } }
-}
-
-// Some members state an alignment, which may be below, between or above their type's two.
-fn stated_align_world(edit rng: random.Rng) -> World {
-  var world = match rng.below(4) {
-    0 => random_world(edit rng)
-    1 => bit_field_world(edit rng)
-    else => realigned_world(edit rng)
-  }
-
-  for edit each in world.structs {
-    for edit member in each.members {
-      if member.width is none and rng.below(3) == 0 { member.align = 1 << rng.below(6) }
-    }
-  }
-
-  world
-}
-
-// The machines differ only in that two types are aligned to 4 on the first and to 8 on the second,
-// so ties are common and nothing cancels. Each type has a twin, `type_count` places later, that's
-// aligned on both as it is on the first.
-fn tied_world(edit rng: random.Rng) -> World {
-  var world = random_world(edit rng)
-  for at, (size, align) in [(4, 4), (8, 4), (16, 4), (4, 4), (1, 1)] {
-    world.a.types[at] = Type { ..world.a.types[at], size, align }
-  }
-
-  world.a.types = world.a.types + world.a.types
-  world.b = world.a
-  for at in 1..=2 { world.b.types[at].align = 8 }
-  world
-}
-
-fn Machine.byte_order(self) -> Str {
-  if @is_big { "big" } else { "little" }
-}
-
-fn Struct.shape(self) -> Str {
-  if @is_union { "union" } else { "record" }
-}
-
-fn Machine.source(self, name: Str) -> Text {
-  var text = "platform {name}\nbyte_order {@byte_order()}\n"
-  text += "record_align {@record_align}\n"
-  if @rule is some(rule) { text += "bit_fields {rule}\n" }
-  for at, each in @types {
-    start = if at == 0 { "pointer" } else { "type t{at} {each.kind}" }
-    text += "{start} size {each.size} align {each.align}"
-    text += if each.format is some(format) { " format {format}\n" } else { "\n" }
-  }
-
-  text
-}
-
-fn Member.written(self) -> Text {
-  prefix = if @is_record { "R" } else if @target == 0 { "*R" } else { "t" }
-  if @width is some(width) { return "{prefix}{@target}:{width}" }
-  suffix = if @align is some(align) { " align {align}" } else { "" }
-  "{prefix}{@target}" + @lengths.map(length => "[{length}]").join("") + suffix
-}
-
-fn Member.count(self) -> Int {
-  var count = 1
-  for length in @lengths { count *= length }
-  count
-}
-
-// Holders come first, which isn't the order that the checker works in.
-fn World.source(self) -> Text {
-  var text = ""
-  for number, each in reverse @structs {
-    if each.is_saved { text += "saved " }
-    text += "{each.shape()} R{number} \{\n"
-    for at, member in each.members { text += "  f{at}: {member.written()}\n" }
-    text += "}\n"
-  }
-
-  text
-}
-
-// A value in memory. A record is one too, and comes before those inside it. Offsets and
-// sizes are in bits, apart from an Image's own.
-data Value { offset: Int, size: Int, kind: Text, format: Text? = none, is_bit_field: Bool = false }
-
-// `fields` has each member's offset and size, and `cursors` has the cursor before each and after
-// all.
-data Image {
-  size: Int,
-  align: Int,
-  fields: List<(Int, Int)>,
-  values: List<Value>,
-  cursors: List<Cursor> = [],
-}
-
-// The next free bit, and the unit that MSVC has open: its first bit, and its type's size and
-// alignment.
-data Cursor { bit: Int, unit: (Int, Int, Int)? = none }
-
-// What's placed: `size` and `align` are in bytes, and a bit-field has a width and a rule.
-data Piece { size: Int, align: Int, width: Int? = none, rule: Text? = none }
-
-fn World.declared_align(self, machine: Machine, cause: Cause) -> Int {
-  if machine.exceptions.get(cause) is some(align) { return align }
-  at = cause.member else return machine.record_align
-  machine.types[@structs[cause.number].members[at].target].align
-}
-
-// One of a member's items, with the alignment of the whole member. That's the least that keeps it
-// at a multiple both of its type's and of the one that it states.
-fn World.item(self, machine: Machine, number: Int, at: Int) -> Image {
-  var item = @type_image(machine, number, at)
-  stated = @structs[number].members[at].align else return item
-  while item.align % stated != 0 { item.align *= 2 }
-  item
-}
-
-fn World.type_image(self, machine: Machine, number: Int, at: Int) -> Image {
-  member = @structs[number].members[at]
-  if member.is_record { return @image(machine, member.target) }
-  scalar = machine.types[member.target]
-  value = Value {
-    offset: 0,
-    size: member.width else (8 * scalar.size),
-    kind: scalar.kind,
-    format: scalar.format,
-    is_bit_field: member.width is not none,
-  }
-
-  align = @declared_align(machine, Cause { number, member: at })
-  Image { size: scalar.size, align, fields: [], values: [value] }
-}
-
-fn aligned(offset: Int, align: Int) -> Int {
-  var next = offset
-  while next % align != 0 { next += 1 }
-  next
-}
-
-fn Cursor.free_byte(self) -> Int {
-  if @unit is some((start, size, _)) { start / 8 + size } else { aligned(@bit, 8) / 8 }
-}
-
-// Returns the piece's offset, and the cursor after it.
-fn Cursor.put(self, piece: Piece) -> (Int, Cursor) {
-  ordinary = 8 * aligned(@free_byte(), piece.align)
-  width = piece.width else return (ordinary, Cursor { bit: ordinary + 8 * piece.size })
-  if piece.rule == "gcc" {
-    var multiple = @bit
-    while multiple % (8 * piece.align) != 0 { multiple -= 1 }
-    offset = if @bit + width > multiple + 8 * piece.size {
-      multiple + 8 * piece.align
-    } else {
-      @bit
-    }
-
-    return (offset, Cursor { bit: offset + width })
-  }
-
-  if @unit is some((start, size, align))
-      and (size, align) == (piece.size, piece.align)
-      and @bit + width <= start + 8 * size {
-    return (@bit, Cursor { ..self, bit: @bit + width })
-  }
-
-  (ordinary, Cursor { bit: ordinary + width, unit: (ordinary, piece.size, piece.align) })
-}
-
-fn Member.piece(self, item: Image, machine: Machine) -> Piece {
-  rule = if @width is none { none } else { machine.rule }
-  Piece { size: item.size * @count(), align: item.align, width: @width, rule }
-}
-
-fn World.image(self, machine: Machine, number: Int) -> Image {
-  var size = 0, align = @declared_align(machine, Cause { number, member: none })
-  var fields = List<(Int, Int)>(), values = List<Value>()
-  var cursors: List<Cursor> = [Cursor { bit: 0 }]
-  for at, member in @structs[number].members {
-    item = @item(machine, number, at)
-    (offset, after) = cursors[at].put(member.piece(item, machine))
-    fields.push((offset, after.bit - offset))
-    for index in 0..member.count() {
-      for value in item.values {
-        values.push(Value { ..value, offset: offset + 8 * index * item.size + value.offset })
-      }
-    }
-
-    cursors.push(if @structs[number].is_union { Cursor { bit: 0 } } else { after })
-    size = max(size, after.free_byte())
-    align = max(align, item.align)
-  }
-
-  cursors[cursors.size - 1] = Cursor { bit: 8 * size }
-  size = aligned(size, align)
-  values.insert(0, Value { offset: 0, size: 8 * size, kind: "record" })
-  Image { size, align, fields, values, cursors }
-}
-
-// Each member, and then the record's end.
-fn World.pieces(self, machine: Machine, number: Int) -> List<Piece> {
-  var pieces = List<Piece>()
-  for at, member in @structs[number].members {
-    pieces.push(member.piece(@item(machine, number, at), machine))
-  }
-
-  pieces + [Piece { size: 0, align: @image(machine, number).align }]
-}
-
-fn World.holds(self, outer: Int, inner: Int) -> Bool {
-  outer == inner
-    or @structs[outer].members.any(member => member.is_record and @holds(member.target, inner))
-}
-
-// Apart from byte order.
-fn World.is_misread(self, number: Int) -> Bool {
-  values = @image(@a, number).values
-  values != @image(@b, number).values or values.any(value => value.kind == "pointer")
-}
-
-fn is_wide_number(size: Int, kind: Str) -> Bool {
-  size > 1 and kind is "signed" | "unsigned" | "float"
-}
-
-// Which bit of which byte holds each of a bit-field's own bits, from its least significant.
-fn Value.memory_bits(self, machine: Machine) -> List<(Int, Int)> {
-  bits = List.filled_by(@size, n => ((@offset + n) / 8, (@offset + n) % 8))
-  if machine.is_big { bits.reversed().map(((byte, bit)) => (byte, 7 - bit)) } else { bits }
-}
-
-fn World.is_reversed(self, number: Int) -> Bool {
-  @a.is_big != @b.is_big and @image(@a, number).values.any(value => {
-    if not value.is_bit_field { return is_wide_number(value.size / 8, value.kind) }
-    value.memory_bits(@a) != value.memory_bits(@b)
-  })
-}
-
-// A declaration to blame. It's the record's own alignment if `member` is none.
-data Cause { number: Int, member: Int? }
 
 // Each machine, paired with a copy that aligns just this declaration as the other machine does.
 fn World.crossed(self, cause: Cause) -> List<(Machine, Machine)> {
@@ -458,8 +70,6 @@ fn reasons(cursors: [Cursor], pieces: [Piece]) -> (Bool, Bool) {
 fn reasons_at(a: Side, b: Side, at: Int) -> (Bool, Bool) {
   reasons([a.image.cursors[at], b.image.cursors[at]], [a.pieces[at], b.pieces[at]])
 }
-
-fn Image.ends(self) -> List<Int> { @fields.map(((offset, size)) => offset + size) }
 
 // Whether giving just this declaration its other alignment changes the padding before a member, or
 // at the record's end, while the members before that stay where they are.
@@ -590,12 +200,6 @@ fn World.runs(self, number: Int) -> List<Run> {
   runs
 }
 
-// The records that reach saved data.
-fn World.checked(self) -> List<Int> {
-  numbers = List.filled_by(@structs.size, number => number)
-  numbers.filter(inner => numbers.any(outer => @structs[outer].is_saved and @holds(outer, inner)))
-}
-
 // Whether this declaration alone would raise a member, or the record's end, to its stricter
 // alignment. `record_align` counts only in a record where no member has that alignment.
 fn World.gives_align(self, cause: Cause, number: Int, at: Int) -> Bool {
@@ -665,16 +269,6 @@ fn numbers_in(comparison: Comparison) -> List<Int> {
   var numbers = List<Int>()
   for id: RecordId, _ in comparison.schema.records { numbers.push(number_of(comparison, id)) }
   numbers
-}
-
-fn for_each_world(check: fn(World)) {
-  var rng = random.new(1)
-  for _ in 0..3000 { check(random_world(edit rng)) }
-  for _ in 0..2000 { check(realigned_world(edit rng)) }
-  for _ in 0..3000 { check(bit_field_world(edit rng)) }
-  for _ in 0..3000 { check(stated_align_world(edit rng)) }
-  for _ in 0..1000 { check(tied_world(edit rng)) }
-  for _ in 0..1000 { check(capped_world(edit rng)) }
 }
 
 test "the worlds save each kind of type, and change each part of its meaning" {
