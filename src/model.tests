@@ -7,254 +7,16 @@ import ./findings
 import ./fixtures { compared }
 import ./layout_report
 import ./measure { Comparison, Measured }
+import ./model/blame {
+  Fault, Run, cascades_in, crossed, fault_of, is_always_harmful, is_in_harmless_ending,
+}
 import ./model/random_worlds {
   bit_field_world, capped_world, for_each_world, realigned_world, tied_world, type_count,
 }
-import ./model/world {
-  Cause, Cursor, Image, Machine, Member, Piece, Type, World, aligned, is_wide_number,
-}
+import ./model/reports
+import ./model/world { Cause, Image, Type, World }
 import ./platform
 import ./schema { RecordId }
-
-// Each machine, paired with a copy that aligns just this declaration as the other machine does.
-fn World.crossed(self, cause: Cause) -> List<(Machine, Machine)> {
-  [(@a, @b), (@b, @a)].map(((machine, other)) => {
-    exceptions = Map.of_pairs([(cause, @declared_align(other, cause))])
-    (machine, Machine { ..machine, exceptions })
-  })
-}
-
-// A cascade. Its first cause started it. `realigned` has the members, or the record's end, whose
-// alignment starts it or adds to it.
-data Run {
-  members: List<Int> = [],
-  resizes: Bool = false,
-  causes: List<Cause> = [],
-  realigned: List<Int> = [],
-}
-
-fn World.size_cause(self, number: Int, at: Int) -> Cause {
-  member = @structs[number].members[at]
-  if not member.is_record { return Cause { number, member: at } }
-  @runs(member.target).filter(run => run.resizes)[0].causes[0]
-}
-
-fn World.align_cause(self, number: Int, at: Int) -> Cause {
-  member = @structs[number].members[at]
-  if member.is_record { @own_align_cause(member.target) } else { Cause { number, member: at } }
-}
-
-fn World.own_align_cause(self, number: Int) -> Cause {
-  strictest = max(@image(@a, number).align, @image(@b, number).align)
-  for at in 0..@structs[number].members.size {
-    if max(@item(@a, number, at).align, @item(@b, number, at).align) == strictest {
-      return @align_cause(number, at)
-    }
-  }
-
-  Cause { number, member: none }
-}
-
-// One record on one machine.
-data Side { image: Image, pieces: List<Piece> }
-
-// Says whether the cursors would move what comes next as one of the pieces, and whether the pieces
-// would from one of the cursors. Neither counts if it doesn't move.
-fn reasons(cursors: [Cursor], pieces: [Piece]) -> (Bool, Bool) {
-  if cursors[0].put(pieces[0]).0 == cursors[1].put(pieces[1]).0 { return (false, false) }
-  by_ends = pieces.any(piece => cursors[0].put(piece).0 != cursors[1].put(piece).0)
-  by_aligns = cursors.any(cursor => cursor.put(pieces[0]).0 != cursor.put(pieces[1]).0)
-  (by_ends, by_aligns)
-}
-
-fn reasons_at(a: Side, b: Side, at: Int) -> (Bool, Bool) {
-  reasons([a.image.cursors[at], b.image.cursors[at]], [a.pieces[at], b.pieces[at]])
-}
-
-// Whether giving just this declaration its other alignment changes the padding before a member, or
-// at the record's end, while the members before that stay where they are.
-fn World.moves_alone(self, cause: Cause, number: Int, at: Int) -> Bool {
-  @crossed(cause).any(((machine, changed)) => {
-    cursor = @image(machine, number).cursors[at]
-    cursor.put(@pieces(machine, number)[at]).0 != cursor.put(@pieces(changed, number)[at]).0
-  })
-}
-
-// The nearest bit-field, at or before this place, whose rule, type size or alignment differs.
-fn nearest_differing(a: Side, b: Side, at: Int) -> Int {
-  var member = at
-  while a.pieces[member].width is none or a.pieces[member] == b.pieces[member] { member -= 1 }
-  member
-}
-
-// Whether this moves because of a bit-field, and not because the member before it did.
-fn placing_starts_at(a: Side, b: Side, at: Int) -> Bool {
-  (by_ends, by_aligns) = reasons_at(a, b, at)
-  if a.pieces[at].width is not none and by_aligns and not by_ends { return true }
-  by_ends
-    and a.pieces[at - 1].width is not none
-    and a.image.fields[at - 1] == b.image.fields[at - 1]
-}
-
-// The first thing that the group at `first` would move, from either machine's byte.
-fn first_moved_by_group(a: Side, b: Side, first: Int) -> Int? {
-  var moved = List<Int>()
-  for start in [a.image.cursors[first], b.image.cursors[first]] {
-    var cursors: List<Cursor> = [start, start], at = first
-    while a.pieces[at].width is not none {
-      (on_a, on_b) = (cursors[0].put(a.pieces[at]), cursors[1].put(b.pieces[at]))
-      if on_a.0 != on_b.0 { moved.push(at) }
-      cursors = [on_a.1, on_b.1]
-      at += 1
-    }
-
-    if reasons(cursors, [a.pieces[at], b.pieces[at]]).0 { moved.push(at) }
-  }
-
-  earliest = try moved.min()
-  for at in first..=earliest {
-    if placing_starts_at(a, b, at) { return none }
-  }
-
-  earliest
-}
-
-// Whether this member is in the group of bit-fields that ends its record, and each machine would
-// keep that group's offsets and the record's size if it placed the group as the other does.
-fn World.is_in_harmless_ending(self, number: Int, member: Int) -> Bool {
-  members = @structs[number].members
-  if members[member..].any(each => each.width is none) { return false }
-  [(@a, @b), (@b, @a)].all(((machine, other)) => {
-    (own, borrowed) = (@pieces(machine, number), @pieces(other, number))
-    var cursor = Cursor { bit: 0 }, align = machine.record_align, offsets = List<Int>()
-    for at in 0..members.size {
-      piece = if members[at..].all(each => each.width is not none) { borrowed[at] } else { own[at] }
-      (offset, after) = cursor.put(piece)
-      offsets.push(offset)
-      cursor = after
-      align = max(align, piece.align)
-    }
-
-    image = @image(machine, number)
-    offsets == image.fields.map(field => field.0)
-      and aligned(cursor.free_byte(), align) == image.size
-  })
-}
-
-fn World.runs(self, number: Int) -> List<Run> {
-  [a, b] = [@a, @b].map(on => Side { image: @image(on, number), pieces: @pieces(on, number) })
-    else panic("there are two machines")
-  members = @structs[number].members
-  var runs = List<Run>()
-  for at, member in members {
-    if a.image.fields[at] == b.image.fields[at] { continue }
-    (by_ends, by_aligns) = reasons_at(a, b, at)
-    if placing_starts_at(a, b, at) {
-      runs.push(Run { causes: [Cause { number, member: nearest_differing(a, b, at) }] })
-    } else if not by_ends {
-      runs.push(Run {})
-    }
-
-    edit run = runs[runs.size - 1]
-    run.members.push(at)
-    if member.width is not none {
-      if members[at - 1].width is none
-          and first_moved_by_group(a, b, at) is some(moved)
-          and not @is_in_harmless_ending(number, at) {
-        run.causes.push_unique(Cause { number, member: nearest_differing(a, b, moved) })
-      }
-
-      continue
-    }
-
-    if by_aligns and @moves_alone(@align_cause(number, at), number, at) {
-      run.causes.push_unique(@align_cause(number, at))
-      run.realigned.push(at)
-    }
-
-    if a.image.fields[at].1 != b.image.fields[at].1 {
-      run.causes.push_unique(@size_cause(number, at))
-    }
-  }
-
-  if a.image.size == b.image.size { return runs }
-
-  end = members.size
-  (by_ends, by_aligns) = reasons_at(a, b, end)
-  longer = if a.image.cursors[end].bit > b.image.cursors[end].bit { a.image } else { b.image }
-  furthest = longer.ends().find(longer.ends().max() else 0) else panic("a member ends there")
-  is_new = not by_ends or placing_starts_at(a, b, end)
-  if is_new { runs.push(Run {}) }
-  edit run = runs.last_where(each => is_new or each.members.has(furthest))
-    else panic("the furthest member differs")
-  run.resizes = true
-  if placing_starts_at(a, b, end) and not @is_in_harmless_ending(number, end - 1) {
-    run.causes.push(Cause { number, member: nearest_differing(a, b, end) })
-  }
-
-  if by_aligns and @moves_alone(@own_align_cause(number), number, end) {
-    run.causes.push_unique(@own_align_cause(number))
-    run.realigned.push(end)
-  }
-
-  runs
-}
-
-// Whether this declaration alone would raise a member, or the record's end, to its stricter
-// alignment. `record_align` counts only in a record where no member has that alignment.
-fn World.gives_align(self, cause: Cause, number: Int, at: Int) -> Bool {
-  if cause.member is some(member) {
-    if @structs[cause.number].members[member].is_record { return false }
-  } else if @own_align_cause(cause.number) != cause {
-    return false
-  }
-
-  stricter = max(@pieces(@a, number)[at].align, @pieces(@b, number)[at].align)
-  @crossed(cause).any(((machine, changed)) => {
-    @pieces(machine, number)[at].align < stricter and @pieces(changed, number)[at].align == stricter
-  })
-}
-
-// Whether this declaration starts or adds to a cascade in that record, gives an alignment that
-// does, or is misread there.
-fn World.harms(self, cause: Cause, number: Int) -> Bool {
-  if not @holds(number, cause.number) { return false }
-  for run in @runs(number) {
-    if run.causes.has(cause) { return true }
-    if run.realigned.any(at => @gives_align(cause, number, at)) { return true }
-  }
-
-  member = @structs[cause.number].members[cause.member else return false]
-  number == cause.number and @is_always_harmful(member)
-}
-
-fn World.is_always_harmful(self, member: Member) -> Bool {
-  if member.is_record { return false }
-  (a, b) = (@a.types[member.target], @b.types[member.target])
-  (a.size != b.size and member.width is none)
-    or a.kind != b.kind
-    or a.format != b.format
-    or a.kind == "pointer"
-}
-
-// `members` are those at fault. `affects` is in the order of the records' numbers.
-data Fault { members: List<Int>, has_raised_align: Bool, affects: List<Int> }
-
-fn World.fault(self, number: Int) -> Fault? {
-  var causes: List<Cause> = [Cause { number, member: none }]
-  for at in 0..@structs[number].members.size { causes.push(Cause { number, member: at }) }
-
-  checked = @checked()
-  harmful = causes.filter(cause => checked.any(site => @harms(cause, site)))
-  if harmful.is_empty() { return none }
-
-  sites = checked.filter(site => harmful.any(cause => @harms(cause, site)))
-  Fault {
-    members: harmful.filter_map(cause => cause.member),
-    has_raised_align: harmful[0].member is none,
-    affects: checked.filter(outer => outer != number and sites.any(site => @holds(outer, site))),
-  }
-}
 
 fn World.comparison(self, extra: Str = "") -> Comparison {
   compared(@source() + extra, platform.parse(@a.source("a")), platform.parse(@b.source("b")))
@@ -439,8 +201,8 @@ test "an ordinary field of one size is blamed only where its alignment alone mov
           }
         }
 
-        crossed = world.crossed(Cause { number, member: origin.field.map(at => Int(at)) })
-        expect crossed.any(((machine, changed)) => {
+        pairs = crossed(world, Cause { number, member: origin.field.map(at => Int(at)) })
+        expect pairs.any(((machine, changed)) => {
           world.image(machine, site).values != world.image(changed, site).values
         })
       }
@@ -456,11 +218,11 @@ test "a record's last bit-fields are blamed for their placing only if the other 
     for traced in findings.examine(comparison).cascades {
       number = number_of(comparison, traced.record)
       for trigger in traced.cascade.triggers {
-        if trigger is :placing(at) { expect not world.is_in_harmless_ending(number, at) }
+        if trigger is :placing(at) { expect not is_in_harmless_ending(world, number, at) }
       }
 
       last = world.structs[number].members.size - 1
-      if traced.cascade.fields.is_empty() and world.is_in_harmless_ending(number, last) {
+      if traced.cascade.fields.is_empty() and is_in_harmless_ending(world, number, last) {
         spared += 1
       }
     }
@@ -486,9 +248,8 @@ test "a faulty type is reported once, with the records that it affects" {
           expect world.holds(number, inner) and world.is_misread(number)
         }
 
-        is_always_harmful =
-          world.structs[inner].members.any(member => world.is_always_harmful(member))
-        if is_always_harmful and world.holds(number, inner) { expect each.affects.has(id) }
+        is_misread = world.structs[inner].members.any(member => is_always_harmful(world, member))
+        if is_misread and world.holds(number, inner) { expect each.affects.has(id) }
       }
     }
   })
@@ -516,7 +277,7 @@ test "the cascades and their origins are the model's, in its order" {
       }),
     })
 
-    modeled = numbers_in(comparison).flat_map(number => world.runs(number))
+    modeled = numbers_in(comparison).flat_map(number => cascades_in(world, number))
     expect runs == modeled.map(run => Run { ..run, realigned: [] })
   })
 }
@@ -535,7 +296,8 @@ test "the faulty types, their fields and the records that they affect are the mo
       (number_of(comparison, faulty.record), fault)
     })
 
-    expect faults == numbers_in(comparison).filter_map(number => (number, try world.fault(number)))
+    expect faults
+      == numbers_in(comparison).filter_map(number => (number, try fault_of(world, number)))
   })
 }
 
@@ -589,7 +351,7 @@ test "where nothing cancels, a field affects each record that it alone would cha
       number = number_of(comparison, id)
       for at, member in world.structs[number].members {
         if member.is_record { continue }
-        (machine, changed) = world.crossed(Cause { number, member: at })[0]
+        (machine, changed) = crossed(world, Cause { number, member: at })[0]
         for site: RecordId, _ in comparison.schema.records {
           outer = number_of(comparison, site)
           if world.image(machine, outer).values == world.image(changed, outer).values { continue }
@@ -625,239 +387,20 @@ fn squeezed(text: Str) -> List<Text> {
   text.lines().filter(line => not line.is_blank()).map(line => line.words().list().join(" "))
 }
 
-fn both(a: Str, b: Str) -> Text {
-  if a == b { a } else { "{a} -> {b}" }
-}
-
-fn bytes(count: Int) -> Text {
-  "{count} byte" + if count == 1 { "" } else { "s" }
-}
-
-fn offset_text(offset: Int, in_bits: Bool) -> Text {
-  if in_bits { "{offset / 8}:{offset % 8}" } else { "{offset / 8}" }
-}
-
-fn size_text(size: Int, in_bits: Bool) -> Text {
-  if not in_bits { return "{size / 8}" }
-  "{size} bit" + if size == 1 { "" } else { "s" }
-}
-
-fn titled(title: Str, lines: Str) -> Text {
-  if lines.is_empty() { "" } else { "{title}\n{lines}" }
-}
-
-fn Type.meaning(self) -> Text {
-  @kind + if @format is some(format) { " ({format})" } else { "" }
-}
-
-// Returns the offset and size of each run of bits that no member covers.
-fn Image.padding(self) -> List<(Int, Int)> {
-  edges = Set.of(@fields.map(field => field.0) + @ends() + [0, 8 * @size]).keys().sorted()
-  var runs = List<(Int, Int)>()
-  for at, bit in edges[..edges.size - 1] {
-    if @fields.any(((offset, size)) => offset <= bit < offset + size) { continue }
-    runs.push((bit, edges[at + 1] - bit))
-  }
-
-  runs
-}
-
-fn World.names(self, numbers: [Int]) -> Text {
-  numbers.map(n => if @structs[n].is_saved { "R{n} (saved)" } else { "R{n}" }).join(", ")
-}
-
-fn World.line(self, number: Int, member: Int?) -> Text {
-  first = 1 + @structs[number + 1..].sum(each => each.members.size + 2)
-  "line {if member is some(at) { first + 1 + at } else { first }}"
-}
-
-fn World.cause_name(self, cause: Cause) -> Text {
-  line = @line(cause.number, cause.member)
-  at = cause.member else return "the alignment of R{cause.number} ({line})"
-  "R{cause.number}.f{at} ({line})"
-}
-
-fn World.faulty_lines(self, number: Int, order: [Int]) -> Text {
-  fault = @fault(number) else return ""
-  shape = @structs[number].shape()
-  var text = "{shape} {@names([number])}\n"
-  if fault.has_raised_align {
-    text += "{@line(number, none)} (whole {shape}) "
-    text += "record_align {@a.record_align} -> {@b.record_align}\n"
-  }
-
-  for at in fault.members {
-    member = @structs[number].members[at]
-    (a, b, count) = (@a.types[member.target], @b.types[member.target], member.count())
-    var faults = List<Text>()
-    if a.kind == "pointer" or b.kind == "pointer" { faults.push("stored pointer") }
-    if a.meaning() != b.meaning() { faults.push("{a.meaning()} -> {b.meaning()}") }
-    if member.width is none {
-      if a.size != b.size { faults.push("size {a.size * count} -> {b.size * count}") }
-    } else {
-      if @a.rule != @b.rule {
-        faults.push("bit_fields {@a.rule else ""} -> {@b.rule else ""}")
-      }
-
-      if a.size != b.size { faults.push("unit {a.size} -> {b.size}") }
-    }
-
-    (on_a, on_b) = (@item(@a, number, at).align, @item(@b, number, at).align)
-    if on_a != on_b { faults.push("alignment {on_a} -> {on_b}") }
-    text += "{@line(number, at)} f{at}: {member.written()} {faults.join(", ")}\n"
-  }
-
-  if fault.affects.is_empty() { return text }
-  text + "affects {@names(order.filter(other => fault.affects.has(other)))}\n"
-}
-
-fn World.cascade_lines(self, number: Int) -> Text {
-  (a, b) = (@image(@a, number), @image(@b, number))
-  var text = ""
-  for run in @runs(number) {
-    causes = run.causes.map(cause => @cause_name(cause))
-    text += "In R{number}, started by {causes[0]}\n"
-    if causes.size > 1 { text += "and added to by {causes[1..].join(", ")}\n" }
-    text += "field offset size\n"
-    for at in run.members {
-      in_bits = @structs[number].members[at].width is not none
-      offset = both(offset_text(a.fields[at].0, in_bits), offset_text(b.fields[at].0, in_bits))
-      size = both(size_text(a.fields[at].1, in_bits), size_text(b.fields[at].1, in_bits))
-      text += "f{at} {offset} {size}\n"
-    }
-
-    if run.resizes {
-      text += "(whole {@structs[number].shape()}) {a.size} -> {b.size}\n"
-    }
-  }
-
-  text
-}
-
-fn World.reversed_members(self, number: Int) -> List<Int> {
-  var reversed = List<Int>()
-  for at, member in @structs[number].members {
-    if member.is_record or @a.is_big == @b.is_big { continue }
-    is_listed = [@a, @b].any(on => {
-      width = member.width
-        else return is_wide_number(on.types[member.target].size, on.types[member.target].kind)
-      width != 8 or @image(on, number).fields[at].0 % 8 != 0
-    })
-
-    if is_listed { reversed.push(at) }
-  }
-
-  reversed
-}
-
-fn World.byte_order_lines(self, order: [Int]) -> Text {
-  reversed = order.filter(number => not @reversed_members(number).is_empty())
-  if reversed.is_empty() { return "" }
-
-  var text = "byte_order {@a.byte_order()} -> {@b.byte_order()} "
-  text += "reverses the numbers in these fields\n"
-  for number in reversed {
-    text += "R{number} {@reversed_members(number).map(at => "f{at}").join(", ")}\n"
-  }
-
-  affected = order.filter(outer => reversed.any(inner => @holds(outer, inner)))
-  text += "affects {@names(affected)}\n"
-  unions = affected.filter(number => @structs[number].is_union)
-  if not unions.is_empty() {
-    text += "To swap these unions, a loader has to know which alternative is in use: "
-    text += "{@names(unions)}\n"
-  }
-
-  declaring = reversed.filter(number => {
-    @reversed_members(number).any(at => @structs[number].members[at].width is not none)
-  })
-
-  if declaring.is_empty() { return text }
-  text + "A loader has to move these records' bit-fields one by one: {@names(declaring)}\n"
-}
-
-fn World.padding_lines(self, number: Int) -> Text {
-  is_union = @structs[number].is_union
-  images = [@a, @b].map(on => (@image(on, number).ends(), @image(on, number).padding()))
-  var text = ""
-  for at in 0..if is_union { 1 } else { @structs[number].members.size } {
-    cells = images.map(((ends, padding)) => {
-      runs = padding.filter(((offset, _)) => is_union or offset == ends[at])
-      (offset, size) = runs.first() else return "none"
-      if offset % 8 == 0 { return "{bytes(size / 8)} at {offset / 8}" }
-      "{size_text(size, true)} at {offset_text(offset, true)}"
-    })
-
-    place = if is_union { "the largest alternative of R{number}" } else { "R{number}.f{at}" }
-    if cells.any(cell => cell != "none") { text += "{place} {cells.join(" ")}\n" }
-  }
-
-  text
-}
-
-fn World.verdict(self) -> Text {
-  saved = @structs.count(each => each.is_saved)
-  faulty = @checked().count(number => @fault(number) is not none)
-  reversed = @checked().sum(number => @reversed_members(number).size)
-  in_order = "{reversed.with_noun("field")} in the opposite byte order"
-  match (saved, faulty, reversed) {
-    (0, _, _) => "PASS: no record is marked `saved`, so nothing was checked."
-    (_, 0, 0) => "PASS: {saved.with_noun("saved record")} would read the same on both platforms."
-    (_, _, 0) => "FAIL: {faulty.with_noun("faulty type")}."
-    (_, 0, _) => "FAIL: {in_order}."
-    else => "FAIL: {faulty.with_noun("faulty type")}, and {in_order}."
-  }
-}
-
 test "check prints the model's report" {
   set_time_limit(120s)
-  padding_title = `
-    Unused padding
-    These bytes are saved with whatever was in memory. That doesn't fail the check.
-    after a b
-    `
-
   for_each_world(world => {
     comparison = world.comparison()
-    order = numbers_in(comparison)
-    expected = "Comparing a -> b. Sizes are in bytes, and offsets count from a record's start.\n"
-      + titled("Faulty types", order.map(n => world.faulty_lines(n, order)).join(""))
-      + titled("Shifted and resized fields", order.map(n => world.cascade_lines(n)).join(""))
-      + titled("Byte order", world.byte_order_lines(order))
-      + titled(padding_title, order.map(n => world.padding_lines(n)).join(""))
-      + world.verdict()
+    expected = reports.check_text(world, numbers_in(comparison))
     expect squeezed(report(comparison)) == squeezed(expected)
   })
-}
-
-fn World.layout_lines(self, number: Int) -> Text {
-  image = @image(@a, number)
-  padding = image.padding()
-  var text = "{@structs[number].shape()} R{number}: {bytes(image.size)}, aligned to {image.align}\n"
-  text += "offset size field\n"
-  for bit in Set.of((image.fields + padding).map(span => span.0)).keys().sorted() {
-    for at, (offset, size) in image.fields {
-      if offset != bit { continue }
-      member = @structs[number].members[at]
-      in_bits = member.width is not none
-      text += "{offset_text(bit, in_bits)} {size_text(size, in_bits)} f{at}: {member.written()}\n"
-    }
-
-    for (offset, size) in padding {
-      if offset != bit { continue }
-      text += "{offset_text(bit, bit % 8 != 0)} {size_text(size, bit % 8 != 0)} (padding)\n"
-    }
-  }
-
-  text
 }
 
 test "layout prints the model's fields and padding" {
   for_each_world(world => {
     comparison = world.comparison()
     if world.checked().is_empty() { return }
-    expected = "Layouts on a, {world.a.byte_order()}-endian\n"
-      + numbers_in(comparison).map(number => world.layout_lines(number)).join("")
+    expected = reports.layout_text(world, numbers_in(comparison))
     expect squeezed(layout_report.render(comparison.schema, comparison.a)) == squeezed(expected)
   })
 }
