@@ -2,26 +2,26 @@
 
 import random
 import ../findings
-import ../model/blame { Run, cascades_in, crossed, is_in_harmless_ending }
+import ../model/blame { Cascade, cascades_in, crossed, is_in_harmless_ending }
 import ../model/random_worlds { bit_field_world, capped_world, for_each_world, realigned_world }
-import ../model/world { Cause }
+import ../model/world { Origin }
 import ../schema { RecordId }
 import ./helpers { comparison_of, number_of, numbers_in }
 
 test "the cascades and their origins are the model's, in its order" {
   for_each_world(world => {
     comparison = comparison_of(world)
-    runs = findings.examine(comparison).cascades.map(traced => Run {
-      members: traced.cascade.fields.map(at => Int(at)),
+    cascades = findings.examine(comparison).cascades.map(traced => Cascade {
+      fields: traced.cascade.fields.map(at => Int(at)),
       resizes: traced.cascade.resizes_record,
-      causes: traced.origins.map(origin => Cause {
+      origins: traced.origins.map(origin => Origin {
         number: number_of(comparison, origin.record),
-        member: origin.field.map(at => Int(at)),
+        field: origin.field.map(at => Int(at)),
       }),
     })
 
     modeled = numbers_in(comparison).flat_map(number => cascades_in(world, number))
-    expect runs == modeled.map(run => Run { ..run, realigned: [] })
+    expect cascades == modeled.map(cascade => Cascade { ..cascade, aligned_at: [] })
   })
 }
 
@@ -58,10 +58,10 @@ test "a cascade is traced to reported declarations inside its record that really
         expect traced.record == origin.record or faulty.affects.has(traced.record)
 
         if origin.field is some(at) {
-          member = world.structs[number].members[at]
-          expect faulty.fields.has(at) and not member.is_record
-          (a, b) = (world.a.types[member.target], world.b.types[member.target])
-          is_ruled_apart = member.width is not none and world.a.rule != world.b.rule
+          field = world.records[number].fields[at]
+          expect faulty.fields.has(at) and not field.is_record
+          (a, b) = (world.a.types[field.target], world.b.types[field.target])
+          is_ruled_apart = field.width is not none and world.a.rule != world.b.rule
           is_realigned =
             world.item(world.a, number, at).align != world.item(world.b, number, at).align
           expect a.size != b.size or (a.align != b.align and is_realigned) or is_ruled_apart
@@ -81,15 +81,15 @@ test "an ordinary field of one size is blamed only where its alignment alone mov
       for origin in traced.origins {
         number = number_of(comparison, origin.record)
         if origin.field is some(at) {
-          if world.structs[number].members[at].width is not none { continue }
+          if world.records[number].fields[at].width is not none { continue }
           if world.item(world.a, number, at).size != world.item(world.b, number, at).size {
             continue
           }
         }
 
-        pairs = crossed(world, Cause { number, member: origin.field.map(at => Int(at)) })
-        expect pairs.any(((machine, changed)) => {
-          world.image(machine, site).values != world.image(changed, site).values
+        pairs = crossed(world, Origin { number, field: origin.field.map(at => Int(at)) })
+        expect pairs.any(((platform, changed)) => {
+          world.image(platform, site).values != world.image(changed, site).values
         })
       }
     }
@@ -107,7 +107,7 @@ test "a record's last bit-fields are blamed for their placing only if the other 
         if trigger is :placing(at) { expect not is_in_harmless_ending(world, number, at) }
       }
 
-      last = world.structs[number].members.size - 1
+      last = world.records[number].fields.size - 1
       if traced.cascade.fields.is_empty() and is_in_harmless_ending(world, number, last) {
         spared += 1
       }
@@ -124,8 +124,8 @@ test "stating the strictest alignment on every field mends all that alignment mo
     if world.a.types.map(each => each.size) != world.b.types.map(each => each.size) { continue }
     if findings.examine(comparison_of(world)).cascades.is_empty() { continue }
 
-    for edit each in world.structs {
-      for edit member in each.members { member.align = 32 }
+    for edit each in world.records {
+      for edit field in each.fields { field.align = 32 }
     }
 
     expect findings.examine(comparison_of(world)).cascades.is_empty()

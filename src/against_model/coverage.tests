@@ -8,9 +8,9 @@ import ./helpers { comparison_of }
 test "the worlds save each kind of type, and change each part of its meaning" {
   var seen = Set<Text>()
   for_each_world(world => {
-    for member in world.structs.filter(each => each.is_saved).flat_map(each => each.members) {
-      if member.is_record or member.target == 0 { continue }
-      (a, b) = (world.a.types[member.target], world.b.types[member.target])
+    for field in world.records.filter(each => each.is_saved).flat_map(each => each.fields) {
+      if field.is_record or field.target == 0 { continue }
+      (a, b) = (world.a.types[field.target], world.b.types[field.target])
       if a == b and world.a.is_big != world.b.is_big { seen.add("reversed {a.kind}") }
       if a != b and a == Type { ..b, format: a.format } { seen.add("only the format") }
       if a.kind == "pointer" and b.kind != "pointer" { seen.add("a pointer on the first") }
@@ -56,9 +56,9 @@ test "the worlds have bit-fields that pass, that start cascades and that add to 
 test "the worlds state alignments that mend a difference, narrow it and leave it" {
   var seen = Set<Text>()
   for_each_world(world => {
-    for number, each in world.structs {
-      for at, member in each.members {
-        if not each.is_saved or member.align is none { continue }
+    for number, each in world.records {
+      for at, field in each.fields {
+        if not each.is_saved or field.align is none { continue }
         own = [world.a, world.b].map(on => world.type_image(on, number, at).align)
         raised = [world.a, world.b].map(on => world.item(on, number, at).align)
         if own[0] == own[1] { continue }
@@ -70,7 +70,7 @@ test "the worlds state alignments that mend a difference, narrow it and leave it
           "narrows"
         }
 
-        seen.add("{effect} a {if member.is_record { "record" } else { "scalar" }}")
+        seen.add("{effect} a {if field.is_record { "record" } else { "scalar" }}")
       }
     }
   })

@@ -4,7 +4,7 @@ import random
 import ../findings
 import ../model/blame { Fault, crossed, fault_of, is_always_harmful }
 import ../model/random_worlds { for_each_world, tied_world, type_count }
-import ../model/world { Cause, World }
+import ../model/world { Origin, World }
 import ../schema { RecordId }
 import ./helpers { comparison_of, number_of, numbers_in }
 
@@ -14,7 +14,7 @@ test "the faulty types, their fields and the records that they affect are the mo
     comparison = comparison_of(world)
     faults = findings.examine(comparison).faulty.map(faulty => {
       fault = Fault {
-        members: faulty.fields.map(at => Int(at)),
+        fields: faulty.fields.map(at => Int(at)),
         has_raised_align: faulty.has_raised_align,
         affects: faulty.affects.map(id => number_of(comparison, id)).sorted(),
       }
@@ -44,7 +44,7 @@ test "a faulty type is reported once, with the records that it affects" {
           expect world.holds(number, inner) and world.is_misread(number)
         }
 
-        is_misread = world.structs[inner].members.any(member => is_always_harmful(world, member))
+        is_misread = world.records[inner].fields.any(field => is_always_harmful(world, field))
         if is_misread and world.holds(number, inner) { expect each.affects.has(id) }
       }
     }
@@ -61,8 +61,8 @@ test "where nothing cancels, mending what one run reports leaves nothing for the
 
     for faulty in found.faulty {
       for at in faulty.fields {
-        edit member = world.structs[number_of(comparison, faulty.record)].members[at]
-        if member.target > 0 { member.target += type_count }
+        edit field = world.records[number_of(comparison, faulty.record)].fields[at]
+        if field.target > 0 { field.target += type_count }
       }
     }
 
@@ -81,12 +81,12 @@ test "where nothing cancels, a field affects each record that it alone would cha
     faulty = findings.examine(comparison).faulty
     for id: RecordId, _ in comparison.schema.records {
       number = number_of(comparison, id)
-      for at, member in world.structs[number].members {
-        if member.is_record { continue }
-        (machine, changed) = crossed(world, Cause { number, member: at })[0]
+      for at, field in world.records[number].fields {
+        if field.is_record { continue }
+        (platform, changed) = crossed(world, Origin { number, field: at })[0]
         for site: RecordId, _ in comparison.schema.records {
           outer = number_of(comparison, site)
-          if world.image(machine, outer).values == world.image(changed, outer).values { continue }
+          if world.image(platform, outer).values == world.image(changed, outer).values { continue }
           expect faulty.any(each => {
             each.record == id and each.fields.has(at) and (site == id or each.affects.has(site))
           })

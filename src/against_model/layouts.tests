@@ -37,7 +37,7 @@ test "the check passes exactly when every saved value would read the same" {
   var passes = 0, failures = 0
   for_each_world(world => {
     var is_safe = true
-    for number, each in world.structs {
+    for number, each in world.records {
       if each.is_saved and (world.is_misread(number) or world.is_reversed(number)) {
         is_safe = false
       }

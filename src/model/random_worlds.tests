@@ -1,7 +1,7 @@
 // Draws the worlds on which the program is compared with the model.
 
 import random
-import ./world { Machine, Member, Struct, Type, World }
+import ./world { Field, Platform, Record, Type, World }
 
 pub const type_count = 5
 const kinds: List<Text> = ["signed", "unsigned", "float", "bytes"]
@@ -19,8 +19,8 @@ fn random_type(edit rng: random.Rng, kind: Str, take format: Text?) -> Type {
   Type { size: align * (1 + rng.below(3)), align, kind, format }
 }
 
-// The second machine differs in only a few rules, so that many worlds pass or nearly do.
-fn random_machines(edit rng: random.Rng) -> (Machine, Machine) {
+// The second platform differs in only a few rules, so that many worlds pass or nearly do.
+fn random_platforms(edit rng: random.Rng) -> (Platform, Platform) {
   var types: List<Type> = [random_type(edit rng, "pointer", none)]
   for _ in 1..type_count {
     kind = random_kind(edit rng)
@@ -28,7 +28,7 @@ fn random_machines(edit rng: random.Rng) -> (Machine, Machine) {
     types.push(random_type(edit rng, kind, format))
   }
 
-  a = Machine {
+  a = Platform {
     is_big: rng.below(2) == 0,
     record_align: if rng.below(5) == 0 { 4 } else { 1 },
     types,
@@ -51,9 +51,9 @@ fn random_machines(edit rng: random.Rng) -> (Machine, Machine) {
 }
 
 fn random_world(edit rng: random.Rng) -> World {
-  var structs = List<Struct>()
+  var records = List<Record>()
   for number in 0..1 + rng.below(5) {
-    var members = List<Member>()
+    var fields = List<Field>()
     for _ in 0..1 + rng.below(4) {
       is_record = number > 0 and rng.below(3) == 0
       target = if is_record {
@@ -65,14 +65,14 @@ fn random_world(edit rng: random.Rng) -> World {
       }
 
       lengths = array_shapes[rng.below(array_shapes.size)]
-      members.push(Member { is_record, target, lengths })
+      fields.push(Field { is_record, target, lengths })
     }
 
-    structs.push(Struct { is_union: rng.below(4) == 0, is_saved: rng.below(2) == 0, members })
+    records.push(Record { is_union: rng.below(4) == 0, is_saved: rng.below(2) == 0, fields })
   }
 
-  (a, b) = random_machines(edit rng)
-  World { structs, a, b }
+  (a, b) = random_platforms(edit rng)
+  World { records, a, b }
 }
 
 // Most types keep their size and differ in alignment, so that several often compete for the blame.
@@ -89,7 +89,7 @@ pub fn realigned_world(edit rng: random.Rng) -> World {
   if rng.below(2) == 0 { world } else { World { ..world, a: world.b, b: world.a } }
 }
 
-// Its types are integers, and its records have runs of bit-fields among their other members.
+// Its types are integers, and its records have runs of bit-fields among their other fields.
 pub fn bit_field_world(edit rng: random.Rng) -> World {
   var world = if rng.below(3) == 0 { realigned_world(edit rng) } else { random_world(edit rng) }
   world.a.rule = rules[rng.below(2)]
@@ -99,21 +99,21 @@ pub fn bit_field_world(edit rng: random.Rng) -> World {
     if world.b.types[at].kind is not "signed" | "unsigned" { world.b.types[at].kind = "signed" }
   }
 
-  for edit each in world.structs {
+  for edit each in world.records {
     if each.is_union { continue }
     for _ in 0..rng.below(8) {
       target = 1 + rng.below(type_count - 1)
       most = 8 * min(world.a.types[target].size, world.b.types[target].size)
       width = [1, 8, most, 1 + rng.below(8), 1 + rng.below(most)][rng.below(5)]
-      member = Member { is_record: false, target, lengths: [], width }
-      each.members.insert(rng.below(each.members.size + 1), member)
+      field = Field { is_record: false, target, lengths: [], width }
+      each.fields.insert(rng.below(each.fields.size + 1), field)
     }
   }
 
   world
 }
 
-// One machine caps its alignments, as `/Zp2` does, and each record ends with a few bit-fields.
+// One platform caps its alignments, as `/Zp2` does, and each record ends with a few bit-fields.
 pub fn capped_world(edit rng: random.Rng) -> World {
   var world = random_world(edit rng)
   world.a.rule = rules[rng.below(2)]
@@ -126,19 +126,19 @@ pub fn capped_world(edit rng: random.Rng) -> World {
     if rng.below(4) == 0 { world.b.types[at].size *= 2 }
   }
 
-  for edit each in world.structs {
+  for edit each in world.records {
     if each.is_union { continue }
     for _ in 0..1 + rng.below(3) {
       target = 1 + rng.below(type_count - 1)
       width = 1 + rng.below([8, 8 * world.a.types[target].size][rng.below(2)])
-      each.members.push(Member { is_record: false, target, lengths: [], width })
+      each.fields.push(Field { is_record: false, target, lengths: [], width })
     }
   }
 
   if rng.below(2) == 0 { world } else { World { ..world, a: world.b, b: world.a } }
 }
 
-// Some members state an alignment, which may be below, between or above their type's two.
+// Some fields state an alignment, which may be below, between or above their type's two.
 fn stated_align_world(edit rng: random.Rng) -> World {
   var world = match rng.below(4) {
     0 => random_world(edit rng)
@@ -146,16 +146,16 @@ fn stated_align_world(edit rng: random.Rng) -> World {
     else => realigned_world(edit rng)
   }
 
-  for edit each in world.structs {
-    for edit member in each.members {
-      if member.width is none and rng.below(3) == 0 { member.align = 1 << rng.below(6) }
+  for edit each in world.records {
+    for edit field in each.fields {
+      if field.width is none and rng.below(3) == 0 { field.align = 1 << rng.below(6) }
     }
   }
 
   world
 }
 
-// The machines differ only in that two types are aligned to 4 on the first and to 8 on the second,
+// The platforms differ only in that two types are aligned to 4 on the first and to 8 on the second,
 // so ties are common and nothing cancels. Each type has a twin, `type_count` places later, that's
 // aligned on both as it is on the first.
 pub fn tied_world(edit rng: random.Rng) -> World {

@@ -1,7 +1,7 @@
 // The slow model of both reports. It has their words and lines, but doesn't line up their columns.
 
 import ./blame { cascades_in, fault_of }
-import ./world { Cause, Image, Type, World, is_wide_number }
+import ./world { Image, Origin, Type, World, is_wide_number }
 
 fn both(a: Str, b: Str) -> Text {
   if a == b { a } else { "{a} -> {b}" }
@@ -28,7 +28,7 @@ fn Type.meaning(self) -> Text {
   @kind + if @format is some(format) { " ({format})" } else { "" }
 }
 
-// Returns the offset and size of each run of bits that no member covers.
+// Returns the offset and size of each run of bits that no field covers.
 fn Image.padding(self) -> List<(Int, Int)> {
   edges = Set.of(@fields.map(field => field.0) + @ends() + [0, 8 * @size]).keys().sorted()
   var runs = List<(Int, Int)>()
@@ -41,36 +41,36 @@ fn Image.padding(self) -> List<(Int, Int)> {
 }
 
 fn names_of(world: World, numbers: [Int]) -> Text {
-  numbers.map(n => if world.structs[n].is_saved { "R{n} (saved)" } else { "R{n}" }).join(", ")
+  numbers.map(n => if world.records[n].is_saved { "R{n} (saved)" } else { "R{n}" }).join(", ")
 }
 
-fn line_of(world: World, number: Int, member: Int?) -> Text {
-  first = 1 + world.structs[number + 1..].sum(each => each.members.size + 2)
-  "line {if member is some(at) { first + 1 + at } else { first }}"
+fn line_of(world: World, number: Int, field: Int?) -> Text {
+  first = 1 + world.records[number + 1..].sum(each => each.fields.size + 2)
+  "line {if field is some(at) { first + 1 + at } else { first }}"
 }
 
-fn cause_name(world: World, cause: Cause) -> Text {
-  line = line_of(world, cause.number, cause.member)
-  at = cause.member else return "the alignment of R{cause.number} ({line})"
-  "R{cause.number}.f{at} ({line})"
+fn origin_name(world: World, origin: Origin) -> Text {
+  line = line_of(world, origin.number, origin.field)
+  at = origin.field else return "the alignment of R{origin.number} ({line})"
+  "R{origin.number}.f{at} ({line})"
 }
 
 fn faulty_lines(world: World, number: Int, order: [Int]) -> Text {
   fault = fault_of(world, number) else return ""
-  shape = world.structs[number].shape()
+  shape = world.records[number].shape()
   var text = "{shape} {names_of(world, [number])}\n"
   if fault.has_raised_align {
     text += "{line_of(world, number, none)} (whole {shape}) "
     text += "record_align {world.a.record_align} -> {world.b.record_align}\n"
   }
 
-  for at in fault.members {
-    member = world.structs[number].members[at]
-    (a, b, count) = (world.a.types[member.target], world.b.types[member.target], member.count())
+  for at in fault.fields {
+    field = world.records[number].fields[at]
+    (a, b, count) = (world.a.types[field.target], world.b.types[field.target], field.count())
     var faults = List<Text>()
     if a.kind == "pointer" or b.kind == "pointer" { faults.push("stored pointer") }
     if a.meaning() != b.meaning() { faults.push("{a.meaning()} -> {b.meaning()}") }
-    if member.width is none {
+    if field.width is none {
       if a.size != b.size { faults.push("size {a.size * count} -> {b.size * count}") }
     } else {
       if world.a.rule != world.b.rule {
@@ -82,7 +82,7 @@ fn faulty_lines(world: World, number: Int, order: [Int]) -> Text {
 
     (on_a, on_b) = (world.item(world.a, number, at).align, world.item(world.b, number, at).align)
     if on_a != on_b { faults.push("alignment {on_a} -> {on_b}") }
-    text += "{line_of(world, number, at)} f{at}: {member.written()} {faults.join(", ")}\n"
+    text += "{line_of(world, number, at)} f{at}: {field.written()} {faults.join(", ")}\n"
   }
 
   if fault.affects.is_empty() { return text }
@@ -92,33 +92,33 @@ fn faulty_lines(world: World, number: Int, order: [Int]) -> Text {
 fn cascade_lines(world: World, number: Int) -> Text {
   (a, b) = (world.image(world.a, number), world.image(world.b, number))
   var text = ""
-  for run in cascades_in(world, number) {
-    causes = run.causes.map(cause => cause_name(world, cause))
-    text += "In R{number}, started by {causes[0]}\n"
-    if causes.size > 1 { text += "and added to by {causes[1..].join(", ")}\n" }
+  for cascade in cascades_in(world, number) {
+    origins = cascade.origins.map(origin => origin_name(world, origin))
+    text += "In R{number}, started by {origins[0]}\n"
+    if origins.size > 1 { text += "and added to by {origins[1..].join(", ")}\n" }
     text += "field offset size\n"
-    for at in run.members {
-      in_bits = world.structs[number].members[at].width is not none
+    for at in cascade.fields {
+      in_bits = world.records[number].fields[at].width is not none
       offset = both(offset_text(a.fields[at].0, in_bits), offset_text(b.fields[at].0, in_bits))
       size = both(size_text(a.fields[at].1, in_bits), size_text(b.fields[at].1, in_bits))
       text += "f{at} {offset} {size}\n"
     }
 
-    if run.resizes {
-      text += "(whole {world.structs[number].shape()}) {a.size} -> {b.size}\n"
+    if cascade.resizes {
+      text += "(whole {world.records[number].shape()}) {a.size} -> {b.size}\n"
     }
   }
 
   text
 }
 
-fn reversed_members(world: World, number: Int) -> List<Int> {
+fn reversed_fields(world: World, number: Int) -> List<Int> {
   var reversed = List<Int>()
-  for at, member in world.structs[number].members {
-    if member.is_record or world.a.is_big == world.b.is_big { continue }
+  for at, field in world.records[number].fields {
+    if field.is_record or world.a.is_big == world.b.is_big { continue }
     is_listed = [world.a, world.b].any(on => {
-      width = member.width
-        else return is_wide_number(on.types[member.target].size, on.types[member.target].kind)
+      width = field.width
+        else return is_wide_number(on.types[field.target].size, on.types[field.target].kind)
       width != 8 or world.image(on, number).fields[at].0 % 8 != 0
     })
 
@@ -129,25 +129,25 @@ fn reversed_members(world: World, number: Int) -> List<Int> {
 }
 
 fn byte_order_lines(world: World, order: [Int]) -> Text {
-  reversed = order.filter(number => not reversed_members(world, number).is_empty())
+  reversed = order.filter(number => not reversed_fields(world, number).is_empty())
   if reversed.is_empty() { return "" }
 
   var text = "byte_order {world.a.byte_order()} -> {world.b.byte_order()} "
   text += "reverses the numbers in these fields\n"
   for number in reversed {
-    text += "R{number} {reversed_members(world, number).map(at => "f{at}").join(", ")}\n"
+    text += "R{number} {reversed_fields(world, number).map(at => "f{at}").join(", ")}\n"
   }
 
   affected = order.filter(outer => reversed.any(inner => world.holds(outer, inner)))
   text += "affects {names_of(world, affected)}\n"
-  unions = affected.filter(number => world.structs[number].is_union)
+  unions = affected.filter(number => world.records[number].is_union)
   if not unions.is_empty() {
     text += "To swap these unions, a loader has to know which alternative is in use: "
     text += "{names_of(world, unions)}\n"
   }
 
   declaring = reversed.filter(number => {
-    reversed_members(world, number).any(at => world.structs[number].members[at].width is not none)
+    reversed_fields(world, number).any(at => world.records[number].fields[at].width is not none)
   })
 
   if declaring.is_empty() { return text }
@@ -155,12 +155,12 @@ fn byte_order_lines(world: World, order: [Int]) -> Text {
 }
 
 fn padding_lines(world: World, number: Int) -> Text {
-  is_union = world.structs[number].is_union
+  is_union = world.records[number].is_union
   images = [world.a, world.b].map(
     on => (world.image(on, number).ends(), world.image(on, number).padding())
   )
   var text = ""
-  for at in 0..if is_union { 1 } else { world.structs[number].members.size } {
+  for at in 0..if is_union { 1 } else { world.records[number].fields.size } {
     cells = images.map(((ends, padding)) => {
       runs = padding.filter(((offset, _)) => is_union or offset == ends[at])
       (offset, size) = runs.first() else return "none"
@@ -176,9 +176,9 @@ fn padding_lines(world: World, number: Int) -> Text {
 }
 
 fn verdict(world: World) -> Text {
-  saved = world.structs.count(each => each.is_saved)
+  saved = world.records.count(each => each.is_saved)
   faulty = world.checked().count(number => fault_of(world, number) is not none)
-  reversed = world.checked().sum(number => reversed_members(world, number).size)
+  reversed = world.checked().sum(number => reversed_fields(world, number).size)
   in_order = "{reversed.with_noun("field")} in the opposite byte order"
   match (saved, faulty, reversed) {
     (0, _, _) => "PASS: no record is marked `saved`, so nothing was checked."
@@ -209,14 +209,14 @@ fn layout_lines(world: World, number: Int) -> Text {
   image = world.image(world.a, number)
   padding = image.padding()
   var text =
-    "{world.structs[number].shape()} R{number}: {bytes(image.size)}, aligned to {image.align}\n"
+    "{world.records[number].shape()} R{number}: {bytes(image.size)}, aligned to {image.align}\n"
   text += "offset size field\n"
   for bit in Set.of((image.fields + padding).map(span => span.0)).keys().sorted() {
     for at, (offset, size) in image.fields {
       if offset != bit { continue }
-      member = world.structs[number].members[at]
-      in_bits = member.width is not none
-      text += "{offset_text(bit, in_bits)} {size_text(size, in_bits)} f{at}: {member.written()}\n"
+      field = world.records[number].fields[at]
+      in_bits = field.width is not none
+      text += "{offset_text(bit, in_bits)} {size_text(size, in_bits)} f{at}: {field.written()}\n"
     }
 
     for (offset, size) in padding {
@@ -228,7 +228,7 @@ fn layout_lines(world: World, number: Int) -> Text {
   text
 }
 
-// What `layout` prints for the first machine.
+// What `layout` prints for the first platform.
 pub fn layout_text(world: World, order: [Int]) -> Text {
   "Layouts on a, {world.a.byte_order()}-endian\n"
     + order.map(number => layout_lines(world, number)).join("")

@@ -1,18 +1,24 @@
 // The slow model's records and platforms, and how it lays them out. It lists every value in a
-// record at its absolute offset. Nothing in this folder calls the program's code.
+// record at its absolute offset.
+//
+// Nothing in this folder calls the program's code. Its Platform, Record, Field, Origin and Cascade
+// are the model's own versions of the program's types of those names. A record is known by its
+// number, which is its position in the World.
 
+// The program's `platform.Scalar`.
 pub data Type { size: Int, align: Int, kind: Text, format: Text? = none }
 
 // The first type is the pointer. `exceptions` gives single declarations an alignment of their own.
-pub data Machine {
+pub data Platform {
   is_big: Bool,
   record_align: Int,
   rule: Text? = none,
   types: List<Type>,
-  exceptions: Map<Cause, Int> = Map(),
+  exceptions: Map<Origin, Int> = Map(),
 }
 
-pub data Member {
+// `target` is the number of the record that it holds, or else the position of a platform's type.
+pub data Field {
   is_record: Bool,
   target: Int,
   lengths: List<Int>,
@@ -20,22 +26,23 @@ pub data Member {
   align: Int? = none,
 }
 
-pub data Struct { is_union: Bool, is_saved: Bool, members: List<Member> }
+pub data Record { is_union: Bool, is_saved: Bool, fields: List<Field> }
 
-pub data World { structs: List<Struct>, a: Machine, b: Machine }
+// All that one check is given.
+pub data World { records: List<Record>, a: Platform, b: Platform }
 
-// A declaration to blame. It's the record's own alignment if `member` is none.
-pub data Cause { number: Int, member: Int? }
+// A declaration to blame. It's the record's own alignment if `field` is none.
+pub data Origin { number: Int, field: Int? }
 
-pub fn Machine.byte_order(self) -> Str {
+pub fn Platform.byte_order(self) -> Str {
   if @is_big { "big" } else { "little" }
 }
 
-pub fn Struct.shape(self) -> Str {
+pub fn Record.shape(self) -> Str {
   if @is_union { "union" } else { "record" }
 }
 
-pub fn Machine.source(self, name: Str) -> Text {
+pub fn Platform.source(self, name: Str) -> Text {
   var text = "platform {name}\nbyte_order {@byte_order()}\n"
   text += "record_align {@record_align}\n"
   if @rule is some(rule) { text += "bit_fields {rule}\n" }
@@ -48,14 +55,14 @@ pub fn Machine.source(self, name: Str) -> Text {
   text
 }
 
-pub fn Member.written(self) -> Text {
+pub fn Field.written(self) -> Text {
   prefix = if @is_record { "R" } else if @target == 0 { "*R" } else { "t" }
   if @width is some(width) { return "{prefix}{@target}:{width}" }
   suffix = if @align is some(align) { " align {align}" } else { "" }
   "{prefix}{@target}" + @lengths.map(length => "[{length}]").join("") + suffix
 }
 
-pub fn Member.count(self) -> Int {
+pub fn Field.count(self) -> Int {
   var count = 1
   for length in @lengths { count *= length }
   count
@@ -64,10 +71,10 @@ pub fn Member.count(self) -> Int {
 // Holders come first, which isn't the order that the checker works in.
 pub fn World.source(self) -> Text {
   var text = ""
-  for number, each in reverse @structs {
+  for number, each in reverse @records {
     if each.is_saved { text += "saved " }
     text += "{each.shape()} R{number} \{\n"
-    for at, member in each.members { text += "  f{at}: {member.written()}\n" }
+    for at, field in each.fields { text += "  f{at}: {field.written()}\n" }
     text += "}\n"
   }
 
@@ -76,13 +83,13 @@ pub fn World.source(self) -> Text {
 
 pub fn World.holds(self, outer: Int, inner: Int) -> Bool {
   outer == inner
-    or @structs[outer].members.any(member => member.is_record and @holds(member.target, inner))
+    or @records[outer].fields.any(field => field.is_record and @holds(field.target, inner))
 }
 
 // The records that reach saved data.
 pub fn World.checked(self) -> List<Int> {
-  numbers = List.filled_by(@structs.size, number => number)
-  numbers.filter(inner => numbers.any(outer => @structs[outer].is_saved and @holds(outer, inner)))
+  numbers = List.filled_by(@records.size, number => number)
+  numbers.filter(inner => numbers.any(outer => @records[outer].is_saved and @holds(outer, inner)))
 }
 
 // A value in memory. A record is one too, and comes before those inside it. Offsets and
@@ -95,8 +102,8 @@ pub data Value {
   is_bit_field: Bool = false,
 }
 
-// `fields` has each member's offset and size, and `cursors` has the cursor before each and after
-// all.
+// The program's `layout.Layout`. `fields` has each field's offset and size, and `cursors` has the
+// cursor before each and after all.
 pub data Image {
   size: Int,
   align: Int,
@@ -109,37 +116,38 @@ pub data Image {
 // alignment.
 pub data Cursor { bit: Int, unit: (Int, Int, Int)? = none }
 
-// What's placed: `size` and `align` are in bytes, and a bit-field has a width and a rule.
+// What's placed, as a `layout.Member` is in the program. `size` and `align` are in bytes, and a
+// bit-field has a width and a rule.
 pub data Piece { size: Int, align: Int, width: Int? = none, rule: Text? = none }
 
-pub fn World.declared_align(self, machine: Machine, cause: Cause) -> Int {
-  if machine.exceptions.get(cause) is some(align) { return align }
-  at = cause.member else return machine.record_align
-  machine.types[@structs[cause.number].members[at].target].align
+pub fn World.declared_align(self, platform: Platform, origin: Origin) -> Int {
+  if platform.exceptions.get(origin) is some(align) { return align }
+  at = origin.field else return platform.record_align
+  platform.types[@records[origin.number].fields[at].target].align
 }
 
-// One of a member's items, with the alignment of the whole member. That's the least that keeps it
+// One of a field's items, with the alignment of the whole field. That's the least that keeps it
 // at a multiple both of its type's and of the one that it states.
-pub fn World.item(self, machine: Machine, number: Int, at: Int) -> Image {
-  var item = @type_image(machine, number, at)
-  stated = @structs[number].members[at].align else return item
+pub fn World.item(self, platform: Platform, number: Int, at: Int) -> Image {
+  var item = @type_image(platform, number, at)
+  stated = @records[number].fields[at].align else return item
   while item.align % stated != 0 { item.align *= 2 }
   item
 }
 
-pub fn World.type_image(self, machine: Machine, number: Int, at: Int) -> Image {
-  member = @structs[number].members[at]
-  if member.is_record { return @image(machine, member.target) }
-  scalar = machine.types[member.target]
+pub fn World.type_image(self, platform: Platform, number: Int, at: Int) -> Image {
+  field = @records[number].fields[at]
+  if field.is_record { return @image(platform, field.target) }
+  scalar = platform.types[field.target]
   value = Value {
     offset: 0,
-    size: member.width else (8 * scalar.size),
+    size: field.width else (8 * scalar.size),
     kind: scalar.kind,
     format: scalar.format,
-    is_bit_field: member.width is not none,
+    is_bit_field: field.width is not none,
   }
 
-  align = @declared_align(machine, Cause { number, member: at })
+  align = @declared_align(platform, Origin { number, field: at })
   Image { size: scalar.size, align, fields: [], values: [value] }
 }
 
@@ -178,26 +186,26 @@ pub fn Cursor.put(self, piece: Piece) -> (Int, Cursor) {
   (ordinary, Cursor { bit: ordinary + width, unit: (ordinary, piece.size, piece.align) })
 }
 
-fn Member.piece(self, item: Image, machine: Machine) -> Piece {
-  rule = if @width is none { none } else { machine.rule }
+fn Field.piece(self, item: Image, platform: Platform) -> Piece {
+  rule = if @width is none { none } else { platform.rule }
   Piece { size: item.size * @count(), align: item.align, width: @width, rule }
 }
 
-pub fn World.image(self, machine: Machine, number: Int) -> Image {
-  var size = 0, align = @declared_align(machine, Cause { number, member: none })
+pub fn World.image(self, platform: Platform, number: Int) -> Image {
+  var size = 0, align = @declared_align(platform, Origin { number, field: none })
   var fields = List<(Int, Int)>(), values = List<Value>()
   var cursors: List<Cursor> = [Cursor { bit: 0 }]
-  for at, member in @structs[number].members {
-    item = @item(machine, number, at)
-    (offset, after) = cursors[at].put(member.piece(item, machine))
+  for at, field in @records[number].fields {
+    item = @item(platform, number, at)
+    (offset, after) = cursors[at].put(field.piece(item, platform))
     fields.push((offset, after.bit - offset))
-    for index in 0..member.count() {
+    for index in 0..field.count() {
       for value in item.values {
         values.push(Value { ..value, offset: offset + 8 * index * item.size + value.offset })
       }
     }
 
-    cursors.push(if @structs[number].is_union { Cursor { bit: 0 } } else { after })
+    cursors.push(if @records[number].is_union { Cursor { bit: 0 } } else { after })
     size = max(size, after.free_byte())
     align = max(align, item.align)
   }
@@ -210,14 +218,14 @@ pub fn World.image(self, machine: Machine, number: Int) -> Image {
 
 pub fn Image.ends(self) -> List<Int> { @fields.map(((offset, size)) => offset + size) }
 
-// Each member, and then the record's end.
-pub fn World.pieces(self, machine: Machine, number: Int) -> List<Piece> {
+// Each field, and then the record's end.
+pub fn World.pieces(self, platform: Platform, number: Int) -> List<Piece> {
   var pieces = List<Piece>()
-  for at, member in @structs[number].members {
-    pieces.push(member.piece(@item(machine, number, at), machine))
+  for at, field in @records[number].fields {
+    pieces.push(field.piece(@item(platform, number, at), platform))
   }
 
-  pieces + [Piece { size: 0, align: @image(machine, number).align }]
+  pieces + [Piece { size: 0, align: @image(platform, number).align }]
 }
 
 // Apart from byte order.
@@ -231,9 +239,9 @@ pub fn is_wide_number(size: Int, kind: Str) -> Bool {
 }
 
 // Which bit of which byte holds each of a bit-field's own bits, from its least significant.
-fn Value.memory_bits(self, machine: Machine) -> List<(Int, Int)> {
+fn Value.memory_bits(self, platform: Platform) -> List<(Int, Int)> {
   bits = List.filled_by(@size, n => ((@offset + n) / 8, (@offset + n) % 8))
-  if machine.is_big { bits.reversed().map(((byte, bit)) => (byte, 7 - bit)) } else { bits }
+  if platform.is_big { bits.reversed().map(((byte, bit)) => (byte, 7 - bit)) } else { bits }
 }
 
 pub fn World.is_reversed(self, number: Int) -> Bool {
