@@ -89,11 +89,30 @@ pub fn realigned_world(edit rng: random.Rng) -> World {
   if rng.below(2) == 0 { world } else { World { ..world, a: world.b, b: world.a } }
 }
 
+fn draw_rules(edit rng: random.Rng, edit world: World) {
+  world.a.rule = rules[rng.below(2)]
+  world.b.rule = rules[rng.below(2)]
+}
+
+// The edge cases are one bit, one byte and the type's whole size.
+type Widths = often_narrow | with_edge_cases
+
+// It fits its type on both platforms.
+fn random_bit_field(edit rng: random.Rng, a: Platform, b: Platform, widths: Widths) -> Field {
+  target = 1 + rng.below(type_count - 1)
+  most = 8 * min(a.types[target].size, b.types[target].size)
+  width = match widths {
+    :often_narrow => 1 + rng.below([8, most][rng.below(2)])
+    :with_edge_cases => [1, 8, most, 1 + rng.below(8), 1 + rng.below(most)][rng.below(5)]
+  }
+
+  Field { is_record: false, target, lengths: [], width }
+}
+
 // Its types are integers, and its records have runs of bit-fields among their other fields.
 pub fn bit_field_world(edit rng: random.Rng) -> World {
   var world = if rng.below(3) == 0 { realigned_world(edit rng) } else { random_world(edit rng) }
-  world.a.rule = rules[rng.below(2)]
-  world.b.rule = rules[rng.below(2)]
+  draw_rules(edit rng, edit world)
   for at in 1..type_count {
     if world.a.types[at].kind is not "signed" | "unsigned" { world.a.types[at].kind = "signed" }
     if world.b.types[at].kind is not "signed" | "unsigned" { world.b.types[at].kind = "signed" }
@@ -102,10 +121,7 @@ pub fn bit_field_world(edit rng: random.Rng) -> World {
   for edit each in world.records {
     if each.is_union { continue }
     for _ in 0..rng.below(8) {
-      target = 1 + rng.below(type_count - 1)
-      most = 8 * min(world.a.types[target].size, world.b.types[target].size)
-      width = [1, 8, most, 1 + rng.below(8), 1 + rng.below(most)][rng.below(5)]
-      field = Field { is_record: false, target, lengths: [], width }
+      field = random_bit_field(edit rng, world.a, world.b, :with_edge_cases)
       each.fields.insert(rng.below(each.fields.size + 1), field)
     }
   }
@@ -116,8 +132,7 @@ pub fn bit_field_world(edit rng: random.Rng) -> World {
 // One platform caps its alignments, as `/Zp2` does, and each record ends with a few bit-fields.
 pub fn capped_world(edit rng: random.Rng) -> World {
   var world = random_world(edit rng)
-  world.a.rule = rules[rng.below(2)]
-  world.b.rule = rules[rng.below(2)]
+  draw_rules(edit rng, edit world)
   cap = 1 << rng.below(3)
   for at in 1..type_count {
     size = [1, 2, 4, 4, 8, 8][rng.below(6)]
@@ -129,9 +144,7 @@ pub fn capped_world(edit rng: random.Rng) -> World {
   for edit each in world.records {
     if each.is_union { continue }
     for _ in 0..1 + rng.below(3) {
-      target = 1 + rng.below(type_count - 1)
-      width = 1 + rng.below([8, 8 * world.a.types[target].size][rng.below(2)])
-      each.fields.push(Field { is_record: false, target, lengths: [], width })
+      each.fields.push(random_bit_field(edit rng, world.a, world.b, :often_narrow))
     }
   }
 
