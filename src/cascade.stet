@@ -69,7 +69,7 @@ spec fn free_before_field(shape: Shape, placed: Placed, at: Int) -> Int {
 }
 
 // Each ordinary field lies at the first multiple of its alignment that's free.
-pub spec fn is_packed(shape: Shape, placed: Placed) -> Bool {
+pub spec fn is_padded_as_needed(shape: Shape, placed: Placed) -> Bool {
   (fields, free_bytes) = (placed.layout.fields, placed.layout.free_bytes)
   fields.size == placed.members.size
     and free_bytes.size == placed.members.size
@@ -340,7 +340,7 @@ fn add_record_end(edit cascades: List<Cascade>, a: Placed, b: Placed, nearest: S
 
 pub fn find(shape: Shape, a: Placed, b: Placed) -> List<Cascade> {
   require a.members.size == b.members.size
-  proved require is_packed(shape, a), is_packed(shape, b)
+  proved require is_padded_as_needed(shape, a), is_padded_as_needed(shape, b)
   proved require every at, member in a.members {
     member.bit_field?.width == b.members[at].bit_field?.width
   }

@@ -91,11 +91,11 @@ fn cascade_entry(comparison: Comparison, traced: Traced) -> Text {
 
   var rows: List<List<Text>> = [["field", "offset", "size"]]
   for at in traced.cascade.fields {
-    unit = prose.field_unit(comparison.a.of(traced.record).members[at])
+    scale = prose.field_scale(comparison.a.of(traced.record).members[at])
     (on_a, on_b) = (a.fields[at], b.fields[at])
-    var offset = prose.offset(on_a, unit), size = prose.size(on_a, unit)
-    if on_a.offset != on_b.offset { offset.add(" -> {prose.offset(on_b, unit)}") }
-    if on_a.size != on_b.size { size.add(" -> {prose.size(on_b, unit)}") }
+    var offset = prose.offset(on_a, scale), size = prose.size(on_a, scale)
+    if on_a.offset != on_b.offset { offset.add(" -> {prose.offset(on_b, scale)}") }
+    if on_a.size != on_b.size { size.add(" -> {prose.size(on_b, scale)}") }
     rows.push([record.fields[at].name, offset, size])
   }
 
@@ -150,9 +150,14 @@ fn padding_at(layout: Layout, offset: BitCount) -> Span? {
 
 fn padding_cell(padding: Span?) -> Text {
   span = padding else return "none"
-  unit = prose.padding_unit(span)
-  size = if unit is :bytes { prose.byte_count(Int(span.size / 8)) } else { prose.size(span, unit) }
-  "{size} at {prose.offset(span, unit)}"
+  scale = prose.padding_scale(span)
+  size = if scale is :bytes {
+    prose.byte_count(Int(span.size / 8))
+  } else {
+    prose.size(span, scale)
+  }
+
+  "{size} at {prose.offset(span, scale)}"
 }
 
 // A row for each place where either platform pads the record.

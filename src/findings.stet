@@ -16,7 +16,9 @@ import ./trace { Origin, Traced }
 pub data FaultyType {
   record: RecordId,
   fields: List<Size>,
-  has_raised_align: Bool,  // A platform's `record_align` starts a cascade here.
+  // The alignment that a platform's `record_align` gives it starts a cascade, adds to one or ties
+  // for one. That cascade may be in this record, or in one that holds it.
+  has_raised_align: Bool,
   affects: List<RecordId>,
 }
 

@@ -46,8 +46,8 @@ pub fn bits_in(bytes: WideOffset) -> BitCount { 8 * bytes }
 
 pub fn Span.end(self) -> BitCount { @offset + @size }
 
-// How many of the spans hold this bit.
-spec fn holders(spans: [Span], bit: Int) -> Int {
+// How many of the spans cover this bit.
+spec fn cover_count(spans: [Span], bit: Int) -> Int {
   spans.count(span => span.offset <= bit < span.offset + span.size)
 }
 
@@ -112,7 +112,8 @@ pub fn array_of(item: Footprint, count: Int) -> Footprint {
 
 fn pad(edit padding: List<Span>, from: BitCount, to: BitCount) {
   claim every bit: i128 {
-    holders(padding, bit) == holders(old padding, bit) + if from <= bit < to { 1 } else { 0 }
+    cover_count(padding, bit)
+      == cover_count(old padding, bit) + if from <= bit < to { 1 } else { 0 }
   }
 
   if from < to { padding.push(Span { offset: from, size: to - from }) }
@@ -120,7 +121,7 @@ fn pad(edit padding: List<Span>, from: BitCount, to: BitCount) {
 
 // A record is aligned as strictly as its strictest field, and at least to `min_align`.
 fn strictest_align(members: [Member], min_align: Align) -> Align {
-  claim is_strictest(result, members, min_align)
+  claim is_largest_align(result, members, min_align)
   claim result % min_align == 0
   claim every member in members { result % member.align == 0 }
 
@@ -163,7 +164,8 @@ pub fn place_record(members: [Member], min_align: Align) -> Layout {
     }
 
     invariant every bit: i128 {
-      holders(fields, bit) + holders(padding, bit) == if 0 <= bit < frontier.end { 1 } else { 0 }
+      cover_count(fields, bit) + cover_count(padding, bit)
+        == if 0 <= bit < frontier.end { 1 } else { 0 }
     }
 
     offset = frontier.offset_for(member)
@@ -191,7 +193,7 @@ pub fn place_union(members: [Member], min_align: Align) -> Layout {
     invariant fields.size == at and end == furthest(members[..at].map(done => done.size))
 
     // The alternatives so far cover everything up to the end of the largest.
-    invariant every bit: i128 { (holders(fields, bit) > 0) == (0 <= bit < 8 * end) }
+    invariant every bit: i128 { (cover_count(fields, bit) > 0) == (0 <= bit < 8 * end) }
 
     fields.push(Span { offset: 0, size: bits_in(member.size) })
     end = max(end, member.size)
@@ -207,8 +209,8 @@ pub fn place_union(members: [Member], min_align: Align) -> Layout {
 // Only a union's alternatives may share a bit.
 pub spec fn covers_each_bit(layout: Layout, shape: Shape) -> Bool {
   every bit: i128 {
-    in_fields = holders(layout.fields, bit)
-    (if shape is :union { min(in_fields, 1) } else { in_fields }) + holders(layout.padding, bit)
+    in_fields = cover_count(layout.fields, bit)
+    (if shape is :union { min(in_fields, 1) } else { in_fields }) + cover_count(layout.padding, bit)
       == if 0 <= bit < 8 * layout.size { 1 } else { 0 }
   }
 }
@@ -216,7 +218,7 @@ pub spec fn covers_each_bit(layout: Layout, shape: Shape) -> Bool {
 // Everything is aligned, and no offset, size or alignment is larger than the rules make it.
 pub spec fn is_placed(layout: Layout, shape: Shape, members: [Member], min_align: Align) -> Bool {
   is_aligned(layout, members, min_align)
-    and is_strictest(layout.align, members, min_align)
+    and is_largest_align(layout.align, members, min_align)
     and 0 <= layout.size - furthest(layout.free_bytes) < layout.align
     and every at, member in members {
       match shape {
@@ -228,7 +230,7 @@ pub spec fn is_placed(layout: Layout, shape: Shape, members: [Member], min_align
     }
 }
 
-spec fn is_strictest(align: Int, members: [Member], min_align: Int) -> Bool {
+spec fn is_largest_align(align: Int, members: [Member], min_align: Int) -> Bool {
   (align == min_align or any member in members { align == member.align })
     and align >= min_align
     and every member in members { align >= member.align }

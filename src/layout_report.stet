@@ -5,24 +5,24 @@ import ./prose
 import ./layout { Span }
 import ./schema { Record, Schema }
 
-data Row { span: Span, unit: prose.Unit, label: Text }
+data Row { span: Span, scale: prose.Scale, label: Text }
 
 fn record_table(record: Record, placed: Placed) -> Text {
   var rows = List<Row>()
   for at, field in record.fields {
-    unit = prose.field_unit(placed.members[at])
-    rows.push(Row { span: placed.layout.fields[at], unit, label: "{field.name}: {field.written}" })
+    scale = prose.field_scale(placed.members[at])
+    rows.push(Row { span: placed.layout.fields[at], scale, label: "{field.name}: {field.written}" })
   }
 
   for span in placed.layout.padding {
-    rows.push(Row { span, unit: prose.padding_unit(span), label: "(padding)" })
+    rows.push(Row { span, scale: prose.padding_scale(span), label: "(padding)" })
   }
 
   rows.sort_by(row => row.span.offset)
 
   var cells: List<List<Text>> = [["offset", "size", "field"]]
   for row in rows {
-    cells.push([prose.offset(row.span, row.unit), prose.size(row.span, row.unit), row.label])
+    cells.push([prose.offset(row.span, row.scale), prose.size(row.span, row.scale), row.label])
   }
 
   size = prose.byte_count(placed.layout.size)

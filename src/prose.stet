@@ -7,29 +7,29 @@ pub fn byte_count(count: Int) -> Text {
   if count == 1 { "1 byte" } else { "{count} bytes" }
 }
 
-// How a span's offset and size are written.
-pub type Unit = bytes | bits
+// Whether a span's offset and size are written in bytes or in bits.
+pub type Scale = bytes | bits
 
-pub fn field_unit(member: Member) -> Unit {
+pub fn field_scale(member: Member) -> Scale {
   if member.bit_field is none { :bytes } else { :bits }
 }
 
 // Padding always ends at a whole byte, but it may start inside one.
-pub fn padding_unit(span: Span) -> Unit {
+pub fn padding_scale(span: Span) -> Scale {
   if span.offset % 8 == 0 { :bytes } else { :bits }
 }
 
-pub fn offset(span: Span, unit: Unit) -> Text {
+pub fn offset(span: Span, scale: Scale) -> Text {
   byte = Int(span.offset / 8)
-  match unit {
+  match scale {
     :bytes => "{byte}"
     :bits => "{byte}:{span.offset % 8}"
   }
 }
 
 // A size in bytes is a bare number.
-pub fn size(span: Span, unit: Unit) -> Text {
-  match unit {
+pub fn size(span: Span, scale: Scale) -> Text {
+  match scale {
     :bytes => "{Int(span.size / 8)}"
     :bits => if span.size == 1 { "1 bit" } else { "{span.size} bits" }
   }

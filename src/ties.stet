@@ -10,7 +10,7 @@ import ./trace { Origin, Traced }
 
 // Whether the field has the stricter of its record's two alignments.
 fn sets_align(comparison: Comparison, id: RecordId, at: Size) -> Bool {
-  claim result == is_strictest(comparison, id, at)
+  claim result == has_stricter_align(comparison, id, at)
 
   (a, b) = (comparison.a.of(id), comparison.b.of(id))
   max(a.members[at].align, b.members[at].align) == max(a.layout.align, b.layout.align)
@@ -174,7 +174,7 @@ pub fn sites_by_source(
 }
 
 // The record has this field, which on one platform is as strictly aligned as the record is on both.
-spec fn is_strictest(comparison: Comparison, id: RecordId, at: Int) -> Bool {
+spec fn has_stricter_align(comparison: Comparison, id: RecordId, at: Int) -> Bool {
   comparison.a.records.get(Int(id)) is some(a)
     and comparison.b.records.get(Int(id)) is some(b)
     and a.members.get(at) is some(on_a)
@@ -190,8 +190,10 @@ pub spec fn gives_align(comparison: Comparison, origin: Origin) -> Bool {
   match origin.field {
     some(at) => record.fields.get(at) is some(field)
       and field.element is not :record(_)
-      and is_strictest(comparison, origin.record, at)
-    none => every at in 0..record.fields.size { not is_strictest(comparison, origin.record, at) }
+      and has_stricter_align(comparison, origin.record, at)
+    none => every at in 0..record.fields.size {
+      not has_stricter_align(comparison, origin.record, at)
+    }
   }
 }
 
@@ -206,7 +208,7 @@ pub spec fn is_source(comparison: Comparison, source: RecordId, id: RecordId) ->
   record = comparison.schema.records.get(Int(id)) else return false
   (source == id and any field: Size? { gives_align(comparison, Origin { record: id, field }) })
     or any at, field in record.fields {
-      is_strictest(comparison, id, at)
+      has_stricter_align(comparison, id, at)
         and field.element is :record(held)
         and held < id
         and is_source(comparison, source, held)
@@ -217,7 +219,7 @@ pub spec fn is_source(comparison: Comparison, source: RecordId, id: RecordId) ->
 // alignment from one.
 spec fn comes_through(comparison: Comparison, id: RecordId, at: Int, source: RecordId) -> Bool {
   field = comparison.schema.records.get(Int(id))?.fields.get(at) else return false
-  is_strictest(comparison, id, at) and match field.element {
+  has_stricter_align(comparison, id, at) and match field.element {
     :record(held) => held < id and is_source(comparison, source, held)
     else => source == id
   }

@@ -168,8 +168,16 @@ fn cascades_in(comparison: Comparison, id: RecordId) -> List<Cascade> {
   shape = comparison.schema.records[id].shape
 
   // `find` relies on how both layouts were placed.
-  proof cascade.placed_is_packed(shape, comparison.a.of(id), comparison.a.platform.record_align)
-  proof cascade.placed_is_packed(shape, comparison.b.of(id), comparison.b.platform.record_align)
+  proof cascade.placed_is_padded_as_needed(
+    shape,
+    comparison.a.of(id),
+    comparison.a.platform.record_align,
+  )
+  proof cascade.placed_is_padded_as_needed(
+    shape,
+    comparison.b.of(id),
+    comparison.b.platform.record_align,
+  )
   cascade.find(shape, comparison.a.of(id), comparison.b.of(id))
 }
 

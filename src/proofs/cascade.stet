@@ -3,9 +3,9 @@
 part of cascade
 
 // A layout's offsets and size are the ones that `shift_at` works out again.
-pub proof fn placed_is_packed(shape: Shape, placed: Placed, min_align: Align) {
+pub proof fn placed_is_padded_as_needed(shape: Shape, placed: Placed, min_align: Align) {
   require layout.is_placed(placed.layout, shape, placed.members, min_align)
-  claim is_packed(shape, placed)
+  claim is_padded_as_needed(shape, placed)
 
   fields = placed.layout.fields
 

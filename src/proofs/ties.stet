@@ -90,7 +90,7 @@ pub proof fn ties_really_differ(comparison: Comparison, origin: Origin, id: Reco
     giver_really_differs(comparison, origin)
   } else {
     prove every at, field in comparison.schema.records[id].fields {
-      if is_strictest(comparison, id, at)
+      if has_stricter_align(comparison, id, at)
           and field.element is :record(held)
           and held < id
           and is_source(comparison, origin.record, held) {
