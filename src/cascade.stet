@@ -5,6 +5,10 @@ part proofs/cascade
 
 import ./layout { Align, BitCount, ByteCount, Frontier, Member, Shape }
 import ./measure { Placed }
+import ./boundary {
+  Boundary, Shift, actual_shift, after_fields, before_field, marker, member_or_end, next_offset,
+  rounded_up, shift_at,
+}
 
 // Something that differs between the platforms, and so starts a cascade or adds to it. `placing`
 // is a bit-field's rule, or its type's size or alignment.
@@ -15,49 +19,6 @@ pub data Cascade {
   fields: List<Size> = [],       // Those whose offset or size differs.
   resizes_record: Bool = false,
 }
-
-// Where the earlier fields leave off on one platform, and what comes next.
-data Boundary { earlier: Frontier, next: Member }
-
-// Why what comes next has different offsets. Neither is true if it doesn't.
-data Shift { is_carried: Bool = false, is_realigned: Bool = false }
-
-spec fn rounded_up(end: Int, align: Align) -> Int { (end + align - 1) / align * align }
-
-// The record's end is placed as an empty field would be.
-fn marker(align: Align) -> Member { Member { size: 0, align } }
-
-fn next_offset(earlier: Frontier, next: Member) -> BitCount {
-  claim if next.bit_field is none { result == 8 * rounded_up(earlier.free_byte, next.align) }
-
-  earlier.offset_for(next)
-}
-
-// Blames the earlier fields only if they would move the next one under a single platform's rules,
-// and those rules only if they would move it from a single end.
-fn shift_at(a: Boundary, b: Boundary) -> Shift {
-  // Every shift of an ordinary field has a reason, and each that's given is a real difference.
-  claim if a.next.bit_field is none and b.next.bit_field is none {
-    result.is_shifted()
-        == (rounded_up(a.earlier.free_byte, a.next.align)
-          != rounded_up(b.earlier.free_byte, b.next.align))
-      and (if result.is_carried { a.earlier.free_byte != b.earlier.free_byte })
-      and if result.is_realigned { a.next.align != b.next.align }
-  }
-
-  on_a = next_offset(a.earlier, a.next)
-  on_b = next_offset(b.earlier, b.next)
-  if on_a == on_b { return Shift {} }
-
-  with_rules_of_a = next_offset(b.earlier, a.next)
-  with_rules_of_b = next_offset(a.earlier, b.next)
-  Shift {
-    is_carried: on_a != with_rules_of_a or on_b != with_rules_of_b,
-    is_realigned: on_a != with_rules_of_b or on_b != with_rules_of_a,
-  }
-}
-
-fn Shift.is_shifted(self) -> Bool { @is_carried or @is_realigned }
 
 // The record is padded to the next multiple of its alignment, and no further.
 spec fn ends_at_its_alignment(placed: Placed) -> Bool {
@@ -85,57 +46,9 @@ pub spec fn is_padded_as_needed(shape: Shape, placed: Placed) -> Bool {
     }
 }
 
-fn frontier_after(placed: Placed, at: Size) -> Frontier {
-  Frontier {
-    end: placed.layout.fields[at].end(),
-    free_byte: placed.layout.free_bytes[at],
-    unit: placed.members[at].unit(),
-  }
-}
-
-fn member_or_end(placed: Placed, at: Size) -> Member {
-  placed.members.get(at) else marker(placed.layout.align)
-}
-
-// In a record, `at` may be one past the last field, for its end.
-fn before_field(shape: Shape, placed: Placed, at: Size) -> Boundary {
-  next = member_or_end(placed, at)
-  if shape is :union or at == 0 { return Boundary { earlier: Frontier.at_byte(0), next } }
-  Boundary { earlier: frontier_after(placed, at - 1), next }
-}
-
-fn actual_shift(shape: Shape, a: Placed, b: Placed, at: Size) -> Shift {
-  shift_at(before_field(shape, a, at), before_field(shape, b, at))
-}
-
 // Returns the first of the fields that end last.
 fn furthest_field(placed: Placed) -> Size {
   placed.layout.fields.find_min_by(span => -span.end()) else panic("a record has a field")
-}
-
-fn after_fields(placed: Placed) -> Boundary {
-  claim result.earlier.free_byte == layout.furthest(placed.layout.free_bytes)
-    and result.next == Member { size: 0, align: placed.layout.align }
-
-  free_byte = placed.layout.free_bytes.max() else panic("a record has a field")
-  Boundary { earlier: Frontier.at_byte(free_byte), next: marker(placed.layout.align) }
-}
-
-// Whether the one declaration behind an alignment would move a field, or the record's end if `at`
-// is none, were it alone aligned as on the other platform. On the looser platform it would bring
-// the stricter alignment, and on the stricter one it would leave `fallback`.
-pub fn is_moved_by_one(shape: Shape, a: Placed, b: Placed, at: Size?, fallback: Align) -> Bool {
-  (on_a, on_b) = match at {
-    some(field) => (before_field(shape, a, field), before_field(shape, b, field))
-    none => (after_fields(a), after_fields(b))
-  }
-
-  (looser, stricter) = if on_a.next.align < on_b.next.align { (on_a, on_b) } else { (on_b, on_a) }
-  looser.moves_under(stricter.next.align) or stricter.moves_under(fallback)
-}
-
-fn Boundary.moves_under(self, other: Align) -> Bool {
-  next_offset(@earlier, marker(other)) != next_offset(@earlier, @next)
 }
 
 fn is_bit_field(placed: Placed, at: Size) -> Bool { placed.members.get(at)?.bit_field is not none }

@@ -1,8 +1,9 @@
 // Follows each cascade down through nested records to the declarations that caused it.
 
+import ./boundary
 import ./cascade { Cascade, Trigger }
-import ./layout { Align }
-import ./measure { Comparison }
+import ./layout { Align, Shape }
+import ./measure { Comparison, Placed }
 import ./schema { RecordId, Schema }
 
 // A field that holds a scalar or a pointer. If `field` is none, it's the record itself, whose
@@ -105,6 +106,19 @@ fn Tracer.record_fallback(self, comparison: Comparison, record: RecordId, origin
   fallback
 }
 
+// Whether the one declaration behind an alignment would move a field, or the record's end if `at`
+// is none, were it alone aligned as on the other platform. On the looser platform it would bring
+// the stricter alignment, and on the stricter one it would leave `fallback`.
+fn is_moved_by_one(shape: Shape, a: Placed, b: Placed, at: Size?, fallback: Align) -> Bool {
+  (on_a, on_b) = match at {
+    some(field) => (boundary.before_field(shape, a, field), boundary.before_field(shape, b, field))
+    none => (boundary.after_fields(a), boundary.after_fields(b))
+  }
+
+  (looser, stricter) = if on_a.next.align < on_b.next.align { (on_a, on_b) } else { (on_b, on_a) }
+  looser.moves_under(stricter.next.align) or stricter.moves_under(fallback)
+}
+
 // An alignment is traced to one declaration. That's harmless if the others in its record would
 // bring the same padding, and it would bring none by itself.
 fn Tracer.is_harmful(self, comparison: Comparison, record: RecordId, trigger: Trigger) -> Bool {
@@ -113,11 +127,11 @@ fn Tracer.is_harmful(self, comparison: Comparison, record: RecordId, trigger: Tr
   match trigger {
     :field_size(_) | :placing(_) => true
     :field_align(at) => {
-      cascade.is_moved_by_one(shape, a, b, at, @field_fallback(comparison, record, at))
+      is_moved_by_one(shape, a, b, at, @field_fallback(comparison, record, at))
     }
     :own_align => {
       fallback = @fallback_aligns.get(record) else panic("a trigger is a real difference")
-      cascade.is_moved_by_one(shape, a, b, none, fallback)
+      is_moved_by_one(shape, a, b, none, fallback)
     }
   }
 }
