@@ -1,7 +1,11 @@
 import ./members { Sketch, bytes, placed }
 
+fn cascades_of(a: Placed, b: Placed, shape: Shape = :record) -> List<Cascade> {
+  find(shape, a, b, record_aligns: (1, 1))
+}
+
 fn between(a: [Sketch], b: [Sketch], shape: Shape = :record) -> List<Cascade> {
-  find(shape, placed(a, shape: shape), placed(b, shape: shape))
+  cascades_of(placed(a, shape: shape), placed(b, shape: shape), shape)
 }
 
 test "a wider field shifts all that follow it" {
@@ -52,7 +56,7 @@ test "an end near the largest size is compared without overflow" {
 }
 
 fn gcc_to_msvc(fields: [Sketch]) -> List<Cascade> {
-  find(:record, placed(fields, :gcc), placed(fields, :msvc))
+  cascades_of(placed(fields, :gcc), placed(fields, :msvc))
 }
 
 test "a bit-field that its placing moves starts a cascade, which the rest of its group joins" {
@@ -71,7 +75,7 @@ test "a unit that moves what follows it is blamed on its last bit-field" {
 test "a bit-field that's placed alike is passed over for the nearest that isn't" {
   a = placed([bytes(4).bits(5), bytes(4).bits(5), bytes(4).bits(5)], :msvc)
   b = placed([bytes(8, align: 4).bits(5), bytes(4).bits(5), bytes(4).bits(5)], :msvc)
-  expect find(:record, a, b)
+  expect cascades_of(a, b)
     == [Cascade { triggers: [:placing(0)], fields: [1, 2], resizes_record: true }]
 }
 
@@ -85,7 +89,7 @@ test "layouts that meet again inside a group end the cascade, and may part again
 test "a cascade ends at a bit-field that would absorb it on either platform" {
   a = placed([bytes(1), bytes(1).bits(5), bytes(8, align: 4).bits(60)], :gcc)
   b = placed([bytes(2, align: 1), bytes(1).bits(5), bytes(8).bits(60)], :gcc)
-  expect find(:record, a, b) == [
+  expect cascades_of(a, b) == [
     Cascade { triggers: [:field_size(0)], fields: [0, 1] },
     Cascade { triggers: [:placing(2), :own_align], fields: [2], resizes_record: true },
   ]
@@ -97,7 +101,7 @@ test "GCC's rule would absorb a shift from the next free bit, whatever unit MSVC
     :gcc,
   )
   b = placed([bytes(8).bits(59), bytes(4).bits(8), bytes(4).bits(32)], :msvc)
-  expect find(:record, a, b).map(cascade => (cascade.triggers[0], cascade.fields))
+  expect cascades_of(a, b).map(cascade => (cascade.triggers[0], cascade.fields))
     == [(:placing(1), [1]), (:placing(2), [2])]
 }
 
@@ -105,8 +109,8 @@ test "GCC's rule would absorb a shift from the next free bit, whatever unit MSVC
 fn triggers_after(sizes: (Int, Int), rest: [Sketch]) -> List<List<Trigger>> {
   a = placed([bytes(sizes.0, align: 1)] + rest, :gcc)
   b = placed([bytes(sizes.1, align: 1)] + rest, :msvc)
-  triggers = find(:record, a, b).map(cascade => cascade.triggers)
-  expect find(:record, b, a).map(cascade => cascade.triggers) == triggers
+  triggers = cascades_of(a, b).map(cascade => cascade.triggers)
+  expect cascades_of(b, a).map(cascade => cascade.triggers) == triggers
   triggers
 }
 
@@ -136,7 +140,7 @@ test "a later group is tried at each platform's byte, and the first thing that m
 test "a group isn't blamed for the alignment of the field after it" {
   a = placed([bytes(4), bytes(4).bits(1), bytes(8, align: 4)], :gcc)
   b = placed([bytes(8, align: 4), bytes(4).bits(1), bytes(8)], :msvc)
-  expect find(:record, a, b)[0].triggers == [:field_size(0), :field_align(2)]
+  expect cascades_of(a, b)[0].triggers == [:field_size(0), :field_align(2)]
 }
 
 test "a group doesn't add to one cascade by starting the next" {
@@ -147,14 +151,14 @@ test "a group doesn't add to one cascade by starting the next" {
 test "a resize is put down to the record's alignment if its last group is harmless" {
   a = placed([bytes(8, align: 2), bytes(4, align: 2).bits(1), bytes(4, align: 2).bits(2)], :msvc)
   b = placed([bytes(8), bytes(4).bits(1), bytes(4).bits(2)], :gcc)
-  expect find(:record, a, b) == [Cascade { triggers: [:own_align], resizes_record: true }]
-  expect find(:record, b, a) == find(:record, a, b)
+  expect cascades_of(a, b) == [Cascade { triggers: [:own_align], resizes_record: true }]
+  expect cascades_of(b, a) == cascades_of(a, b)
 }
 
 test "a last group is harmless only if it changes the record's size on neither platform" {
   // The unit would fit in GCC's padding, but without it MSVC's record would shrink.
   a = placed([bytes(8, align: 2), bytes(4, align: 2).bits(1)], :msvc)
   b = placed([bytes(8), bytes(4, align: 2).bits(1)], :gcc)
-  expect find(:record, a, b)[0].triggers == [:placing(1), :own_align]
-  expect find(:record, b, a) == find(:record, a, b)
+  expect cascades_of(a, b)[0].triggers == [:placing(1), :own_align]
+  expect cascades_of(b, a) == cascades_of(a, b)
 }

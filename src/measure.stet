@@ -7,8 +7,8 @@ import ./layout { Align, BitField, Footprint, Layout, Member, Shape }
 import ./platform { Platform, Scalar }
 import ./schema { Element, Field, Record, RecordId, Schema }
 
-// `members` has the room that each field needs, and `min_align` is the platform's `record_align`.
-pub data Placed { members: List<Member>, min_align: Align, layout: Layout }
+// `members` has the room that each field needs.
+pub data Placed { members: List<Member>, layout: Layout }
 
 // `records` is in the schema's order.
 pub data Measured { platform: Platform, records: List<Placed> }
@@ -70,7 +70,6 @@ pub spec fn is_laid_out(
   earlier: [Placed],
 ) -> Bool {
   not platform.types.has(record.name)
-    and placed.min_align == platform.record_align
     and layout.covers_each_bit(placed.layout, record.shape)
     and layout.is_placed(placed.layout, record.shape, placed.members, platform.record_align)
     and placed.members.size == record.fields.size
@@ -155,7 +154,7 @@ fn Measured.place(self, record: Record) -> Placed {
     :union => layout.place_union(members, @platform.record_align)
   }
 
-  Placed { members, min_align: @platform.record_align, layout: placed }
+  Placed { members, layout: placed }
 }
 
 pub fn measure(schema: Schema, take platform: Platform) -> Measured {

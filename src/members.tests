@@ -26,7 +26,6 @@ pub fn placed(
 
   Placed {
     members,
-    min_align: record_align,
     layout: match shape {
       :record => layout.place_record(members, record_align)
       :union => layout.place_union(members, record_align)

@@ -180,19 +180,12 @@ fn cascades_in(comparison: Comparison, id: RecordId) -> List<Cascade> {
   claim every found in result { cascade.starts_at_its_cause(found) }
 
   shape = comparison.schema.records[id].shape
+  record_aligns = (comparison.a.platform.record_align, comparison.b.platform.record_align)
 
   // `find` relies on how both layouts were placed.
-  proof cascade.placed_is_padded_as_needed(
-    shape,
-    comparison.a.of(id),
-    comparison.a.platform.record_align,
-  )
-  proof cascade.placed_is_padded_as_needed(
-    shape,
-    comparison.b.of(id),
-    comparison.b.platform.record_align,
-  )
-  cascade.find(shape, comparison.a.of(id), comparison.b.of(id))
+  proof cascade.placed_is_padded_as_needed(shape, comparison.a.of(id), record_aligns.0)
+  proof cascade.placed_is_padded_as_needed(shape, comparison.b.of(id), record_aligns.1)
+  cascade.find(shape, comparison.a.of(id), comparison.b.of(id), record_aligns)
 }
 
 fn Tracer.add(
