@@ -1,5 +1,6 @@
 // Writes the output of `savecheck check`.
 
+import ./blame
 import ./findings { FaultyType, Findings }
 import ./layout { BitCount, Layout, Span }
 import ./measure { Comparison }
@@ -34,7 +35,7 @@ fn field_faults(comparison: Comparison, id: RecordId, at: Size) -> Text {
   room_b = comparison.b.of(id).members[at]
 
   var faults = List<Text>()
-  if findings.is_pointer(a, b) { faults.push("stored pointer") }
+  if blame.is_pointer(a, b) { faults.push("stored pointer") }
   if a.meaning != b.meaning {
     faults.push(change(a.meaning.describe(), b.meaning.describe()))
   }

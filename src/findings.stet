@@ -3,12 +3,12 @@
 part proofs/findings
 
 import graph
+import ./blame { Harm }
 import ./cascade
 import ./layout { Span }
 import ./measure { Comparison, Measured }
 import ./platform { ByteOrder, Scalar }
 import ./schema { Field, RecordId, Schema }
-import ./ties
 import ./trace { Origin, Traced }
 
 // A record with declarations of its own that need attention. One that only holds such a record
@@ -34,17 +34,6 @@ pub data Findings {
 }
 
 pub fn Findings.passes(self) -> Bool { @faulty.is_empty() and @swapped.is_empty() }
-
-pub fn is_pointer(a: Scalar, b: Scalar) -> Bool {
-  a.meaning.kind is :pointer or b.meaning.kind is :pointer
-}
-
-// Whether a value is misread wherever it lies. A different alignment isn't enough, since it does
-// harm only where it starts a cascade. The same goes for the size of a bit-field's type.
-fn is_misread(field: Field, a: Scalar, b: Scalar) -> Bool {
-  is_resized = field.written.width is none and a.footprint.size != b.footprint.size
-  is_resized or a.meaning != b.meaning or is_pointer(a, b)
-}
 
 // Raw bytes have no order, and swapping a pointer wouldn't mend it.
 fn has_byte_order(scalar: Scalar) -> Bool {
@@ -141,116 +130,15 @@ fn Holders.spread(self, records: [RecordId]) -> List<RecordId> {
   reached.keys().sorted()
 }
 
-// For each declaration that's blamed for a cascade, the records that those cascades are in.
-type Blame { cascades: ProofOnly<List<Traced>>, sites: Map<Origin, List<RecordId>> }
-  claim every origin: Origin {
-    every site: RecordId {
-      is_noted(@sites, origin, site) == is_blamed(@cascades, origin, site)
-    }
+// `harms` has all the harm that this record's own declarations do.
+fn faulty_type(id: RecordId, harms: [Harm], holders: Holders) -> FaultyType {
+  at_fault = Set.of(harms.flat_map(harm => harm.fields))
+  FaultyType {
+    record: id,
+    fields: at_fault.filter_map(field => field).sorted(),
+    has_raised_align: at_fault.has(none),
+    affects: holders.spread(harms.flat_map(harm => harm.sites)).filter(other => other != id),
   }
-
-fn Blame.new(cascades: [Traced]) -> Blame {
-  claim result.cascades == cascades
-
-  var sites = Map<Origin, List<RecordId>>()
-  for at, traced in cascades {
-    for done, blamed in traced.origins {
-      invariant every origin: Origin {
-        every site: RecordId {
-          is_noted(sites, origin, site)
-            == (is_blamed(cascades[..at], origin, site)
-              or (site == traced.record and traced.origins[..done].has(origin)))
-        }
-      }
-
-      sites.get_or_insert(blamed, []).push(traced.record)
-    }
-  }
-
-  Blame { cascades: proof_only(cascades), sites }
-}
-
-// Returns the records in which a declaration's harm first shows, apart from those where it only
-// ties.
-fn harm_sites(comparison: Comparison, blame: Blame, origin: Origin) -> List<RecordId> {
-  claim every site: RecordId {
-    result.has(site) == harms_directly(comparison, blame.cascades, origin, site)
-  }
-
-  claim result.is_empty()
-    != any site: RecordId { harms_directly(comparison, blame.cascades, origin, site) }
-
-  var sites: List<RecordId> = blame.sites.get(origin) else []
-  if origin.field is some(at) {
-    field = comparison.schema.records[origin.record].fields[at]
-    if comparison.scalars(field) is some((a, b)) and is_misread(field, a, b) {
-      sites.push(origin.record)
-    }
-  }
-
-  prove if sites.size > 0 { harms_directly(comparison, blame.cascades, origin, sites[0]) }
-  sites
-}
-
-// `tied` has the records with a cascade that's due to an alignment that this one's declarations
-// give.
-fn faulty_type(
-  comparison: Comparison,
-  blame: Blame,
-  holders: Holders,
-  id: RecordId,
-  tied: [RecordId],
-) -> FaultyType? {
-  proved require identical(holders.schema, comparison.schema)
-  proved require every traced in blame.cascades { trace.is_blamed_fairly(traced, comparison) }
-  proved require every site: RecordId {
-    tied.has(site) == ties.is_source_at(comparison, blame.cascades, id, site)
-  }
-
-  claim (result is not none) == is_faulty(comparison, blame.cascades, id)
-  claim if result is some(faulty) {
-    faulty.record == id and is_described(faulty, comparison, blame.cascades)
-  }
-
-  spec cascades = blame.cascades
-  prove if tied.size > 0 { ties.is_source_at(comparison, cascades, id, tied[0]) }
-  var fields = List<Size>()
-  whole = Origin { record: id, field: none }
-  var sites = harm_sites(comparison, blame, whole)
-  has_raised_align =
-    not sites.is_empty() or (not tied.is_empty() and ties.is_giver(comparison, whole))
-  prove has_raised_align == is_at_fault(comparison, cascades, Origin { record: id, field: none })
-  for at in 0..comparison.schema.records[id].fields.size {
-    invariant every field: Size {
-      fields.has(field)
-        == (field < at and is_at_fault(comparison, cascades, Origin { record: id, field }))
-    }
-
-    invariant fields.all_distinct(field => field)
-    invariant every site: RecordId {
-      sites.has(site) == any field: Size? {
-        (field is none or (field is some(n) and n < at))
-          and harms_directly(comparison, cascades, Origin { record: id, field }, site)
-      }
-    }
-
-    origin = Origin { record: id, field: at }
-    harmed = harm_sites(comparison, blame, origin)
-    if not harmed.is_empty() or (not tied.is_empty() and ties.is_giver(comparison, origin)) {
-      fields.push(at)
-    }
-
-    sites.extend(harmed)
-  }
-
-  sites.extend(tied)
-  prove every site: RecordId {
-    sites.has(site) == is_harmed_by(comparison, cascades, id, site)
-  }
-
-  if sites.is_empty() { return none }
-  affects = holders.spread(sites).filter(other => other != id)
-  FaultyType { record: id, fields, has_raised_align, affects }
 }
 
 fn faulty_types(comparison: Comparison, cascades: [Traced], holders: Holders) -> List<FaultyType> {
@@ -258,8 +146,7 @@ fn faulty_types(comparison: Comparison, cascades: [Traced], holders: Holders) ->
   proved require every traced in cascades { trace.is_blamed_fairly(traced, comparison) }
   claim are_reported_once(result, comparison, cascades)
 
-  blame = Blame.new(cascades)
-  tied_sites = ties.sites_by_source(comparison, cascades)
+  by_record = blame.find(comparison, cascades).group_by(harm => harm.record)
   var faulty = List<FaultyType>()
   for id: RecordId, _ in comparison.schema.records {
     invariant every each in faulty { is_described(each, comparison, cascades) }
@@ -268,8 +155,7 @@ fn faulty_types(comparison: Comparison, cascades: [Traced], holders: Holders) ->
         == if Int(other) < Int(id) and is_faulty(comparison, cascades, other) { 1 } else { 0 }
     }
 
-    tied = tied_sites.get(id) else []
-    if faulty_type(comparison, blame, holders, id, tied) is some(found) { faulty.push(found) }
+    if by_record.get(id) is some(harms) { faulty.push(faulty_type(id, harms, holders)) }
   }
 
   faulty
@@ -298,7 +184,7 @@ pub spec fn reads_the_same(comparison: Comparison) -> Bool {
   keeps_its_layouts(comparison)
     and keeps_its_byte_order(comparison)
     and every record in comparison.schema.records {
-      every field in record.fields { keeps_its_values(comparison, field) }
+      every field in record.fields { blame.keeps_its_values(comparison, field) }
     }
 }
 
@@ -347,50 +233,8 @@ spec fn holds(schema: Schema, outer: RecordId, inner: Int) -> Bool {
     and is_among(record.fields, inner)
 }
 
-// The field holds scalars whose size and meaning are the same on both platforms, and aren't
-// addresses, or else it holds records. A bit-field's size is its width, whatever its type's is.
-spec fn keeps_its_values(comparison: Comparison, field: Field) -> Bool {
-  if field.element is :record(_) { return true }
-  field.element is not :pointer
-    and measure.supplied(comparison.a.platform, field.element) is some(a)
-    and measure.supplied(comparison.b.platform, field.element) is some(b)
-    and (field.written.width is not none or a.footprint.size == b.footprint.size)
-    and a.meaning == b.meaning
-    and a.meaning.kind is not :pointer
-}
-
-spec fn is_blamed(cascades: [Traced], origin: Origin, site: RecordId) -> Bool {
-  any traced in cascades { traced.record == site and traced.origins.has(origin) }
-}
-
-spec fn is_noted(sites: Map<Origin, List<RecordId>>, origin: Origin, site: RecordId) -> Bool {
-  sites.get(origin) is some(records) and records.has(site)
-}
-
-// The declaration is blamed for a cascade in `site`, or it's a field of `site` that's misread.
-spec fn harms_directly(
-  comparison: Comparison,
-  cascades: [Traced],
-  origin: Origin,
-  site: RecordId,
-) -> Bool {
-  is_blamed(cascades, origin, site)
-    or (site == origin.record
-      and comparison.schema.records.get(Int(site)) is some(record)
-      and origin.field is some(at)
-      and record.fields.get(at) is some(field)
-      and not keeps_its_values(comparison, field))
-}
-
-// It does so directly, or gives an alignment that starts or adds to a cascade in `site`.
-spec fn harms(comparison: Comparison, cascades: [Traced], origin: Origin, site: RecordId) -> Bool {
-  harms_directly(comparison, cascades, origin, site)
-    or (ties.gives_align(comparison, origin)
-      and ties.is_source_at(comparison, cascades, origin.record, site))
-}
-
 spec fn is_at_fault(comparison: Comparison, cascades: [Traced], origin: Origin) -> Bool {
-  any site: RecordId { harms(comparison, cascades, origin, site) }
+  any site: RecordId { blame.harms(comparison, cascades, origin, site) }
 }
 
 spec fn is_harmed_by(
@@ -400,7 +244,7 @@ spec fn is_harmed_by(
   site: RecordId,
 ) -> Bool {
   any field: Size? {
-    harms(comparison, cascades, Origin { record: id, field }, site)
+    blame.harms(comparison, cascades, Origin { record: id, field }, site)
   }
 }
 

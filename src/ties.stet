@@ -17,7 +17,7 @@ fn sets_align(comparison: Comparison, id: RecordId, at: Size) -> Bool {
 }
 
 // Whether this declaration gives its own record the stricter alignment.
-pub fn is_giver(comparison: Comparison, origin: Origin) -> Bool {
+fn is_giver(comparison: Comparison, origin: Origin) -> Bool {
   claim result == gives_align(comparison, origin)
 
   fields = comparison.schema.records[origin.record].fields
@@ -30,6 +30,21 @@ pub fn is_giver(comparison: Comparison, origin: Origin) -> Bool {
   }
 
   true
+}
+
+// The record's own declarations that give it the stricter alignment.
+pub fn own_givers(comparison: Comparison, id: RecordId) -> List<Size?> {
+  claim every field: Size? {
+    result.has(field) == gives_align(comparison, Origin { record: id, field })
+  }
+
+  var givers = List<Size?>()
+  for at in 0..comparison.schema.records[id].fields.size {
+    if is_giver(comparison, Origin { record: id, field: at }) { givers.push(at) }
+  }
+
+  if is_giver(comparison, Origin { record: id, field: none }) { givers.push(none) }
+  givers
 }
 
 // For each record, where to look next for its sources. It's among its own steps if it's one itself.

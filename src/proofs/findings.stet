@@ -53,7 +53,7 @@ proof fn no_fault_means_no_change(
   require trace.is_traced(cascades, comparison), are_reported_once(faulty, comparison, cascades)
   claim faulty.is_empty()
     == (keeps_its_layouts(comparison) and every record in comparison.schema.records {
-      every field in record.fields { keeps_its_values(comparison, field) }
+      every field in record.fields { blame.keeps_its_values(comparison, field) }
     })
 
   no_cascade_means_no_shift(comparison, cascades)
@@ -61,12 +61,12 @@ proof fn no_fault_means_no_change(
     prove is_faulty(comparison, cascades, first.record)
   } else {
     if cascades.first() is some(traced) {
-      prove harms(comparison, cascades, traced.origins[0], traced.record)
+      prove blame.harms(comparison, cascades, traced.origins[0], traced.record)
       prove is_harmed_by(comparison, cascades, traced.origins[0].record, traced.record)
     }
 
     prove every id, record in comparison.schema.records {
-      every at, field in record.fields { keeps_its_values(comparison, field) }
+      every at, field in record.fields { blame.keeps_its_values(comparison, field) }
     } by {
       origin = Origin { record: RecordId(id), field: at }
       prove not is_harmed_by(comparison, cascades, origin.record, origin.record)
