@@ -2,10 +2,11 @@
 // lies, if a cascade names it, or if it gives an alignment that starts a cascade or adds to one.
 
 import ./measure { Comparison }
+import ./origin { Origin }
 import ./platform { Scalar }
 import ./schema { Field, RecordId }
 import ./ties
-import ./trace { Origin, Traced }
+import ./trace { Traced }
 
 // Each of these declarations of `record` does harm that first shows in each of the `sites`. As in
 // an Origin, a field of none is the record's own alignment. They're lists because thousands of

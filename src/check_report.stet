@@ -4,9 +4,10 @@ import ./blame
 import ./findings { FaultyType, Findings }
 import ./layout { BitCount, Layout, Span }
 import ./measure { Comparison }
+import ./origin { Origin }
 import ./prose
 import ./schema { Record, RecordId }
-import ./trace { Origin, Traced }
+import ./trace { Traced }
 
 // A value on both platforms, which is written once if it's the same.
 fn change<T: Equal + Shown>(a: T, b: T) -> Text {

@@ -7,9 +7,10 @@ import ./blame { Harm }
 import ./cascade
 import ./layout { Span }
 import ./measure { Comparison, Measured }
+import ./origin { Origin }
 import ./platform { ByteOrder, Scalar }
 import ./schema { Field, RecordId, Schema }
-import ./trace { Origin, Traced }
+import ./trace { Traced }
 
 // A record with declarations of its own that need attention. One that only holds such a record
 // isn't faulty, and is among those that it `affects`.

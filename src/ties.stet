@@ -5,8 +5,9 @@ part proofs/ties
 
 import graph
 import ./measure { Comparison }
+import ./origin { Origin, is_suspect }
 import ./schema { RecordId }
-import ./trace { Origin, Traced }
+import ./trace { Traced }
 
 // Whether the field has the stricter of its record's two alignments.
 fn sets_align(comparison: Comparison, id: RecordId, at: Size) -> Bool {

@@ -83,7 +83,7 @@ proof fn sources_come_through_fields(comparison: Comparison, id: RecordId, sourc
 pub proof fn ties_really_differ(comparison: Comparison, origin: Origin, id: RecordId) {
   require trace.is_realigned_in(comparison, id, id)
   require is_source(comparison, origin.record, id), gives_align(comparison, origin)
-  claim trace.is_suspect(comparison, origin, id)
+  claim is_suspect(comparison, origin, id)
   decreases Int(id)
 
   if origin.record == id {
@@ -94,7 +94,7 @@ pub proof fn ties_really_differ(comparison: Comparison, origin: Origin, id: Reco
           and field.element is :record(held)
           and held < id
           and is_source(comparison, origin.record, held) {
-        trace.is_suspect(comparison, origin, id)
+        is_suspect(comparison, origin, id)
       }
     } by {
       if field.element is :record(held) {
@@ -110,5 +110,5 @@ pub proof fn ties_really_differ(comparison: Comparison, origin: Origin, id: Reco
 proof fn giver_really_differs(comparison: Comparison, origin: Origin) {
   require trace.is_realigned_in(comparison, origin.record, origin.record),
     gives_align(comparison, origin)
-  claim trace.is_suspect(comparison, origin, origin.record)
+  claim is_suspect(comparison, origin, origin.record)
 }
