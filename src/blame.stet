@@ -1,11 +1,11 @@
 // Decides which declarations are at fault, and where. One is at fault if it's misread wherever it
 // lies, if a cascade names it, or if it gives an alignment that starts a cascade or adds to one.
 
+import ./alignment { Alignments }
 import ./measure { Comparison }
 import ./origin { Origin }
 import ./platform { Scalar }
 import ./schema { Field, RecordId }
-import ./ties
 import ./trace { Traced }
 
 // Each of these declarations of `record` does harm that first shows in each of the `sites`. As in
@@ -14,15 +14,16 @@ import ./trace { Traced }
 pub data Harm { record: RecordId, fields: List<Size?>, sites: List<RecordId> }
   where fields.size > 0 and sites.size > 0
 
-pub fn find(comparison: Comparison, cascades: [Traced]) -> List<Harm> {
-  proved require every traced in cascades { trace.is_blamed_fairly(traced, comparison) }
+pub fn find(alignments: Alignments, cascades: [Traced]) -> List<Harm> {
   claim every origin: Origin {
     every site: RecordId {
-      is_listed(result, origin, site) == harms(comparison, cascades, origin, site)
+      is_listed(result, origin, site) == harms(alignments.comparison, cascades, origin, site)
     }
   }
 
-  misread_fields(comparison) + named_origins(cascades) + harmful_givers(comparison, cascades)
+  misread_fields(alignments.comparison)
+    + named_origins(cascades)
+    + harmful_givers(alignments, cascades)
 }
 
 pub fn is_pointer(a: Scalar, b: Scalar) -> Bool {
@@ -86,16 +87,31 @@ fn named_origins(cascades: [Traced]) -> List<Harm> {
   }))
 }
 
-fn harmful_givers(comparison: Comparison, cascades: [Traced]) -> List<Harm> {
-  proved require every traced in cascades { trace.is_blamed_fairly(traced, comparison) }
+fn harmful_givers(alignments: Alignments, cascades: [Traced]) -> List<Harm> {
   claim every origin: Origin {
     every site: RecordId {
-      is_listed(result, origin, site) == is_harmful_giver(comparison, cascades, origin, site)
+      is_listed(result, origin, site)
+        == is_harmful_giver(alignments.comparison, cascades, origin, site)
     }
   }
 
-  ties.sites_by_source(comparison, cascades).map((record, sites) => {
-    Harm { record, fields: ties.own_givers(comparison, record), sites }
+  // A site is searched once, however many cascades it has.
+  var aligns_by_site = Map<RecordId, List<RecordId>>()
+  for traced in cascades {
+    aligns_by_site.get_or_insert(traced.record, []).extend(traced.harmful_aligns)
+  }
+
+  var sites_by_declarer = Map<RecordId, List<RecordId>>()
+  for site, records in aligns_by_site {
+    for declarer in alignments.declarers(records) {
+      sites_by_declarer.get_or_insert(declarer, []).push(site)
+    }
+  }
+
+  sites_by_declarer.map((record, sites) => Harm {
+    record,
+    fields: alignments.own_givers(record),
+    sites,
   })
 }
 
@@ -135,8 +151,10 @@ spec fn is_harmful_giver(
   origin: Origin,
   site: RecordId,
 ) -> Bool {
-  ties.gives_align(comparison, origin)
-    and ties.is_source_at(comparison, cascades, origin.record, site)
+  any traced in cascades {
+    traced.record == site
+      and any record in traced.harmful_aligns { alignment.is_giver(comparison, origin, record) }
+  }
 }
 
 pub spec fn harms(

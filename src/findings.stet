@@ -3,6 +3,7 @@
 part proofs/findings
 
 import graph
+import ./alignment { Alignments }
 import ./blame { Harm }
 import ./cascade
 import ./layout { Span }
@@ -142,14 +143,15 @@ fn faulty_type(id: RecordId, harms: [Harm], holders: Holders) -> FaultyType {
   }
 }
 
-fn faulty_types(comparison: Comparison, cascades: [Traced], holders: Holders) -> List<FaultyType> {
+fn faulty_types(alignments: Alignments, cascades: [Traced], holders: Holders) -> List<FaultyType> {
+  spec comparison = alignments.comparison
   proved require identical(holders.schema, comparison.schema)
   proved require every traced in cascades { trace.is_blamed_fairly(traced, comparison) }
   claim are_reported_once(result, comparison, cascades)
 
-  by_record = blame.find(comparison, cascades).group_by(harm => harm.record)
+  by_record = blame.find(alignments, cascades).group_by(harm => harm.record)
   var faulty = List<FaultyType>()
-  for id: RecordId, _ in comparison.schema.records {
+  for id: RecordId, _ in alignments.comparison.schema.records {
     invariant every each in faulty { is_described(each, comparison, cascades) }
     invariant every other: RecordId {
       faulty.count(each => each.record == other)
@@ -168,9 +170,10 @@ pub fn examine(comparison: Comparison) -> Findings {
   claim are_reported_once(result.faulty, comparison, result.cascades)
 
   holders = Holders.new(comparison)
-  cascades = trace.trace(comparison)
+  alignments = Alignments.new(comparison)
+  cascades = trace.trace(alignments)
   swapped = swapped_fields(comparison)
-  faulty = faulty_types(comparison, cascades, holders)
+  faulty = faulty_types(alignments, cascades, holders)
   proof no_fault_means_no_change(comparison, cascades, faulty)
   Findings {
     faulty,

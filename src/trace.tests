@@ -4,7 +4,7 @@ import ./platform { Platform }
 // Each cascade, as its record and its origins.
 fn traces(text: Str, take other: Platform = linux64()) -> List<Text> {
   comparison = compared(text, linux32(), other)
-  trace(comparison).map(traced => {
+  trace(Alignments.new(comparison)).map(traced => {
     origins = traced.origins.map(origin => {
       record = comparison.schema.records[origin.record]
       if origin.field is some(at) { "{record.name}.{record.fields[at].name}" } else { record.name }
