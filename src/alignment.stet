@@ -22,13 +22,20 @@ data Givers {
 }
 
 // The givers of each record that the platforms align differently.
-pub type Alignments { pub readonly comparison: read Comparison, givers: Map<RecordId, Givers> }
-  claim are_all_givers(@givers, @comparison)
+pub type Alignments {
+  pub readonly comparison: read Comparison,
+  givers: SideTable<RecordId, Givers?>,
+}
+  claim are_all_givers(@givers.items, @comparison)
 
 pub fn Alignments.new(comparison: Comparison) -> Alignments {
   claim identical(result.comparison, comparison)
 
-  var alignments = Alignments { comparison, givers: Map() }
+  var alignments = Alignments {
+    comparison,
+    givers: SideTable.filled(comparison.schema.records, none),
+  }
+
   for id: RecordId, _ in comparison.schema.records {
     if comparison.a.of(id).layout.align != comparison.b.of(id).layout.align {
       alignments.givers[id] = alignments.find_givers(id)
@@ -78,10 +85,10 @@ pub fn Alignments.declarers(self, records: [RecordId]) -> List<RecordId> {
       if is_giver(@comparison, origin, record) { reached.has(origin.record) }
     }
   } by {
-    closed_set_has_givers(@givers, @comparison, reached, record, origin)
+    closed_set_has_givers(@givers.items, @comparison, reached, record, origin)
   }
 
-  proof search_finds_givers(@givers, @comparison, reached.keys(), records, reached.size)
+  proof search_finds_givers(@givers.items, @comparison, reached.keys(), records, reached.size)
   reached.keys().filter(record => not @of(record).own.is_empty())
 }
 
@@ -95,7 +102,7 @@ pub fn Alignments.own_givers(self, id: RecordId) -> List<Size?> {
 }
 
 fn Alignments.of(self, id: RecordId) -> read Givers {
-  @givers.get(id) else panic("its alignments differ, and it comes before the records that hold it")
+  @givers[id] else panic("its alignments differ, and it comes before the records that hold it")
 }
 
 fn Alignments.first_giver(self, id: RecordId, at: Size?) -> FirstGiver {
@@ -119,7 +126,8 @@ fn Alignments.first_giver(self, id: RecordId, at: Size?) -> FirstGiver {
 
 fn Alignments.find_givers(self, id: RecordId) -> Givers {
   proved require differs(@comparison, id, none)
-  claim are_givers(result, id, @comparison) and every inner in result.inner { @givers.has(inner) }
+  claim are_givers(result, id, @comparison)
+    and every inner in result.inner { is_known(@givers.items, inner) }
 
   var own = List<Size?>(), inner = Set<RecordId>(), first: Origin? = none
   for at, field in @comparison.schema.records[id].fields {
@@ -133,7 +141,7 @@ fn Alignments.find_givers(self, id: RecordId) -> Givers {
           and is_own_giver(@comparison, Origin { record: id, field: each }))
     }
 
-    invariant every held in inner { held < id and @givers.has(held) }
+    invariant every held in inner { held < id and is_known(@givers.items, held) }
     invariant every origin: Origin {
       (any held in inner { is_giver(@comparison, origin, held) })
         == any done in 0..at { comes_through(@comparison, origin, id, done) }
@@ -161,7 +169,7 @@ fn sets_align(comparison: Comparison, id: RecordId, at: Size) -> Bool {
 // Passes over a record that only hands on one other's givers, or each search would walk a deep
 // chain of those again.
 fn Alignments.skip_chain(self, id: RecordId) -> RecordId {
-  claim result <= id and @givers.has(result)
+  claim result <= id and is_known(@givers.items, result)
   claim every origin: Origin {
     is_giver(@comparison, origin, result) == is_giver(@comparison, origin, id)
   }
@@ -268,8 +276,12 @@ spec fn are_givers(givers: Givers, id: RecordId, comparison: Comparison) -> Bool
     }
 }
 
-spec fn are_all_givers(all: Map<RecordId, Givers>, comparison: Comparison) -> Bool {
-  every id, givers in all {
-    are_givers(givers, id, comparison) and every inner in givers.inner { all.has(inner) }
+spec fn is_known(all: [Givers?], id: RecordId) -> Bool { all.get(Int(id)) is some(some(_)) }
+
+spec fn are_all_givers(all: [Givers?], comparison: Comparison) -> Bool {
+  every id: RecordId {
+    if all.get(Int(id)) is some(some(givers)) {
+      are_givers(givers, id, comparison) and every inner in givers.inner { is_known(all, inner) }
+    }
   }
 }

@@ -80,11 +80,18 @@ fn named_origins(cascades: [Traced]) -> List<Harm> {
     }
   }
 
-  cascades.flat_map(traced => traced.origins.map(origin => Harm {
+  var sites_by_origin = Map<Origin, List<RecordId>>()
+  for traced in cascades {
+    for origin in traced.origins {
+      sites_by_origin.get_or_insert(origin, []).push(traced.record)
+    }
+  }
+
+  sites_by_origin.map((origin, sites) => Harm {
     record: origin.record,
     fields: [origin.field],
-    sites: [traced.record],
-  }))
+    sites,
+  })
 }
 
 fn harmful_givers(alignments: Alignments, cascades: [Traced]) -> List<Harm> {
@@ -98,6 +105,7 @@ fn harmful_givers(alignments: Alignments, cascades: [Traced]) -> List<Harm> {
   // A site is searched once, however many cascades it has.
   var aligns_by_site = Map<RecordId, List<RecordId>>()
   for traced in cascades {
+    if traced.harmful_aligns.is_empty() { continue }
     aligns_by_site.get_or_insert(traced.record, []).extend(traced.harmful_aligns)
   }
 

@@ -132,14 +132,25 @@ fn Holders.spread(self, records: [RecordId]) -> List<RecordId> {
   reached.keys().sorted()
 }
 
-// `harms` has all the harm that this record's own declarations do.
-fn faulty_type(id: RecordId, harms: [Harm], holders: Holders) -> FaultyType {
-  at_fault = Set.of(harms.flat_map(harm => harm.fields))
+// All the declarations of one record that are at fault, and all the sites of their harm.
+data Gathered { fields: List<Size?> = [], sites: List<RecordId> = [] }
+
+fn gather(schema: Schema, harms: [Harm]) -> SideTable<RecordId, Gathered> {
+  var by_record = SideTable<RecordId, Gathered>.filled(schema.records, Gathered {})
+  for harm in harms {
+    by_record[harm.record].fields.extend(harm.fields)
+    by_record[harm.record].sites.extend(harm.sites)
+  }
+
+  by_record
+}
+
+fn faulty_type(id: RecordId, gathered: Gathered, holders: Holders) -> FaultyType {
   FaultyType {
     record: id,
-    fields: at_fault.filter_map(field => field).sorted(),
-    has_raised_align: at_fault.has(none),
-    affects: holders.spread(harms.flat_map(harm => harm.sites)).filter(other => other != id),
+    fields: Set.of(gathered.fields).filter_map(field => field).sorted(),
+    has_raised_align: gathered.fields.has(none),
+    affects: holders.spread(gathered.sites).filter(other => other != id),
   }
 }
 
@@ -149,7 +160,7 @@ fn faulty_types(alignments: Alignments, cascades: [Traced], holders: Holders) ->
   proved require every traced in cascades { trace.is_blamed_fairly(traced, comparison) }
   claim are_reported_once(result, comparison, cascades)
 
-  by_record = blame.find(alignments, cascades).group_by(harm => harm.record)
+  by_record = gather(alignments.comparison.schema, blame.find(alignments, cascades))
   var faulty = List<FaultyType>()
   for id: RecordId, _ in alignments.comparison.schema.records {
     invariant every each in faulty { is_described(each, comparison, cascades) }
@@ -158,7 +169,7 @@ fn faulty_types(alignments: Alignments, cascades: [Traced], holders: Holders) ->
         == if Int(other) < Int(id) and is_faulty(comparison, cascades, other) { 1 } else { 0 }
     }
 
-    if by_record.get(id) is some(harms) { faulty.push(faulty_type(id, harms, holders)) }
+    if not by_record[id].sites.is_empty() { faulty.push(faulty_type(id, by_record[id], holders)) }
   }
 
   faulty

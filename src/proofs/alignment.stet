@@ -5,7 +5,7 @@ part of alignment
 // A set with this record, and the inner records of all that it has, has those that declare its
 // givers.
 proof fn closed_set_has_givers(
-  all: Map<RecordId, Givers>,
+  all: [Givers?],
   comparison: Comparison,
   reached: Set<RecordId>,
   id: RecordId,
@@ -13,7 +13,8 @@ proof fn closed_set_has_givers(
 ) {
   require are_all_givers(all, comparison)
   require every record in reached {
-    all.get(record) is some(givers) and every inner in givers.inner { reached.has(inner) }
+    all.get(Int(record)) is some(some(givers))
+      and every inner in givers.inner { reached.has(inner) }
   }
 
   claim if reached.has(id) and is_giver(comparison, origin, id) { reached.has(origin.record) }
@@ -30,7 +31,7 @@ proof fn closed_set_has_givers(
 
 // A search that only steps to inner records finds none with a giver that its starts don't have.
 proof fn search_finds_givers(
-  all: Map<RecordId, Givers>,
+  all: [Givers?],
   comparison: Comparison,
   found: [RecordId],
   records: [RecordId],
@@ -39,7 +40,7 @@ proof fn search_finds_givers(
   require are_all_givers(all, comparison), 0 <= count <= found.size
   require every at, node in found {
     records.has(node) or any earlier in 0..at {
-      all.get(found[earlier]) is some(givers) and givers.inner.has(node)
+      all.get(Int(found[earlier])) is some(some(givers)) and givers.inner.has(node)
     }
   }
 
