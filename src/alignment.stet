@@ -74,12 +74,17 @@ pub fn Alignments.moves_alone(self, id: RecordId, at: Size?) -> Bool {
 
 // Returns the records that declare the givers of any of these.
 pub fn Alignments.declarers(self, records: [RecordId]) -> List<RecordId> {
+  require every record in records {
+    Int(record) < @givers.items.size and @givers[record] is not none
+  }
+
   claim every origin: Origin {
     (result.has(origin.record) and is_own_giver(@comparison, origin))
       == any record in records { is_giver(@comparison, origin, record) }
   }
 
   reached = graph.reachable(records, record => @of(record).inner.keys())
+  proof search_finds_givers(@givers.items, @comparison, reached.keys(), records, reached.size)
   prove every origin: Origin {
     every record in records {
       if is_giver(@comparison, origin, record) { reached.has(origin.record) }
@@ -88,7 +93,12 @@ pub fn Alignments.declarers(self, records: [RecordId]) -> List<RecordId> {
     closed_set_has_givers(@givers.items, @comparison, reached, record, origin)
   }
 
-  proof search_finds_givers(@givers.items, @comparison, reached.keys(), records, reached.size)
+  prove every origin: Origin {
+    if reached.has(origin.record) and is_own_giver(@comparison, origin) {
+      @givers.items.get(Int(origin.record)) is some(some(givers)) and givers.own.has(origin.field)
+    }
+  }
+
   reached.keys().filter(record => not @of(record).own.is_empty())
 }
 

@@ -81,9 +81,17 @@ fn named_origins(cascades: [Traced]) -> List<Harm> {
   }
 
   var sites_by_origin = Map<Origin, List<RecordId>>()
-  for traced in cascades {
-    for origin in traced.origins {
-      sites_by_origin.get_or_insert(origin, []).push(traced.record)
+  for at, traced in cascades {
+    for done, named in traced.origins {
+      invariant every origin: Origin {
+        every site: RecordId {
+          is_paired(sites_by_origin, origin, site)
+            == (is_named(cascades[..at], origin, site)
+              or (site == traced.record and traced.origins[..done].has(origin)))
+        }
+      }
+
+      sites_by_origin.get_or_insert(named, []).push(traced.record)
     }
   }
 
@@ -102,16 +110,29 @@ fn harmful_givers(alignments: Alignments, cascades: [Traced]) -> List<Harm> {
     }
   }
 
-  // A site is searched once, however many cascades it has.
-  var aligns_by_site = Map<RecordId, List<RecordId>>()
-  for traced in cascades {
-    if traced.harmful_aligns.is_empty() { continue }
-    aligns_by_site.get_or_insert(traced.record, []).extend(traced.harmful_aligns)
-  }
-
   var sites_by_declarer = Map<RecordId, List<RecordId>>()
-  for site, records in aligns_by_site {
-    for declarer in alignments.declarers(records) {
+  aligns = harmful_aligns_by_site(cascades)
+  for site, records in aligns {
+    invariant every origin: Origin {
+      every other: RecordId {
+        (is_paired(sites_by_declarer, origin.record, other)
+            and alignment.is_own_giver(alignments.comparison, origin))
+          == (not _rest.has(other)
+            and is_harmful_giver(alignments.comparison, cascades, origin, other))
+      }
+    }
+
+    spec before = sites_by_declarer
+    declarers = alignments.declarers(records)
+    for done, declarer in declarers {
+      invariant every record: RecordId {
+        every other: RecordId {
+          is_paired(sites_by_declarer, record, other)
+            == (is_paired(before, record, other)
+              or (other == site and declarers[..done].has(record)))
+        }
+      }
+
       sites_by_declarer.get_or_insert(declarer, []).push(site)
     }
   }
@@ -121,6 +142,33 @@ fn harmful_givers(alignments: Alignments, cascades: [Traced]) -> List<Harm> {
     fields: alignments.own_givers(record),
     sites,
   })
+}
+
+// With these, a record is searched once, however many cascades it has.
+fn harmful_aligns_by_site(cascades: [Traced]) -> Map<RecordId, List<RecordId>> {
+  claim every site: RecordId {
+    every record: RecordId {
+      is_paired(result, site, record) == is_harmful_align(cascades, record, site)
+    }
+  }
+
+  var aligns = Map<RecordId, List<RecordId>>()
+  for at, traced in cascades {
+    invariant every site: RecordId {
+      every record: RecordId {
+        is_paired(aligns, site, record) == is_harmful_align(cascades[..at], record, site)
+      }
+    }
+
+    if traced.harmful_aligns.is_empty() { continue }
+    aligns.get_or_insert(traced.record, []).extend(traced.harmful_aligns)
+  }
+
+  aligns
+}
+
+spec fn is_paired<K: Key>(lists: Map<K, List<RecordId>>, key: K, item: RecordId) -> Bool {
+  lists.get(key) is some(items) and items.has(item)
 }
 
 pub spec fn is_listed(found: [Harm], origin: Origin, site: RecordId) -> Bool {
@@ -152,6 +200,11 @@ spec fn is_named(cascades: [Traced], origin: Origin, site: RecordId) -> Bool {
   any traced in cascades { traced.record == site and traced.origins.has(origin) }
 }
 
+// The record's stricter alignment starts or adds to a cascade in `site`.
+spec fn is_harmful_align(cascades: [Traced], record: RecordId, site: RecordId) -> Bool {
+  any traced in cascades { traced.record == site and traced.harmful_aligns.has(record) }
+}
+
 // It gives an alignment that starts or adds to a cascade in `site`.
 spec fn is_harmful_giver(
   comparison: Comparison,
@@ -159,9 +212,8 @@ spec fn is_harmful_giver(
   origin: Origin,
   site: RecordId,
 ) -> Bool {
-  any traced in cascades {
-    traced.record == site
-      and any record in traced.harmful_aligns { alignment.is_giver(comparison, origin, record) }
+  any record: RecordId {
+    is_harmful_align(cascades, record, site) and alignment.is_giver(comparison, origin, record)
   }
 }
 

@@ -136,8 +136,13 @@ fn Holders.spread(self, records: [RecordId]) -> List<RecordId> {
 data Gathered { fields: List<Size?> = [], sites: List<RecordId> = [] }
 
 fn gather(schema: Schema, harms: [Harm]) -> SideTable<RecordId, Gathered> {
+  claim result.items.size == schema.records.size and are_gathered(result.items, harms)
+
   var by_record = SideTable<RecordId, Gathered>.filled(schema.records, Gathered {})
-  for harm in harms {
+  for at, harm in harms {
+    invariant by_record.items.size == schema.records.size
+      and are_gathered(by_record.items, harms[..at])
+
     by_record[harm.record].fields.extend(harm.fields)
     by_record[harm.record].sites.extend(harm.sites)
   }
@@ -146,6 +151,16 @@ fn gather(schema: Schema, harms: [Harm]) -> SideTable<RecordId, Gathered> {
 }
 
 fn faulty_type(id: RecordId, gathered: Gathered, holders: Holders) -> FaultyType {
+  proved require every site in gathered.sites { Int(site) < holders.schema.records.size }
+  claim result.record == id and result.has_raised_align == gathered.fields.has(none)
+  claim every field: Size { result.fields.has(field) == gathered.fields.has(field) }
+  claim every other: RecordId {
+    result.affects.has(other)
+      == (other != id and any site in gathered.sites { holders.schema.contains(other, site) })
+  }
+
+  claim result.fields.all_distinct(at => at) and result.affects.all_distinct(other => other)
+
   FaultyType {
     record: id,
     fields: Set.of(gathered.fields).filter_map(field => field).sorted(),
@@ -160,7 +175,8 @@ fn faulty_types(alignments: Alignments, cascades: [Traced], holders: Holders) ->
   proved require every traced in cascades { trace.is_blamed_fairly(traced, comparison) }
   claim are_reported_once(result, comparison, cascades)
 
-  by_record = gather(alignments.comparison.schema, blame.find(alignments, cascades))
+  harms = blame.find(alignments, cascades)
+  by_record = gather(alignments.comparison.schema, harms)
   var faulty = List<FaultyType>()
   for id: RecordId, _ in alignments.comparison.schema.records {
     invariant every each in faulty { is_described(each, comparison, cascades) }
@@ -169,6 +185,7 @@ fn faulty_types(alignments: Alignments, cascades: [Traced], holders: Holders) ->
         == if Int(other) < Int(id) and is_faulty(comparison, cascades, other) { 1 } else { 0 }
     }
 
+    proof gathered_is_the_blame(comparison, cascades, harms, by_record.items, id)
     if not by_record[id].sites.is_empty() { faulty.push(faulty_type(id, by_record[id], holders)) }
   }
 
@@ -246,6 +263,21 @@ spec fn holds(schema: Schema, outer: RecordId, inner: Int) -> Bool {
   inner < Int(outer)
     and schema.records.get(Int(outer)) is some(record)
     and is_among(record.fields, inner)
+}
+
+spec fn are_gathered(by_record: [Gathered], harms: [Harm]) -> Bool {
+  (every harm in harms { Int(harm.record) < by_record.size }) and every id: RecordId {
+    if by_record.get(Int(id)) is some(gathered) {
+      (every field: Size? {
+        gathered.fields.has(field)
+          == any harm in harms { harm.record == id and harm.fields.has(field) }
+      })
+        and every site: RecordId {
+          gathered.sites.has(site)
+            == any harm in harms { harm.record == id and harm.sites.has(site) }
+        }
+    }
+  }
 }
 
 spec fn is_at_fault(comparison: Comparison, cascades: [Traced], origin: Origin) -> Bool {

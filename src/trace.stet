@@ -32,13 +32,7 @@ fn Tracer.origin_of(self, alignments: Alignments, record: RecordId, trigger: Tri
   proved require are_suspects(@size_origins, comparison)
   proved require cascade.is_real(trigger, comparison.a.of(record), comparison.b.of(record))
   claim is_suspect(comparison, result, record)
-  claim if trigger is :field_size(at) | :field_align(at) | :placing(at) {
-    is_in_field(comparison.schema, result, record, at)
-  }
-
-  claim if trigger is :field_size(at) and held_at(comparison.schema, record, at) is some(held) {
-    @size_origins.get(held) == result
-  }
+  claim @is_origin_of(result, trigger, record, comparison.schema)
 
   match trigger {
     :field_size(at) => @size_origin(alignments.comparison.schema, record, at)
@@ -92,6 +86,46 @@ fn cascades_in(comparison: Comparison, id: RecordId) -> List<Cascade> {
   cascade.find(shape, comparison.a.of(id), comparison.b.of(id), record_aligns)
 }
 
+// Follows each of a cascade's triggers to its origin.
+fn Tracer.follow(self, alignments: Alignments, id: RecordId, take found: Cascade) -> Traced {
+  spec comparison = alignments.comparison
+  proved require Int(id) < comparison.schema.records.size, are_suspects(@size_origins, comparison)
+  proved require cascade.starts_at_its_cause(found)
+  proved require cascade.names_the_nearest(found, comparison.a.of(id), comparison.b.of(id))
+  proved require every trigger in found.triggers {
+    cascade.is_real(trigger, comparison.a.of(id), comparison.b.of(id))
+  }
+
+  claim result.record == id and result.cascade == old found and is_blamed_fairly(result, comparison)
+  claim starts_in_its_trigger(result, comparison.schema)
+  claim if resized_inner(result, comparison.schema) is some(inner) {
+    @size_origins.get(inner) == result.origins[0]
+  }
+
+  spec starter = found.triggers[0]
+  var origins = List<Origin>(), harmful_aligns = List<RecordId>()
+  for at, trigger in found.triggers {
+    invariant every origin in origins { is_suspect(comparison, origin, id) }
+    invariant every inner in harmful_aligns { is_aligned_apart_in(comparison, inner, id) }
+    invariant origins.is_empty() == (at == 0)
+    invariant if at > 0 {
+      @is_origin_of(origins[0], starter, id, comparison.schema)
+        and if aligned_record(comparison, id, starter) is some(inner) { harmful_aligns.has(inner) }
+    }
+
+    // Nothing is carried into a cascade's start, so what starts it does that by itself.
+    if at > 0 and not is_harmful(alignments, id, trigger) { continue }
+    origins.push(@origin_of(alignments, id, trigger))
+    if aligned_record(alignments.comparison, id, trigger) is some(inner) {
+      harmful_aligns.push(inner)
+    }
+  }
+
+  distinct = Set.of(origins).keys()
+  prove distinct.size > 0 and distinct[0] == origins[0]
+  Traced { record: id, cascade: found, origins: distinct, harmful_aligns }
+}
+
 fn Tracer.add(
   edit self,
   edit all: List<Traced>,
@@ -113,27 +147,9 @@ fn Tracer.add(
       == cascades_of(old all, other) + if other == Int(id) { [found] } else { [] }
   }
 
-  spec starter = found.triggers[0]
-  var origins = List<Origin>(), harmful_aligns = List<RecordId>()
-  for at, trigger in found.triggers {
-    invariant every origin in origins { is_suspect(comparison, origin, id) }
-    invariant every inner in harmful_aligns { is_aligned_apart_in(comparison, inner, id) }
-    invariant origins.is_empty() == (at == 0)
-    invariant if at > 0 {
-      origins[0] == @origin_of(alignments, id, starter)
-        and if aligned_record(comparison, id, starter) is some(inner) { harmful_aligns.has(inner) }
-    }
-
-    // Nothing is carried into a cascade's start, so what starts it does that by itself.
-    if at > 0 and not is_harmful(alignments, id, trigger) { continue }
-    origins.push(@origin_of(alignments, id, trigger))
-    if aligned_record(alignments.comparison, id, trigger) is some(inner) {
-      harmful_aligns.push(inner)
-    }
-  }
-
-  if found.resizes_record { @size_origins[id] = origins[0] }
-  all.push(Traced { record: id, cascade: found, origins: Set.of(origins).keys(), harmful_aligns })
+  traced = @follow(alignments, id, found)
+  if found.resizes_record { @size_origins[id] = traced.origins[0] }
+  all.push(traced)
 }
 
 // Returns every cascade, in the order of the schema's records.
@@ -175,28 +191,53 @@ pub fn trace(alignments: Alignments) -> List<Traced> {
   all
 }
 
+// It's in the trigger's field. For the size of a record that's held, it's what resizes that record.
+spec fn Tracer.is_origin_of(
+  self,
+  origin: Origin,
+  trigger: Trigger,
+  id: RecordId,
+  schema: Schema,
+) -> Bool {
+  (if trigger is :field_size(at) | :field_align(at) | :placing(at) {
+    is_in_field(schema, origin, id, at)
+  })
+    and if trigger is :field_size(at) and held_at(schema, id, at) is some(held) {
+      @size_origins.get(held) == origin
+    }
+}
+
 spec fn starts_resizing(all: [Traced], origin: Origin, id: RecordId) -> Bool {
   any traced in all {
     traced.record == id and traced.cascade.resizes_record and traced.origins.first() == origin
   }
 }
 
-// The first origin is in the field that started the cascade. If that's a record whose size started
-// it, it's the declaration that started resizing that record. If a record's alignment started it,
+// The first origin is in the field that started the cascade. If a record's alignment started it,
 // that record is among the harmful alignments.
-spec fn names_its_starter(traced: Traced, all: [Traced], schema: Schema) -> Bool {
+spec fn starts_in_its_trigger(traced: Traced, schema: Schema) -> Bool {
   starter = traced.origins.first() else return false
   match traced.cascade.triggers.first() {
-    some(:field_size(at)) => is_in_field(schema, starter, traced.record, at)
-      and if held_at(schema, traced.record, at) is some(inner) {
-        starts_resizing(all, starter, inner)
-      }
+    some(:field_size(at) | :placing(at)) => is_in_field(schema, starter, traced.record, at)
     some(:field_align(at)) => is_in_field(schema, starter, traced.record, at)
       and if held_at(schema, traced.record, at) is some(inner) { traced.harmful_aligns.has(inner) }
-    some(:placing(at)) => is_in_field(schema, starter, traced.record, at)
     some(:own_align) => traced.harmful_aligns.has(traced.record)
     none => false
   }
+}
+
+// The nested record whose size started the cascade, if one did.
+spec fn resized_inner(traced: Traced, schema: Schema) -> RecordId? {
+  some(:field_size(at)) = traced.cascade.triggers.first() else return none
+  held_at(schema, traced.record, at)
+}
+
+// If a nested record's size started it, its first origin also started resizing that record.
+spec fn names_its_starter(traced: Traced, all: [Traced], schema: Schema) -> Bool {
+  starts_in_its_trigger(traced, schema)
+    and if resized_inner(traced, schema) is some(inner) {
+      starts_resizing(all, traced.origins[0], inner)
+    }
 }
 
 pub spec fn is_blamed_fairly(traced: Traced, comparison: Comparison) -> Bool {

@@ -38,12 +38,14 @@ proof fn search_finds_givers(
   count: Int,
 ) {
   require are_all_givers(all, comparison), 0 <= count <= found.size
+  require every record in records { is_known(all, record) }
   require every at, node in found {
     records.has(node) or any earlier in 0..at {
-      all.get(Int(found[earlier])) is some(some(givers)) and givers.inner.has(node)
+      if all.get(Int(found[earlier])) is some(some(givers)) { givers.inner.has(node) }
     }
   }
 
+  claim every at in 0..count { is_known(all, found[at]) }
   claim every at in 0..count {
     every origin: Origin {
       if is_giver(comparison, origin, found[at]) {

@@ -44,6 +44,52 @@ proof fn search_finds_holders(schema: Schema, found: [RecordId], records: [Recor
   if count > 0 { search_finds_holders(schema, found, records, count - 1) }
 }
 
+// Each Harm has a declaration and a site, so neither list of a record's is missing any.
+proof fn gathered_is_the_blame(
+  comparison: Comparison,
+  cascades: [Traced],
+  harms: [Harm],
+  by_record: [Gathered],
+  id: RecordId,
+) {
+  require Int(id) < by_record.size, are_gathered(by_record, harms)
+  require every origin: Origin {
+    every site: RecordId {
+      blame.is_listed(harms, origin, site) == blame.harms(comparison, cascades, origin, site)
+    }
+  }
+
+  spec gathered = by_record[Int(id)]
+  claim every field: Size? {
+    gathered.fields.has(field) == is_at_fault(comparison, cascades, Origin { record: id, field })
+  }
+
+  claim every site: RecordId {
+    gathered.sites.has(site) == is_harmed_by(comparison, cascades, id, site)
+  }
+
+  claim gathered.sites.is_empty() != is_faulty(comparison, cascades, id)
+
+  prove every harm in harms {
+    every field in harm.fields {
+      is_at_fault(comparison, cascades, Origin { record: harm.record, field })
+    }
+  } by {
+    prove blame.is_listed(harms, Origin { record: harm.record, field }, harm.sites[0])
+    prove blame.harms(comparison, cascades, Origin { record: harm.record, field }, harm.sites[0])
+  }
+
+  prove every harm in harms {
+    every site in harm.sites { is_harmed_by(comparison, cascades, harm.record, site) }
+  } by {
+    origin = Origin { record: harm.record, field: harm.fields[0] }
+    prove blame.is_listed(harms, origin, site)
+    prove blame.harms(comparison, cascades, origin, site)
+  }
+
+  prove if gathered.sites.size > 0 { is_harmed_by(comparison, cascades, id, gathered.sites[0]) }
+}
+
 proof fn no_fault_means_no_change(
   comparison: Comparison,
   cascades: [Traced],
