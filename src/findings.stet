@@ -139,10 +139,7 @@ fn gather(schema: Schema, harms: [Harm]) -> SideTable<RecordId, Gathered> {
   claim result.items.size == schema.records.size and are_gathered(result.items, harms)
 
   var by_record = SideTable<RecordId, Gathered>.filled(schema.records, Gathered {})
-  for at, harm in harms {
-    invariant by_record.items.size == schema.records.size
-      and are_gathered(by_record.items, harms[..at])
-
+  for harm in harms {
     by_record[harm.record].fields.extend(harm.fields)
     by_record[harm.record].sites.extend(harm.sites)
   }

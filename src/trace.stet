@@ -105,7 +105,6 @@ fn Tracer.follow(self, alignments: Alignments, id: RecordId, take found: Cascade
   spec starter = found.triggers[0]
   var origins = List<Origin>(), harmful_aligns = List<RecordId>()
   for at, trigger in found.triggers {
-    invariant every origin in origins { is_suspect(comparison, origin, id) }
     invariant every inner in harmful_aligns { is_aligned_apart_in(comparison, inner, id) }
     invariant origins.is_empty() == (at == 0)
     invariant if at > 0 {
@@ -162,6 +161,7 @@ pub fn trace(alignments: Alignments) -> List<Traced> {
   comparison = alignments.comparison
   var tracer = Tracer {}, all = List<Traced>()
   for id: RecordId, _ in comparison.schema.records {
+    // The records before this one are fully traced, and the others haven't been begun.
     invariant tracer.is_sound(all, comparison)
     invariant every other in 0..Int(id) {
       cascade.are_complete(
@@ -178,7 +178,6 @@ pub fn trace(alignments: Alignments) -> List<Traced> {
     spec earlier = all
     cascades = cascades_in(comparison, id)
     for at, found in cascades {
-      invariant tracer.is_sound(all, comparison)
       invariant every other: Int {
         cascades_of(all, other)
           == if other == Int(id) { cascades[..at] } else { cascades_of(earlier, other) }

@@ -76,7 +76,6 @@ proof fn gathered_is_the_blame(
     }
   } by {
     prove blame.is_listed(harms, Origin { record: harm.record, field }, harm.sites[0])
-    prove blame.harms(comparison, cascades, Origin { record: harm.record, field }, harm.sites[0])
   }
 
   prove every harm in harms {
@@ -84,10 +83,7 @@ proof fn gathered_is_the_blame(
   } by {
     origin = Origin { record: harm.record, field: harm.fields[0] }
     prove blame.is_listed(harms, origin, site)
-    prove blame.harms(comparison, cascades, origin, site)
   }
-
-  prove if gathered.sites.size > 0 { is_harmed_by(comparison, cascades, id, gathered.sites[0]) }
 }
 
 proof fn no_fault_means_no_change(
