@@ -1,6 +1,7 @@
-// Works out what's behind an alignment that differs between the platforms. A record's *givers* are
+// Works out what's behind an alignment that differs between the platforms. A record's givers are
 // the declarations, at any depth, that give it the stricter of its two alignments. If there are
-// several, they tie. A cascade names only the first, but all of them are at fault.
+// several, they tie. Where that alignment does harm, the cascade names only the first giver, but
+// all of them are at fault.
 
 part proofs/alignment
 
@@ -17,8 +18,10 @@ data FirstGiver { origin: Origin, align_without: Align }
 
 data Givers {
   first: FirstGiver,
-  own: List<Size?>,      // Its own fields among them, or else none, for its `record_align`.
-  inner: Set<RecordId>,  // The records inside it whose givers are the rest.
+  // Those that the record declares itself. As in an Origin, none stands for its `record_align`.
+  own: List<Size?>,
+  // The records inside it whose givers are the rest.
+  inner: Set<RecordId>,
 }
 
 // The givers of each record that the platforms align differently.
@@ -55,8 +58,8 @@ pub fn Alignments.origin(self, id: RecordId, at: Size?) -> Origin {
 }
 
 // Whether that declaration would move the field, or the record's end, if it alone were aligned as
-// on the other platform. It wouldn't if the others bring the same padding, and it brings none
-// itself.
+// on the other platform. On the looser platform it would bring the stricter alignment, and on the
+// stricter one it would leave `align_without`.
 pub fn Alignments.moves_alone(self, id: RecordId, at: Size?) -> Bool {
   proved require differs(@comparison, id, at)
 
@@ -112,7 +115,7 @@ pub fn Alignments.own_givers(self, id: RecordId) -> List<Size?> {
 }
 
 fn Alignments.of(self, id: RecordId) -> read Givers {
-  @givers[id] else panic("its alignments differ, and it comes before the records that hold it")
+  @givers[id] else panic("a record whose alignments differ has its givers before its holders do")
 }
 
 fn Alignments.first_giver(self, id: RecordId, at: Size?) -> FirstGiver {
@@ -208,8 +211,8 @@ fn Alignments.align_without(self, id: RecordId, first: Origin) -> Align {
 
   for at, member in stricter.of(id).members {
     is_from_first = sets_align(@comparison, id, at) and @first_giver(id, at).origin == first
-    align =
-      max(align, if is_from_first { @first_giver(id, at).align_without } else { member.align })
+    kept = if is_from_first { @first_giver(id, at).align_without } else { member.align }
+    align = max(align, kept)
   }
 
   align

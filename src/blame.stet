@@ -102,6 +102,7 @@ fn named_origins(cascades: [Traced]) -> List<Harm> {
   })
 }
 
+// Returns a Harm for each record that declares givers of a harmful alignment.
 fn harmful_givers(alignments: Alignments, cascades: [Traced]) -> List<Harm> {
   claim every origin: Origin {
     every site: RecordId {
@@ -144,7 +145,7 @@ fn harmful_givers(alignments: Alignments, cascades: [Traced]) -> List<Harm> {
   })
 }
 
-// With these, a record is searched once, however many cascades it has.
+// Joins the harmful alignments of each record's cascades, so that one search serves them all.
 fn harmful_aligns_by_site(cascades: [Traced]) -> Map<RecordId, List<RecordId>> {
   claim every site: RecordId {
     every record: RecordId {

@@ -1,4 +1,4 @@
-// Decides what's wrong with the saved data, and whether the check passes.
+// Gathers what's wrong with the saved data, type by type, and decides whether the check passes.
 
 part proofs/findings
 
