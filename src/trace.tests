@@ -1,4 +1,4 @@
-import ./fixtures { compared, linux32, linux64 }
+import ./fixtures { compared, linux32, linux64, win64 }
 import ./platform { Platform }
 
 // Each cascade, as its record and its origins.
@@ -85,4 +85,13 @@ test "an alignment is traced only to a field whose stated one leaves it differen
     saved record Save { number: int, lap: Lap, best: Time, level: int, last: Time }
     `
   expect traces(text) == ["Save: Time.seconds"]
+}
+
+test "a resize is traced to record_align if that leaves the last bit-field harmless" {
+  var capped = win64()
+  capped.types["u32"].footprint.align = 2
+  raised = Platform { ..linux64(), record_align: 8 }
+  (a, b) = each((capped, raised), (raised, capped))
+  comparison = compared(`saved record Save { tag: u16[4], flag: u32:1 }`, a, b)
+  expect trace(Alignments.new(comparison)).map(traced => traced.cascade.triggers) == [[:own_align]]
 }
