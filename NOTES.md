@@ -16,7 +16,7 @@
 
 ### What fails the check
 
-- A stored pointer is a fault even if it has the same size on both platforms. So is a field whose size or meaning differs, even if padding or a larger alternative hides it. A bit-field's size is its width.
+- A field whose size or meaning differs is a fault even if padding or a larger alternative hides it. A bit-field's size is its width.
 - Opposite byte orders fail the check if a saved number is wider than a byte, or a saved bit-field isn't exactly one whole byte on both platforms. That's one finding, which lists the fields and then the records that declare such bit-fields, and it doesn't make their types faulty.
 - Padding fails the check only by moving a field or resizing a record.
 - If no record is marked as saved, as in an empty file, the check passes and says that it checked nothing.
@@ -48,7 +48,7 @@
 
 - Names are ASCII. Comments may be in any encoding that extends ASCII, and lines may end with LF, CR LF or CR.
 - After a field's type, `align` begins the next field if a `:` follows it.
-- One mistake is refused at a time, with its line. The first directive comes before any other mistake in the records, and its word ends at anything but an ASCII letter, a digit or `_`. Otherwise it needn't be the earliest in the file.
+- One mistake is refused at a time, with its line if it has one. The first directive comes before any other mistake in the records, and its word ends at anything but an ASCII letter, a digit or `_`. Otherwise it needn't be the earliest in the file.
 - A syntax error or a bad line in a platform is refused even if it's about a type that's never saved. An `align` with no number, or a second one on a field, is a syntax error.
 - Any other mistake is refused only in the records that are being checked or laid out:
   - an unknown type, a record that holds itself, or a name that's declared twice or is both a record and a platform's type

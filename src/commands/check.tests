@@ -5,6 +5,16 @@ import ../main { failed, game, passed, savecheck }
 
 with scenarios
 
+const readme: [u8] = embed "../../README.md"
+const sample_game: [u8] = embed "../../examples/game.records"
+
+test "check prints the whole report that README.md shows" {
+  result = savecheck("check game linux32 linux64", sample_game)
+  quoted = result.stdout.lines().map(line => if line.is_empty() { "\n" } else { "    {line}\n" })
+  expect result.exit_code == 1
+  expect readme.contains("this report:\n\n{quoted.join("")}\n#")
+}
+
 test "check reports a faulty type once, and the cascades that it starts" {
   expected = `
     Comparing linux32 -> linux64. Sizes are in bytes, and offsets count from a record's start.
